@@ -1,0 +1,114 @@
+// One-bit pictures, stored as rows of 64-bit words.
+//
+// Pixel x of a row is bit x % 64 of word x / 64, and a set bit is black. The bits past a row's last
+// pixel are always 0, so two rows look the same exactly when their words are equal.
+
+// A width or a height in pixels. Rows and columns are numbered in 16 bits.
+pub type Extent = Int where 1 <= it <= 65_535
+
+// The rows or columns from start up to, but not including, end. It's empty unless start < end.
+pub data Span { start: Int, end: Int }
+
+pub fn Span.has(self, position: Int) -> Bool { @start <= position < @end }
+
+// The part of the span that's on a screen of this width or height.
+pub fn Span.clipped(self, extent: Extent) -> Span {
+  Span { start: max(@start, 0), end: min(@end, extent) }
+}
+
+pub type Bitmap { pub readonly width: Extent, pub readonly height: Extent, words: List<u64> }
+
+Bitmap is Equal
+
+pub fn words_for(width: Extent) -> Size { (width + 63) / 64 }
+
+pub fn Bitmap.blank(width: Extent, height: Extent) -> Bitmap {
+  Bitmap { width, height, words: List.filled(words_for(width) * height, u64(0)) }
+}
+
+pub fn Bitmap.row(self, y: Int) -> [u64] {
+  require 0 <= y < @height
+
+  stride = words_for(@width)
+  @words[y * stride..(y + 1) * stride]
+}
+
+pub fn Bitmap.is_black(self, x: Int, y: Int) -> Bool {
+  require 0 <= x < @width, 0 <= y < @height
+
+  (@row(y)[x / 64] >> (x % 64)) & 1 == 1
+}
+
+pub fn Bitmap.blacken(edit self, x: Int, y: Int) {
+  require 0 <= x < @width, 0 <= y < @height
+
+  @words[y * words_for(@width) + x / 64] |= u64(1) << (x % 64)
+}
+
+// Replaces a row, and returns whether that changed it. Bits past the last pixel are ignored.
+pub fn Bitmap.store_row(edit self, y: Int, row: [u64]) -> Bool {
+  require 0 <= y < @height, row.size == words_for(@width)
+
+  edit stored = @words[y * row.size..(y + 1) * row.size]
+  last = row.size - 1
+  last_word = row[last] & last_word_mask(@width)
+  is_changed = store_words(edit stored[..last], row[..last]) | (stored[last] != last_word)
+  stored[last] = last_word
+  is_changed
+}
+
+// Copies words and compares them in the same pass, with no branch on their contents.
+fn store_words(edit stored: [u64], fresh: [u64]) -> Bool {
+  require stored.size == fresh.size
+
+  var difference = u64(0)
+  for i in 0..fresh.size {
+    difference |= stored[i] ^ fresh[i]
+    stored[i] = fresh[i]
+  }
+
+  difference != 0
+}
+
+// The bits of a row's last word that hold pixels.
+fn last_word_mask(width: Extent) -> u64 { u64.max_value() >> (63 - (width - 1) % 64) }
+
+// A line for each row, with # for black and o for white.
+pub fn Bitmap.to_text(self) -> Text {
+  var text = ""
+  for y in 0..@height {
+    for x in 0..@width {
+      text.push(if @is_black(x, y) { '#' } else { 'o' })
+    }
+
+    text.push('\n')
+  }
+
+  text
+}
+
+// The picture as a binary PBM file, which most image programs open.
+pub fn Bitmap.to_pbm(self) -> List<u8> {
+  var file = concat(["P4\n{@width} {@height}\n"])
+  for y in 0..@height {
+    row = @row(y)
+    for byte in 0..(@width + 7) / 8 {
+      file.push(u8.wrap(row[byte / 8] >> (byte % 8 * 8)).reverse_bits())
+    }
+  }
+
+  file
+}
+
+// Sets the bits of a span, or clears them. The span has to be inside the words, or empty.
+pub fn fill_span(edit words: [u64], span: Span, is_set: Bool) {
+  if span.start >= span.end { return }
+  first = span.start / 64
+  last = (span.end - 1) / 64
+  for i in first..=last {
+    var mask = u64.max_value()
+    if i == first { mask <<%= span.start % 64 }
+    if i == last { mask &= u64.max_value() >> (63 - (span.end - 1) % 64) }
+    words[i] = if is_set { words[i] | mask } else { words[i] & ~mask }
+  }
+}
