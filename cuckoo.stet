@@ -4,7 +4,11 @@
 pub module
 
 import ./core/bitmap
+import ./core/sprite
 
 // Pictures
 pub type Extent = bitmap.Extent
 pub type Bitmap = bitmap.Bitmap
+pub type Ink = sprite.Ink
+pub type Sprite = sprite.Sprite
+pub type ArtProblem = sprite.ArtProblem
