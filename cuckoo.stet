@@ -4,7 +4,22 @@
 pub module
 
 import ./core/bitmap
+import ./core/clock
+import ./core/hands
 import ./core/sprite
+
+// The clock
+pub const ticks_per_second = clock.ticks_per_second
+pub const ticks_per_minute = clock.ticks_per_minute
+pub const ticks_per_day = clock.ticks_per_day
+
+pub type Tick = clock.Tick
+pub type MinuteOfDay = clock.MinuteOfDay
+
+// The tick at a time of day.
+pub fn time(hour: Int, minute: Int, second: Int = 0, day: Int = 0) -> Tick {
+  clock.time(hour, minute, second, day)
+}
 
 // Pictures
 pub type Extent = bitmap.Extent
@@ -12,3 +27,7 @@ pub type Bitmap = bitmap.Bitmap
 pub type Ink = sprite.Ink
 pub type Sprite = sprite.Sprite
 pub type ArtProblem = sprite.ArtProblem
+
+// A watch face
+pub type Hand = hands.Hand
+pub type Hands = hands.Hands
