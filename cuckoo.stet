@@ -5,8 +5,14 @@ pub module
 
 import ./core/bitmap
 import ./core/clock
+import ./core/cue
 import ./core/hands
+import ./core/scene
 import ./core/sprite
+
+pub type Ticks = scene.Ticks
+
+pub type Interval = cue.Interval
 
 // The clock
 pub const ticks_per_second = clock.ticks_per_second
@@ -31,3 +37,9 @@ pub type ArtProblem = sprite.ArtProblem
 // A watch face
 pub type Hand = hands.Hand
 pub type Hands = hands.Hands
+pub type Cue = cue.Cue
+pub type Loops = cue.Loops
+pub type Pose = scene.Pose
+pub type Showtime = scene.Showtime
+pub type Scene = scene.Scene
+pub type SceneProblem = scene.SceneProblem

@@ -1,0 +1,42 @@
+// When in the day something is performed. A scene and a chime that share a cue start together.
+import ./clock { MinuteOfDay, minutes_per_day }
+
+pub type Interval = Int where 1 <= it <= minutes_per_day
+
+pub type Loops =
+  | times(u16)
+  | hour_count  // From 1 to 12, by the hour in which the performance starts.
+
+// A performance starts at the first minute, and again after each interval, up to and including the
+// last minute. If the last is before the first, they go on past midnight.
+pub data Cue {
+  first: MinuteOfDay = 0,
+  last: MinuteOfDay = minutes_per_day - 1,
+  interval: Interval = 60,
+  loops: Loops = :times(1),
+}
+
+// How long it takes the clock to get from one minute to another, going past midnight if it has to.
+pub fn minutes_from(from: MinuteOfDay, to: MinuteOfDay) -> MinuteOfDay {
+  if from <= to { to - from } else { to + minutes_per_day - from }
+}
+
+// The minutes since the latest performance started. That's 0 if one starts in this minute.
+pub fn Cue.minutes_since_start(self, minute: MinuteOfDay) -> MinuteOfDay {
+  since_first = minutes_from(@first, minute)
+  reached = min(since_first, minutes_from(@first, @last))
+  since_first - (reached - reached % @interval)
+}
+
+pub fn Cue.starts_at(self, minute: MinuteOfDay) -> Bool { @minutes_since_start(minute) == 0 }
+
+// How many times the latest performance goes round.
+pub fn Cue.loops_at(self, minute: MinuteOfDay) -> u16 {
+  match @loops {
+    :times(count) => count
+    :hour_count => {
+      start = minutes_from(@minutes_since_start(minute), minute)
+      u16((start / 60 + 11) % 12 + 1)
+    }
+  }
+}

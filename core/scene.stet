@@ -1,0 +1,97 @@
+// Looping scenes. A scene keeps no position of its own: its pose is worked out from the clock, so a
+// frame that's skipped, or a pause of any length, can't put it out of step.
+import ./bitmap { Span }
+import ./clock { MinuteOfDay, Tick, minute_of_day, next_multiple, ticks_per_minute }
+import ./cue { Cue, minutes_from }
+import ./sprite { Sprite, draw_row }
+
+pub type Ticks = Int where 1 <= it <= 0xffff_ffff
+
+// One of the scene's sprites, held for some ticks with its top left corner at x and y. It may be
+// partly or wholly off the screen.
+pub data Pose { sprite: Size, x: i32, y: i32, ticks: Ticks }
+
+pub type Showtime =
+  | all_day  // It has been looping since tick 0.
+  | during(first: MinuteOfDay, last: MinuteOfDay)  // It starts afresh at the first minute each day.
+  | cued(Cue)  // It's off the stage between performances, and each one cuts the last one short.
+
+pub type Scene {
+  sprites: List<Sprite>,
+  poses: List<Pose>,
+  ends: List<Int>,  // How far into the loop each pose ends.
+  showtime: Showtime,
+}
+
+pub type SceneProblem = no_poses | missing_sprite(pose: Size)
+
+SceneProblem is Shown {
+  fn text(self) -> Text {
+    match self {
+      :no_poses => "a scene needs at least one pose"
+      :missing_sprite(pose) => "pose {pose} names a sprite that the scene doesn't have"
+    }
+  }
+}
+
+pub fn Scene.new(
+  take sprites: List<Sprite>,
+  take poses: List<Pose>,
+  showtime: Showtime = :all_day,
+) -> Scene fails SceneProblem {
+  if poses.is_empty() { fail :no_poses }
+  var ends = List<Int>(), end = 0
+  for index, pose in poses {
+    if pose.sprite >= sprites.size { fail :missing_sprite(index) }
+    end += pose.ticks
+    ends.push(end)
+  }
+
+  Scene { sprites, poses, ends, showtime }
+}
+
+// What a scene is doing at some tick. `pose` is an index, or none if the scene is off the stage. It
+// stays the same at least until just before the tick `until`.
+pub data Beat { pose: Size?, until: Int }
+
+internal fn Scene.beat_at(self, tick: Tick) -> Beat {
+  // Scenes only come on, or start again, as a minute begins.
+  next_minute = next_multiple(tick, ticks_per_minute)
+  length = @ends[@ends.size - 1]
+  elapsed = ticks_on_stage(@showtime, length, tick)
+    else return Beat { pose: none, until: next_minute }
+
+  phase = elapsed % length
+  pose = @ends.partition_point(end => end <= phase)
+  Beat { pose, until: min(tick + (@ends[pose] - phase), next_minute) }
+}
+
+// How long a scene with a loop of this length has been performing, or none if it isn't.
+fn ticks_on_stage(showtime: Showtime, length: Int, tick: Tick) -> Int? {
+  minute = minute_of_day(tick)
+  into_minute = tick % ticks_per_minute
+  match showtime {
+    :all_day => tick
+    :during(first, last) => {
+      minutes = minutes_from(first, minute)
+      if minutes > minutes_from(first, last) { return none }
+      minutes * ticks_per_minute + into_minute
+    }
+    :cued(cue) => {
+      elapsed = cue.minutes_since_start(minute) * ticks_per_minute + into_minute
+      if elapsed / length < cue.loops_at(minute) { elapsed } else { none }
+    }
+  }
+}
+
+// The rows of the screen that a pose covers.
+pub fn rows_of_pose(scene: Scene, index: Size) -> Span {
+  pose = scene.poses[index]
+  Span { start: pose.y, end: pose.y + scene.sprites[pose.sprite].height() }
+}
+
+// Draws a pose over row y of the screen, which has to be one of its rows.
+pub fn draw_pose(scene: Scene, index: Size, y: Int, edit row: [u64]) {
+  pose = scene.poses[index]
+  draw_row(scene.sprites[pose.sprite], y - pose.y, pose.x, edit row)
+}
