@@ -6,6 +6,7 @@ pub module
 import ./core/bitmap
 import ./core/clock
 import ./core/cue
+import ./core/face
 import ./core/hands
 import ./core/scene
 import ./core/sprite
@@ -43,3 +44,5 @@ pub type Pose = scene.Pose
 pub type Showtime = scene.Showtime
 pub type Scene = scene.Scene
 pub type SceneProblem = scene.SceneProblem
+pub type Face = face.Face
+pub type FaceProblem = face.FaceProblem

@@ -109,3 +109,6 @@ pub fn draw_row(sprite: Sprite, y: Int, left: i32, edit row: [u64]) {
     }
   }
 }
+
+// The sprite's row y as it looks on white.
+pub fn row_on_white(sprite: Sprite, y: Int) -> [u64] { sprite.black.row(y) }
