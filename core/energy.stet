@@ -1,0 +1,134 @@
+// One day's energy. What the hands may need before midnight is set aside first, then what the
+// chimes will, and animation gets only what's left after both.
+import ./bitmap { Extent }
+import ./clock { Tick, minutes_per_day, ticks_per_day, ticks_per_minute }
+
+// An amount in any one unit, such as nanojoules.
+pub type Energy = Size
+
+// What the hardware spends, in the same unit as the allowance.
+pub data Costs {
+  sleep_per_tick: u32,  // Always paid. It covers the clock, the wrist sensor and the idle screen.
+  frame: u32,           // Waking to draw, and starting a transfer.
+  draw_row: u32,        // Drawing a row and comparing it.
+  send_row: u32,
+  sound_per_tick: u32,
+}
+
+// A frame with nothing to draw never starts, so it's free.
+pub fn frame_cost(costs: Costs, rows_drawn: Size, rows_sent: Size) -> Energy {
+  require rows_sent <= rows_drawn <= 65_535
+
+  if rows_drawn == 0 { return 0 }
+  costs.frame + rows_drawn * Int(costs.draw_row) + rows_sent * Int(costs.send_row)
+}
+
+// The most rows that a frame can draw and be sure to cost no more than the limit.
+pub fn rows_within(costs: Costs, limit: Energy, height: Extent) -> Size {
+  claim result <= height
+  claim every drawn in 0..=result {
+    every sent in 0..=drawn { frame_cost(costs, drawn, sent) <= limit }
+  }
+
+  if frame_cost(costs, height, height) <= limit { return height }
+  if limit < costs.frame { return 0 }
+  (limit - costs.frame) / (Int(costs.draw_row) + costs.send_row)
+}
+
+// What keeping time is sure to get by on: a day of sleep, and a full redraw each minute.
+pub fn least_allowance(costs: Costs, height: Extent) -> Int {
+  ticks_per_day * Int(costs.sleep_per_tick) + minutes_per_day * frame_cost(costs, height, height)
+}
+
+// Where a day's energy has gone so far.
+pub data Account {
+  day: Size,
+  allowance: Energy,
+  sleep: Energy = 0,
+  hands: Energy = 0,  // The frames that keep the hour and minute hands right.
+  chimes: Energy = 0,
+  animation: Energy = 0,  // The figures and the second hand.
+}
+
+pub fn Account.spent(self) -> Int { @sleep + @hands + @chimes + @animation }
+pub fn Account.left(self) -> Int { @allowance - @spent() }
+
+pub type Ledger {
+  pub readonly account: Account,     // Sleep is already paid in it up to midnight.
+  pub readonly full_frame: Energy,   // The most that any frame costs.
+  pub readonly minutes_owed: Size,   // How many more times the minute hand is drawn today.
+  pub readonly chimes_owed: Energy,  // What the rest of today's chimes cost.
+  // While the second hand is showing, a frame is set aside for taking it off again.
+  pub readonly has_deposit: Bool = false,
+}
+  // The day's spending is within its allowance, and leaves the hands all that they could need.
+  claim @account.sleep
+      + @account.hands
+      + @account.chimes
+      + @account.animation
+      + (@minutes_owed + Int(@has_deposit)) * @full_frame
+    <= @account.allowance
+
+// Opens the ledger for the rest of the day that `from` is in.
+pub fn Ledger.new(
+  allowance: Energy,
+  costs: Costs,
+  height: Extent,
+  from: Tick,
+  chimes_owed: Energy,
+) -> Ledger {
+  require allowance >= least_allowance(costs, height)
+
+  ticks = ticks_per_day - from % ticks_per_day
+  sleep = ticks * Int(costs.sleep_per_tick)
+  Ledger {
+    account: Account { day: from / ticks_per_day, allowance, sleep },
+    full_frame: frame_cost(costs, height, height),
+    minutes_owed: ticks.ceil_div(ticks_per_minute),
+    chimes_owed,
+  }
+}
+
+// What timekeeping won't need, if the second hand is on the screen or if it isn't.
+fn Ledger.unreserved(self, has_second_hand: Bool) -> Int {
+  @account.left() - (@minutes_owed + Int(has_second_hand)) * @full_frame
+}
+
+// What's left for animation. It's negative if today's chimes can't all be paid for.
+pub fn Ledger.spare(self, has_second_hand: Bool) -> Int {
+  @unreserved(has_second_hand) - @chimes_owed
+}
+
+// This can't be refused, since it was set aside.
+pub fn Ledger.pay_for_minute(edit self, cost: Energy) {
+  require @minutes_owed > 0, cost <= @full_frame
+
+  @minutes_owed -= 1
+  @account.hands += cost
+}
+
+// Pays for the whole of one of today's chimes, or returns false if it has to be cut.
+pub fn Ledger.pay_for_chime(edit self, cost: Energy) -> Bool {
+  require cost <= @chimes_owed
+
+  @chimes_owed -= cost
+  if cost > @unreserved(@has_deposit) { return false }
+  @account.chimes += cost
+  true
+}
+
+// Pays for a frame of animation, after which the second hand is showing or isn't.
+pub fn Ledger.pay_for_animation(edit self, cost: Energy, has_second_hand: Bool) {
+  require cost <= @spare(has_second_hand)
+
+  @account.animation += cost
+  @has_deposit = has_second_hand
+}
+
+// Pays for taking the second hand off the screen. This can't be refused either.
+pub fn Ledger.spend_deposit(edit self, cost: Energy) {
+  require @has_deposit, cost <= @full_frame
+
+  @account.animation += cost
+  @has_deposit = false
+}

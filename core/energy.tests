@@ -1,0 +1,38 @@
+import ./clock { time }
+
+const costs = Costs { sleep_per_tick: 1, frame: 10, draw_row: 1, send_row: 2, sound_per_tick: 5 }
+
+// With ten rows, a full frame costs 40.
+const least = 1_382_400 + 1440 * 40
+
+test "what frames cost" {
+  expect frame_cost(costs, 0, 0) == 0 and frame_cost(costs, 4, 1) == 16
+  expect least_allowance(costs, 10) == least
+  expect [0, 12, 13, 39, 40, 999].map(limit => rows_within(costs, limit, 10))
+    == [0, 0, 1, 9, 10, 10]
+}
+
+test "decorations get only what the minutes have saved" {
+  var ledger = Ledger(least, costs, 10, 0, chimes_owed: 50)
+  expect not ledger.pay_for_chime(25)
+  ledger.pay_for_minute(15)
+  expect ledger.spare(false) == 0
+  expect ledger.pay_for_chime(25)
+  ledger.pay_for_minute(30)
+  expect ledger.spare(false) == 10
+}
+
+test "the second hand's removal is set aside, even from a chime" {
+  var ledger = Ledger(least + 100, costs, 10, 0, chimes_owed: 20)
+  expect ledger.spare(true) == 40
+  ledger.pay_for_animation(40, true)
+  expect ledger.pay_for_chime(20) and ledger.spare(true) == 0
+  ledger.spend_deposit(40)
+  expect ledger.account.animation == 80 and ledger.spare(false) == 0
+}
+
+test "a day that starts late owes only its remaining sleep and minutes" {
+  ledger = Ledger(least, costs, 10, time(23, 58, 59, day: 2), chimes_owed: 0)
+  expect ledger.account == Account { day: 2, allowance: least, sleep: 61 * 16 }
+  expect ledger.minutes_owed == 2
+}
