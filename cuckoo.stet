@@ -6,14 +6,13 @@ pub module
 import ./core/bitmap
 import ./core/clock
 import ./core/cue
+import ./core/energy
 import ./core/face
 import ./core/hands
+import ./core/pace
 import ./core/scene
 import ./core/sprite
-
-pub type Ticks = scene.Ticks
-
-pub type Interval = cue.Interval
+import ./core/watch
 
 // The clock
 pub const ticks_per_second = clock.ticks_per_second
@@ -39,10 +38,26 @@ pub type ArtProblem = sprite.ArtProblem
 pub type Hand = hands.Hand
 pub type Hands = hands.Hands
 pub type Cue = cue.Cue
+pub type Interval = cue.Interval
 pub type Loops = cue.Loops
+pub type Ticks = scene.Ticks
 pub type Pose = scene.Pose
 pub type Showtime = scene.Showtime
 pub type Scene = scene.Scene
 pub type SceneProblem = scene.SceneProblem
 pub type Face = face.Face
 pub type FaceProblem = face.FaceProblem
+
+// Energy
+pub type Energy = energy.Energy
+pub type Costs = energy.Costs
+pub type Account = energy.Account
+pub type Rate = pace.Rate
+pub type Power = watch.Power
+pub type AllowanceTooSmall = watch.AllowanceTooSmall
+
+// Running a watch
+pub type Watch = watch.Watch
+pub type Output = watch.Output
+pub type Frame = watch.Frame
+pub type Purpose = watch.Purpose

@@ -1,0 +1,222 @@
+// A running watch. It sleeps until something is due, keeps time, and then decorates as far as its
+// energy allows.
+import ./clock {
+  Tick, minute_of_day, next_multiple, second_of_minute, ticks_per_day, ticks_per_minute,
+  ticks_per_second,
+}
+import ./energy { Account, Costs, Energy, Ledger, frame_cost, least_allowance, rows_within }
+import ./face { Face }
+import ./hands { Reading }
+import ./pace { Rate, TicksLeft, budget, choose_rate }
+import ./painter { Painter, Showing }
+
+pub data Power {
+  allowance: Energy,  // For each day, from midnight to midnight.
+  costs: Costs,
+  // The fastest rates that are worth paying for, with the wrist up and with it down. With none, the
+  // scenes pause whenever the wrist is down.
+  watched: Rate = :fps_16,
+  unwatched: Rate? = some(:fps_2),
+}
+
+pub data AllowanceTooSmall { needed: Int }
+
+AllowanceTooSmall is Shown {
+  fn text(self) -> Text { "keeping time needs a daily allowance of at least {@needed}" }
+}
+
+pub type Purpose =
+  | hands  // The first frame, or a new minute.
+  | animation(Rate)
+  | hide_second_hand
+
+pub data Frame { at: Tick, purpose: Purpose, rows_drawn: Size, rows_sent: Size, energy: Energy }
+
+// What a watch asks of its hardware, and what it reports, in order of time.
+pub type Output =
+  // A row for the screen. Pixel x is bit x % 64 of word x / 64, and 1 is black.
+  | row(y: Int, words: [u64])
+  // The rows since the last frame make up one transfer. There may have been none.
+  | frame(Frame)
+  | day_ended(Account)
+
+pub type Watch {
+  face: Face,
+  power: Power,
+  painter: Painter,
+  today: Day,
+  pub readonly now: Tick,       // Every tick before this one has been run.
+  pub readonly next_wake: Int,  // Nothing happens before this tick, unless the wrist is raised.
+  raised: Glance = Glance { from: 0, until: 0 },
+  // Eight times a moving average of what a frame of animation costs. It starts low, since a guess
+  // that was too high could pause the figures, and then there would be no frames to correct it.
+  recent_costs: Int = 0,
+}
+
+type Glance { from: Int, until: Int }
+
+// A day's ledger, with what was spare when it was opened and how long that had to last.
+type Day { ledger: Ledger, spare_at_start: Energy, ticks: TicksLeft }
+
+fn Day.new(face: Face, power: Power, from: Tick) -> Day {
+  ledger = Ledger(power.allowance, power.costs, face.backdrop.height(), from, chimes_owed: 0)
+  Day { ledger, spare_at_start: max(ledger.spare(false), 0), ticks: ticks_left(from) }
+}
+
+fn ticks_left(tick: Tick) -> TicksLeft { ticks_per_day - tick % ticks_per_day }
+
+// A watch that will draw its first frame at the tick `start`.
+pub fn Watch.new(take face: Face, power: Power, start: Tick = 0) -> Watch fails AllowanceTooSmall {
+  needed = least_allowance(power.costs, face.backdrop.height())
+  if power.allowance < needed { fail AllowanceTooSmall { needed } }
+
+  today = Day(face, power, start)
+  painter = Painter(face)
+  Watch { face, power, painter, today, now: start, next_wake: start }
+}
+
+// Runs each tick from `now` up to, but not including, `until`.
+pub fn Watch.run_until(edit self, until: Tick, emit: fn(Output)) {
+  require until >= @now
+
+  while @next_wake < until { @wake(@next_wake, emit) }
+  @now = until
+}
+
+// Says that the wearer is looking, from `now` for at least this many ticks.
+pub fn Watch.raise_wrist(edit self, ticks: u32) {
+  if ticks == 0 { return }
+  if @now >= @raised.until {
+    @raised.from = @now
+    @next_wake = @now
+  }
+
+  @raised.until = max(@raised.until, @now + ticks)
+}
+
+// The account of the latest day that has been started, up to `now`.
+pub fn Watch.account(self) -> Account {
+  paid = @today.ledger.account
+  unslept = (paid.day + 1) * ticks_per_day - @now
+  Account { ..paid, sleep: paid.sleep - unslept * Int(@power.costs.sleep_per_tick) }
+}
+
+fn Watch.wake(edit self, tick: Tick, emit: fn(Output)) {
+  if tick / ticks_per_day != @today.ledger.account.day {
+    emit(:day_ended(@today.ledger.account))
+    @today = Day(@face, @power, tick)
+  }
+
+  if @painter.shown?.reading.minute != minute_of_day(tick) { @keep_time(tick, emit) }
+
+  rate = @rate_at(tick)
+  wants_second = @wants_second_hand(tick, rate)
+  if rate is some(chosen) and (tick % chosen.period == 0 or tick == @raised.from) {
+    @animate(tick, chosen, wants_second, emit)
+  }
+
+  // A second hand that's stopped would show the wrong time.
+  if @shown().reading.second is some(second)
+      and not (wants_second and second == second_of_minute(tick)) {
+    @hide_second_hand(tick, emit)
+  }
+
+  @next_wake = @wake_after(tick, rate, wants_second)
+}
+
+fn Watch.shown(self) -> Showing {
+  @painter.shown else panic("waking starts with the first frame")
+}
+
+fn reading_at(tick: Tick, has_second: Bool) -> Reading {
+  Reading {
+    minute: minute_of_day(tick),
+    second: if has_second { second_of_minute(tick) } else { none },
+  }
+}
+
+// Moves the hands, and leaves the figures where they are.
+fn Watch.keep_time(edit self, tick: Tick, emit: fn(Output)) {
+  reading = reading_at(tick, @today.ledger.has_deposit)
+  next = Showing { reading, scenes_at: @painter.shown?.scenes_at else tick }
+  cost = @draw_reserved(tick, :hands, next, emit)
+  @today.ledger.pay_for_minute(cost)
+}
+
+// Brings the decorations up to date, unless that could cost more than is spare.
+fn Watch.animate(edit self, tick: Tick, rate: Rate, has_second: Bool, emit: fn(Output)) {
+  spare = Energy(@today.ledger.spare(has_second))
+  next = Showing { reading: reading_at(tick, has_second), scenes_at: tick }
+  max_rows = rows_within(@power.costs, spare, @face.backdrop.height())
+  cost = @draw(tick, :animation(rate), next, max_rows, emit) else {
+    // Counting it as a full redraw lowers the rate, so that the watch doesn't keep waking to try.
+    @note_frame_cost(@today.ledger.full_frame)
+    return
+  }
+
+  @today.ledger.pay_for_animation(cost, has_second)
+  if cost > 0 { @note_frame_cost(cost) }
+}
+
+fn Watch.note_frame_cost(edit self, cost: Energy) { @recent_costs += cost - @recent_costs / 8 }
+
+fn Watch.hide_second_hand(edit self, tick: Tick, emit: fn(Output)) {
+  next = Showing { ..@shown(), reading: reading_at(tick, false) }
+  cost = @draw_reserved(tick, :hide_second_hand, next, emit)
+  @today.ledger.spend_deposit(cost)
+}
+
+// Draws a frame for which a full redraw was set aside, and returns what it cost.
+fn Watch.draw_reserved(
+  edit self,
+  tick: Tick,
+  purpose: Purpose,
+  next: Showing,
+  emit: fn(Output),
+) -> Energy {
+  @draw(tick, purpose, next, @face.backdrop.height(), emit)
+    else panic("no frame has more rows than the screen")
+}
+
+// Returns what the frame cost, or none if it wasn't drawn because it has too many rows.
+fn Watch.draw(
+  edit self,
+  tick: Tick,
+  purpose: Purpose,
+  next: Showing,
+  max_rows: Size,
+  emit: fn(Output),
+) -> Energy? {
+  work = try @painter.paint(@face, next, max_rows, (y, words) => emit(:row(y, words)))
+  (rows_drawn, rows_sent) = (work.rows_drawn, work.rows_sent)
+  energy = frame_cost(@power.costs, rows_drawn, rows_sent)
+  if rows_drawn > 0 {
+    emit(:frame(Frame { at: tick, purpose, rows_drawn, rows_sent, energy }))
+  }
+
+  energy
+}
+
+fn Watch.rate_at(self, tick: Tick) -> Rate? {
+  is_watched = tick < @raised.until
+  limit = if is_watched { @power.watched } else { try @power.unwatched }
+  spare = try Energy.of(@today.ledger.spare(false))
+  even_share = Int(i128(@today.spare_at_start) * ticks_left(tick) / @today.ticks)
+  choose_rate(budget(spare, even_share, is_watched), @recent_costs / 8, ticks_left(tick), limit)
+}
+
+// The second hand is only for a wearer who's looking, and only if it can move each second.
+fn Watch.wants_second_hand(self, tick: Tick, rate: Rate?) -> Bool {
+  @face.hands.second is not none
+    and tick < @raised.until
+    and rate is some(chosen)
+    and chosen.period <= ticks_per_second
+    and @today.ledger.spare(true) >= @today.ledger.full_frame
+}
+
+fn Watch.wake_after(self, tick: Tick, rate: Rate?, wants_second: Bool) -> Int {
+  hands = next_multiple(tick, if wants_second { ticks_per_second } else { ticks_per_minute })
+  chosen = rate else return hands
+  change = @painter.scenes_valid_until() else return hands
+  min(hands, max(change, tick + 1).round_up(chosen.period))
+}

@@ -1,0 +1,120 @@
+import ./bitmap { Bitmap }
+import ./clock { time }
+import ./hands { Hand, Hands }
+import ./plain_face { Design, Script, face_of, full_redraw }
+import ./scene { Pose }
+import ./sprite { Sprite }
+
+const costs = Costs { sleep_per_tick: 1, frame: 10, draw_row: 1, send_row: 2, sound_per_tick: 5 }
+
+// With twelve rows, a full frame costs 46.
+const least = 1_382_400 + 1440 * 46
+const plenty = 1 << 40
+
+// A dot crosses the bottom row, a pixel each tick, in a loop that no rate keeps step with.
+fn runner() -> Design {
+  poses = List.filled_by(37, x => Pose { sprite: 0, x: i32(x), y: 11, ticks: 1 })
+  hand = Hand { length: 3 }
+  Design {
+    backdrop: Sprite.drawn(37, 12, (_, _) => :white),
+    hands: Hands { x: 5, y: 4, hour: Hand { length: 2 }, minute: hand, second: hand },
+    scripts: [Script { sprites: [Sprite.parse("#")], poses, showtime: :all_day }],
+  }
+}
+
+// A watch, with its screen and all that it has reported.
+type Bench { watch: Watch, screen: Bitmap, frames: List<Frame> = [], days: List<Account> = [] }
+
+fn Bench.new(design: Design, power: Power, start: Tick) -> Bench {
+  screen = Bitmap.blank(design.backdrop.width(), design.backdrop.height())
+  Bench { watch: Watch(face_of(design), power, start), screen }
+}
+
+fn Bench.run_until(edit self, until: Tick) {
+  @watch.run_until(until, output => match output {
+    :row(y, words) => _ = @screen.store_row(y, words)
+    :frame(frame) => @frames.push(frame)
+    :day_ended(account) => @days.push(account)
+  })
+}
+
+fn Bench.animation_between(self, from: Tick, until: Tick) -> Int {
+  @frames.count(frame => frame.purpose is :animation(_) and from <= frame.at < until)
+}
+
+test "an allowance that can't keep time is refused" {
+  face = face_of(runner())
+  expect Watch(face, Power { allowance: least - 1, costs }) fails AllowanceTooSmall {
+    needed: least,
+  }
+
+  expect Watch(face, Power { allowance: least, costs }).account().spent() == 0
+}
+
+test "with the figures paused, a day has just a frame for each minute" {
+  var bench = Bench(runner(), Power { allowance: least, costs, unwatched: none }, 0)
+  for minute in 0..1440 {
+    bench.run_until(minute * 960 + 1)
+    expect bench.screen == full_redraw(runner(), minute * 960, false, 0)
+    expect bench.watch.next_wake == (minute + 1) * 960
+  }
+
+  bench.run_until(ticks_per_day + 1)
+  hands = bench.frames[..1440].sum(frame => frame.energy)
+  expect bench.days == [Account { day: 0, allowance: least, sleep: 1_382_400, hands }]
+  expect bench.frames.size == 1441 and bench.watch.account().sleep == 1
+}
+
+test "a paused scene resumes at its proper moment, as soon as the wrist is raised" {
+  power = Power { allowance: plenty, costs, watched: :every_4s, unwatched: none }
+  var bench = Bench(runner(), power, time(9, 0))
+  raise = time(17, 23, 5) + 3
+  bench.run_until(raise)
+  expect bench.screen.is_black(time(9, 0) % 37, 11)
+  bench.watch.raise_wrist(1)
+  bench.run_until(raise + 1)
+  expect bench.screen == full_redraw(runner(), raise, false, raise)
+  expect bench.screen.is_black(raise % 37, 11)
+}
+
+test "a glance speeds the figures up and brings out the second hand, until it's over" {
+  var bench = Bench(runner(), Power { allowance: plenty, costs }, time(9, 0))
+  bench.run_until(time(9, 0, 58))
+  bench.watch.raise_wrist(64)
+  bench.watch.raise_wrist(5)
+  for tick in time(9, 0, 58)..time(9, 1, 2) {
+    bench.run_until(tick + 1)
+    expect bench.screen == full_redraw(runner(), tick, true, tick)
+  }
+
+  bench.run_until(time(9, 1, 12))
+  expect bench.screen == full_redraw(runner(), time(9, 1, 11), false, time(9, 1, 11) + 8)
+  expect bench.animation_between(time(9, 1, 2), time(9, 1, 12)) == 20
+}
+
+test "the figures perform in every hour, and more often with more energy" {
+  var counts = List<Int>()
+  for extra in [100_000, 400_000, 1_600_000] {
+    var bench = Bench(runner(), Power { allowance: least + extra, costs }, 0)
+    bench.run_until(ticks_per_day)
+    for hour in 0..24 {
+      expect bench.animation_between(hour * 57_600, (hour + 1) * 57_600) >= 59
+    }
+
+    expect bench.watch.account().animation > extra / 2 and bench.watch.account().left() >= 0
+    counts.push(bench.frames.size)
+  }
+
+  expect 2 * counts[0] < counts[1] and 2 * counts[1] < counts[2]
+}
+
+test "a wrist that's stuck up doesn't use up the evening's show" {
+  var bench = Bench(runner(), Power { allowance: least + 1_600_000, costs }, 0)
+  bench.watch.raise_wrist(ticks_per_day)
+  bench.run_until(ticks_per_day)
+  for hour in 0..24 {
+    expect bench.animation_between(hour * 57_600, (hour + 1) * 57_600) >= 900
+  }
+
+  expect bench.watch.account().left() >= 0
+}
