@@ -4,6 +4,7 @@
 pub module
 
 import ./core/bitmap
+import ./core/chime
 import ./core/clock
 import ./core/cue
 import ./core/energy
@@ -45,6 +46,8 @@ pub type Pose = scene.Pose
 pub type Showtime = scene.Showtime
 pub type Scene = scene.Scene
 pub type SceneProblem = scene.SceneProblem
+pub type Note = chime.Note
+pub type Chime = chime.Chime
 pub type Face = face.Face
 pub type FaceProblem = face.FaceProblem
 

@@ -3,6 +3,7 @@
 // one.
 import random { Rng }
 import ./bitmap { Bitmap, Extent }
+import ./chime { Chime }
 import ./cue { Cue }
 import ./face { Face }
 import ./hands { Hand, Hands }
@@ -11,11 +12,11 @@ import ./scene { Pose, Scene, Showtime }
 import ./sprite { Ink, Sprite }
 
 pub data Script { sprites: List<Sprite>, poses: List<Pose>, showtime: Showtime }
-pub data Design { backdrop: Sprite, hands: Hands, scripts: List<Script> }
+pub data Design { backdrop: Sprite, hands: Hands, scripts: List<Script>, chimes: List<Chime> = [] }
 
 pub fn face_of(design: Design) -> Face {
   scenes = design.scripts.map(script => Scene(script.sprites, script.poses, script.showtime))
-  Face(design.backdrop, design.hands, scenes)
+  Face(design.backdrop, design.hands, scenes, design.chimes)
 }
 
 // Its figures overlap, and hang over every edge. Those with a showtime come on around midnight.

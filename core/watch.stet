@@ -1,11 +1,12 @@
 // A running watch. It sleeps until something is due, keeps time, and then decorates as far as its
 // energy allows.
+import ./chime { Note, Strike }
 import ./clock {
   Tick, minute_of_day, next_multiple, second_of_minute, ticks_per_day, ticks_per_minute,
   ticks_per_second,
 }
 import ./energy { Account, Costs, Energy, Ledger, frame_cost, least_allowance, rows_within }
-import ./face { Face }
+import ./face { Face, strikes_from }
 import ./hands { Reading }
 import ./pace { Rate, TicksLeft, budget, choose_rate }
 import ./painter { Painter, Showing }
@@ -38,6 +39,9 @@ pub type Output =
   | row(y: Int, words: [u64])
   // The rows since the last frame make up one transfer. There may have been none.
   | frame(Frame)
+  // A note or a rest for the buzzer. All of a chime's come as it starts, each with its own tick.
+  | note(at: Int, note: Note)
+  | chime_cut(at: Tick)  // There wasn't the energy for the whole chime, so none of it plays.
   | day_ended(Account)
 
 pub type Watch {
@@ -59,8 +63,14 @@ type Glance { from: Int, until: Int }
 type Day { ledger: Ledger, spare_at_start: Energy, ticks: TicksLeft }
 
 fn Day.new(face: Face, power: Power, from: Tick) -> Day {
-  ledger = Ledger(power.allowance, power.costs, face.backdrop.height(), from, chimes_owed: 0)
+  strikes = strikes_from(face, (from % ticks_per_day).ceil_div(ticks_per_minute))
+  chimes_owed = strikes.sum(strike => strike_cost(power.costs, strike))
+  ledger = Ledger(power.allowance, power.costs, face.backdrop.height(), from, chimes_owed)
   Day { ledger, spare_at_start: max(ledger.spare(false), 0), ticks: ticks_left(from) }
+}
+
+fn strike_cost(costs: Costs, strike: Strike) -> Energy {
+  strike.sounding * Int(costs.sound_per_tick)
 }
 
 fn ticks_left(tick: Tick) -> TicksLeft { ticks_per_day - tick % ticks_per_day }
@@ -108,6 +118,7 @@ fn Watch.wake(edit self, tick: Tick, emit: fn(Output)) {
   }
 
   if @painter.shown?.reading.minute != minute_of_day(tick) { @keep_time(tick, emit) }
+  if tick % ticks_per_minute == 0 { @chime(tick, emit) }
 
   rate = @rate_at(tick)
   wants_second = @wants_second_hand(tick, rate)
@@ -141,6 +152,24 @@ fn Watch.keep_time(edit self, tick: Tick, emit: fn(Output)) {
   next = Showing { reading, scenes_at: @painter.shown?.scenes_at else tick }
   cost = @draw_reserved(tick, :hands, next, emit)
   @today.ledger.pay_for_minute(cost)
+}
+
+// Plays the chime that starts in this minute, if there is one.
+fn Watch.chime(edit self, tick: Tick, emit: fn(Output)) {
+  strike = strikes_from(@face, minute_of_day(tick)).first() else return
+  if strike.minute != minute_of_day(tick) { return }
+  if not @today.ledger.pay_for_chime(strike_cost(@power.costs, strike)) {
+    emit(:chime_cut(tick))
+    return
+  }
+
+  var at: Int = tick
+  for _ in 0..strike.loops {
+    for note in @face.chimes[strike.chime].notes {
+      emit(:note(at, note))
+      at += note.ticks
+    }
+  }
 }
 
 // Brings the decorations up to date, unless that could cost more than is spare.

@@ -1,5 +1,7 @@
 import ./bitmap { Bitmap }
+import ./chime { Chime }
 import ./clock { time }
+import ./cue { Cue }
 import ./hands { Hand, Hands }
 import ./plain_face { Design, Script, face_of, full_redraw }
 import ./scene { Pose }
@@ -23,7 +25,14 @@ fn runner() -> Design {
 }
 
 // A watch, with its screen and all that it has reported.
-type Bench { watch: Watch, screen: Bitmap, frames: List<Frame> = [], days: List<Account> = [] }
+type Bench {
+  watch: Watch,
+  screen: Bitmap,
+  frames: List<Frame> = [],
+  days: List<Account> = [],
+  notes: List<(Int, Note)> = [],
+  cuts: List<Int> = [],
+}
 
 fn Bench.new(design: Design, power: Power, start: Tick) -> Bench {
   screen = Bitmap.blank(design.backdrop.width(), design.backdrop.height())
@@ -34,6 +43,8 @@ fn Bench.run_until(edit self, until: Tick) {
   @watch.run_until(until, output => match output {
     :row(y, words) => _ = @screen.store_row(y, words)
     :frame(frame) => @frames.push(frame)
+    :note(at, note) => @notes.push((at, note))
+    :chime_cut(at) => @cuts.push(at)
     :day_ended(account) => @days.push(account)
   })
 }
@@ -117,4 +128,38 @@ test "a wrist that's stuck up doesn't use up the evening's show" {
   }
 
   expect bench.watch.account().left() >= 0
+}
+
+// Each call sounds for 4 ticks, and there are 156 in a day.
+fn with_cuckoo(design: Design) -> Design {
+  notes = [Note { hertz: 660, ticks: 4 }, Note { hertz: 0, ticks: 12 }].list()
+  Design { ..design, chimes: [Chime { notes, cue: Cue { loops: :hour_count } }] }
+}
+
+test "a chime strikes the hour, unless the watch starts after it has begun" {
+  var bench = Bench(with_cuckoo(runner()), Power { allowance: plenty, costs }, time(13, 0) + 1)
+  bench.run_until(time(14, 30))
+  heard = bench.notes.map(((at, note)) => (at - time(14, 0), Int(note.hertz)))
+  expect heard == [(0, 660), (4, 0), (16, 660), (20, 0)]
+  expect bench.watch.account().chimes == 2 * 4 * 5
+}
+
+test "animation never takes what a chime needs" {
+  loud = Costs { ..costs, sound_per_tick: 1000 }
+  var bench = Bench(with_cuckoo(runner()), Power { allowance: least + 624_000, costs: loud }, 0)
+  bench.watch.raise_wrist(ticks_per_day)
+  bench.run_until(ticks_per_day)
+  expect bench.cuts.is_empty() and bench.notes.size == 2 * 156
+  expect bench.watch.account().chimes == 624_000 and bench.watch.account().animation > 0
+}
+
+test "without the energy for every chime, some are cut whole and the figures pause" {
+  loud = Costs { ..costs, sound_per_tick: 1000 }
+  var bench = Bench(with_cuckoo(runner()), Power { allowance: least + 12_000, costs: loud }, 0)
+  bench.run_until(time(3, 30))
+
+  // Midnight's twelve calls are too many. One o'clock and two o'clock can be paid for.
+  expect bench.cuts == [0, time(3, 0)].map(tick => Int(tick))
+  expect bench.notes.size == 2 * 3 and bench.watch.account().animation == 0
+  expect bench.screen == full_redraw(runner(), time(3, 30) - 1, false, 0)
 }
