@@ -11,6 +11,7 @@ import ./core/energy
 import ./core/face
 import ./core/hands
 import ./core/pace
+import ./core/rehearsal
 import ./core/scene
 import ./core/sprite
 import ./core/watch
@@ -64,3 +65,18 @@ pub type Watch = watch.Watch
 pub type Output = watch.Output
 pub type Frame = watch.Frame
 pub type Purpose = watch.Purpose
+
+// Rehearsing a watch
+pub type Raise = rehearsal.Raise
+pub type Plan = rehearsal.Plan
+pub type PlanProblem = rehearsal.PlanProblem
+pub type Rehearsal = rehearsal.Rehearsal
+pub type Transfer = rehearsal.Transfer
+pub type Preview = rehearsal.Preview
+pub type Sound = rehearsal.Sound
+
+// Runs a face through a record of wrist raises, against a screen that remembers its pixels.
+pub fn rehearse(design: Face, power: Power, plan: Plan) -> Rehearsal
+    fails AllowanceTooSmall | PlanProblem {
+  rehearsal.rehearse(design, power, plan)
+}

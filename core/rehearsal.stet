@@ -1,0 +1,128 @@
+// Runs a watch through a record of wrist raises, against a simulated screen that remembers its
+// pixels, and collects all that it does.
+import ./bitmap { Bitmap }
+import ./chime { Note }
+import ./clock { Tick, ticks_per_day }
+import ./energy { Account }
+import ./face { Face }
+import ./watch { AllowanceTooSmall, Frame, Output, Power, Watch }
+
+pub data Raise { at: Tick, ticks: u32 }
+
+pub data Plan {
+  from: Tick = 0,
+  until: Tick = ticks_per_day,  // This tick isn't run.
+  // These may overlap, and be in any order. Only the parts between from and until count.
+  raises: List<Raise> = [],
+  previews: List<Tick> = [],
+  keeps_transfers: Bool = true,  // They take most of a long rehearsal's memory.
+}
+
+// The numbers of the rows that a frame sent, from the top down, and their words one after another.
+pub data Transfer { frame: Frame, rows: List<u16>, words: List<u64> }
+
+// Does what the screen would do with the transfer.
+pub fn Transfer.apply_to(self, edit screen: Bitmap) {
+  for i, y in @rows {
+    _ = screen.store_row(y, @words.chunk(i, @words.size / @rows.size))
+  }
+}
+
+// The screen once a tick has been run.
+pub data Preview { at: Tick, picture: Bitmap }
+
+pub data Sound { at: Int, note: Note }
+
+// Each list is in order of time.
+pub data Rehearsal {
+  transfers: List<Transfer> = [],
+  previews: List<Preview> = [],
+  sounds: List<Sound> = [],
+  chimes_cut: List<Tick> = [],
+  accounts: List<Account> = [],  // One for each day, though the first and last may be partial.
+}
+
+pub type PlanProblem = ends_before_start | preview_outside(Tick)
+
+PlanProblem is Shown {
+  fn text(self) -> Text {
+    match self {
+      :ends_before_start => "the rehearsal ends before it starts"
+      :preview_outside(tick) => "the preview at tick {tick} is outside the rehearsal"
+    }
+  }
+}
+
+pub fn rehearse(face: Face, power: Power, plan: Plan) -> Rehearsal
+    fails AllowanceTooSmall | PlanProblem {
+  if plan.until < plan.from { fail PlanProblem.ends_before_start }
+  for at in plan.previews {
+    if not plan.from <= at < plan.until { fail PlanProblem.preview_outside(at) }
+  }
+
+  var watch = Watch(face, power, plan.from)
+  var recorder = Recorder {
+    screen: Bitmap.blank(face.backdrop.width(), face.backdrop.height()),
+    keeps_transfers: plan.keeps_transfers,
+  }
+
+  raises = plan.raises.sorted_by(raise => raise.at)
+  var waiting = raises[..]
+  for at in plan.previews.sorted() {
+    waiting = run_with_raises(edit watch, edit recorder, waiting, at + 1)
+    recorder.record.previews.push(Preview { at, picture: recorder.screen })
+  }
+
+  _ = run_with_raises(edit watch, edit recorder, waiting, plan.until)
+  recorder.record.accounts.push(watch.account())
+  take recorder.record
+}
+
+// Runs the watch through the sorted raises that start before `until`, and returns the others.
+fn run_with_raises(
+  edit watch: Watch,
+  edit recorder: Recorder,
+  raises: [Raise],
+  until: Tick,
+) -> [Raise] {
+  due = raises.partition_point(raise => raise.at < until)
+  for raise in raises[..due] {
+    // A raise may have begun, or even ended, before the rehearsal did.
+    start = max(raise.at, watch.now)
+    ticks = u32.of(raise.at + raise.ticks - start) else continue
+    watch.run_until(start, output => recorder.receive(output))
+    watch.raise_wrist(ticks)
+  }
+
+  watch.run_until(until, output => recorder.receive(output))
+  raises[due..]
+}
+
+// The screen is only ever changed by the rows that it's sent, as a real one is.
+type Recorder {
+  screen: Bitmap,
+  keeps_transfers: Bool,
+  rows: List<u16> = [],  // The transfer that's under way.
+  words: List<u64> = [],
+  record: Rehearsal = Rehearsal {},
+}
+
+fn Recorder.receive(edit self, output: Output) {
+  match output {
+    :row(y, words) => {
+      _ = @screen.store_row(y, words)
+      if @keeps_transfers {
+        @rows.push(u16(y))
+        @words.extend(words)
+      }
+    }
+    :frame(frame) => if not @rows.is_empty() {
+      @record.transfers.push(Transfer { frame, rows: copy @rows, words: copy @words })
+      @rows.clear()
+      @words.clear()
+    }
+    :note(at, note) => @record.sounds.push(Sound { at, note })
+    :chime_cut(at) => @record.chimes_cut.push(at)
+    :day_ended(account) => @record.accounts.push(account)
+  }
+}
