@@ -6,7 +6,7 @@ import ./bitmap { Bitmap, Extent, Span, fill_span, words_for }
 import ./clock { Tick }
 import ./face { Face }
 import ./hands { Dial, Reading }
-import ./scene { Beat, draw_pose, rows_of_pose }
+import ./scene { Beat, Scene, draw_pose, rows_of_pose }
 import ./sprite { row_on_white }
 
 // All that decides a face's picture. The scenes have a tick of their own, which falls behind the
@@ -15,31 +15,42 @@ pub data Showing { reading: Reading, scenes_at: Tick }
 
 pub data Work { rows_drawn: Size, rows_sent: Size }
 
+// Every row that's drawn is tested against every scene, so a pose's rows are looked up just once.
+type Placed { beat: Beat, rows: Span = Span { start: 0, end: 0 } }
+
+fn place(scene: Scene, tick: Tick) -> Placed {
+  beat = scene.beat_at(tick)
+  pose = beat.pose else return Placed { beat }
+  Placed { beat, rows: rows_of_pose(scene, pose) }
+}
+
 pub type Painter {
   frame: Bitmap,
   spare_row: List<u64>,
   // This is none until the first frame, since nothing is known about the screen before that.
   pub readonly shown: Showing? = none,
-  beats: List<Beat>,  // What each scene is doing on the screen.
-  next_beats: List<Beat>,
+  placed: List<Placed>,  // Where each scene is on the screen.
+  next_placed: List<Placed>,
   stale_rows: List<u64>,  // A bit for each row of the screen.
 }
 
 // A painter has to be given this same face in every call.
 pub fn Painter.new(face: Face) -> Painter {
   (width, height) = (face.backdrop.width(), face.backdrop.height())
-  beats = List.filled(face.scenes.size, Beat { pose: none, until: 0 })
+  placed = face.scenes.map(scene => place(scene, 0))
   Painter {
     frame: Bitmap.blank(width, height),
     spare_row: List.filled(words_for(width), u64(0)),
-    beats,
-    next_beats: beats,
+    placed,
+    next_placed: placed,
     stale_rows: List.filled(words_for(height), u64(0)),
   }
 }
 
 // The tick from which the scenes on the screen may be out of date, or none if there are no scenes.
-pub fn Painter.scenes_valid_until(self) -> Int? { @beats.min_by(beat => beat.until)?.until }
+pub fn Painter.scenes_valid_until(self) -> Int? {
+  @placed.min_by(each => each.beat.until)?.beat.until
+}
 
 // Brings the screen up to date, by calling `send` with each row that changes, from the top down.
 // If that would take drawing more than max_rows, it leaves the screen alone and returns none.
@@ -51,7 +62,7 @@ pub fn Painter.paint(
   send: fn(Int, [u64]),
 ) -> Work? {
   dial = Dial(face.hands, next.reading)
-  for i, scene in face.scenes { @next_beats[i] = scene.beat_at(next.scenes_at) }
+  for i, scene in face.scenes { @next_placed[i] = place(scene, next.scenes_at) }
   rows_drawn = @mark_stale_rows(face, dial)
   if rows_drawn > max_rows { return none }
 
@@ -61,7 +72,7 @@ pub fn Painter.paint(
     while left != 0 {
       y = i * 64 + left.trailing_zeros()
       left &= left - 1
-      draw_row(face, dial, @next_beats, y, edit @spare_row)
+      draw_row(face, dial, @next_placed, y, edit @spare_row)
       if @frame.store_row(y, @spare_row) or @shown is none {
         send(y, @frame.row(y))
         rows_sent += 1
@@ -69,7 +80,7 @@ pub fn Painter.paint(
     }
   }
 
-  swap(edit @beats, edit @next_beats)
+  swap(edit @placed, edit @next_placed)
   @shown = next
   Work { rows_drawn, rows_sent }
 }
@@ -85,11 +96,11 @@ fn Painter.mark_stale_rows(edit self, face: Face, dial: Dial) -> Size {
 
   Dial(face.hands, shown.reading)
     .each_difference(dial, rows => mark(edit @stale_rows, rows, height))
-  for i, scene in face.scenes {
-    (before, after) = (@beats[i].pose, @next_beats[i].pose)
-    if before == after { continue }
-    if before is some(pose) { mark(edit @stale_rows, rows_of_pose(scene, pose), height) }
-    if after is some(pose) { mark(edit @stale_rows, rows_of_pose(scene, pose), height) }
+  for i, before in @placed {
+    after = @next_placed[i]
+    if before.beat.pose == after.beat.pose { continue }
+    mark(edit @stale_rows, before.rows, height)
+    mark(edit @stale_rows, after.rows, height)
   }
 
   @stale_rows.sum(marks => marks.count_ones())
@@ -99,11 +110,11 @@ fn mark(edit marks: [u64], rows: Span, height: Extent) {
   fill_span(edit marks, rows.clipped(height), true)
 }
 
-fn draw_row(face: Face, dial: Dial, beats: [Beat], y: Int, edit row: [u64]) {
+fn draw_row(face: Face, dial: Dial, placed: [Placed], y: Int, edit row: [u64]) {
   row.copy_from(row_on_white(face.backdrop, y))
-  for i, scene in face.scenes {
-    if beats[i].pose is some(pose) and rows_of_pose(scene, pose).has(y) {
-      draw_pose(scene, pose, y, edit row)
+  for i, each in placed {
+    if each.rows.has(y) and each.beat.pose is some(pose) {
+      draw_pose(face.scenes[i], pose, y, edit row)
     }
   }
 
