@@ -61,6 +61,9 @@ pub fn Bitmap.store_row(edit self, y: Int, row: [u64]) -> Bool {
 fn store_words(edit stored: [u64], fresh: [u64]) -> Bool {
   require stored.size == fresh.size
 
+  claim stored == fresh
+  claim result == (old stored != fresh)
+
   var difference = u64(0)
   for i in 0..fresh.size {
     difference |= stored[i] ^ fresh[i]

@@ -99,9 +99,23 @@ pub fn Ledger.spare(self, has_second_hand: Bool) -> Int {
   @unreserved(has_second_hand) - @chimes_owed
 }
 
+// Whether the rest of today's chimes can be paid for, whatever the hands turn out to cost.
+spec fn Ledger.covers_chimes(self) -> Bool {
+  @account.sleep
+      + @account.hands
+      + @account.chimes
+      + @account.animation
+      + @chimes_owed
+      + (@minutes_owed + Int(@has_deposit)) * @full_frame
+    <= @account.allowance
+}
+
 // This can't be refused, since it was set aside.
 pub fn Ledger.pay_for_minute(edit self, cost: Energy) {
   require @minutes_owed > 0, cost <= @full_frame
+
+  claim @account == Account { ..old @account, hands: old @account.hands + cost }
+  claim if (old self).covers_chimes() { @covers_chimes() }
 
   @minutes_owed -= 1
   @account.hands += cost
@@ -110,6 +124,11 @@ pub fn Ledger.pay_for_minute(edit self, cost: Energy) {
 // Pays for the whole of one of today's chimes, or returns false if it has to be cut.
 pub fn Ledger.pay_for_chime(edit self, cost: Energy) -> Bool {
   require cost <= @chimes_owed
+
+  // It's cut only if timekeeping might need the energy, and then it costs nothing.
+  claim result == (cost <= (old self).unreserved(@has_deposit))
+  claim @account == Account { ..old @account, chimes: old @account.chimes + cost * Int(result) }
+  claim if (old self).covers_chimes() { result and @covers_chimes() }
 
   @chimes_owed -= cost
   if cost > @unreserved(@has_deposit) { return false }
@@ -121,6 +140,9 @@ pub fn Ledger.pay_for_chime(edit self, cost: Energy) -> Bool {
 pub fn Ledger.pay_for_animation(edit self, cost: Energy, has_second_hand: Bool) {
   require cost <= @spare(has_second_hand)
 
+  claim @account == Account { ..old @account, animation: old @account.animation + cost }
+  claim @covers_chimes() and @chimes_owed == old @chimes_owed
+
   @account.animation += cost
   @has_deposit = has_second_hand
 }
@@ -128,6 +150,9 @@ pub fn Ledger.pay_for_animation(edit self, cost: Energy, has_second_hand: Bool) 
 // Pays for taking the second hand off the screen. This can't be refused either.
 pub fn Ledger.spend_deposit(edit self, cost: Energy) {
   require @has_deposit, cost <= @full_frame
+
+  claim @account == Account { ..old @account, animation: old @account.animation + cost }
+  claim if (old self).covers_chimes() { @covers_chimes() }
 
   @account.animation += cost
   @has_deposit = false

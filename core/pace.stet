@@ -35,10 +35,24 @@ pub fn budget(spare: Energy, even_share: Energy, is_watched: Bool) -> Int {
 pub fn choose_rate(budget: Int, frame_cost: Energy, ticks_left: TicksLeft, limit: Rate) -> Rate? {
   require budget >= 0
 
+  claim if result is some(rate) {
+    rate.period >= limit.period and fits(rate, budget, frame_cost, ticks_left)
+  }
+
+  claim every rate: Rate {
+    if rate.period >= limit.period and fits(rate, budget, frame_cost, ticks_left) {
+      result is some(chosen) and chosen.period <= rate.period
+    }
+  }
+
   frames = if frame_cost == 0 { ticks_left } else { budget / frame_cost }
   for rate in Rate.all {
     if rate.period >= limit.period and frames >= ticks_left.ceil_div(rate.period) { return rate }
   }
 
   none
+}
+
+spec fn fits(rate: Rate, budget: Int, frame_cost: Int, ticks_left: Int) -> Bool {
+  ticks_left.ceil_div(rate.period) * frame_cost <= budget
 }

@@ -22,6 +22,11 @@ pub type Scene {
   ends: List<Int>,  // How far into the loop each pose ends.
   showtime: Showtime,
 }
+  claim @poses.size > 0 and @ends.size == @poses.size
+  claim every i in 0..@poses.size { @ends[i] == start_of(@poses, i + 1) }
+
+// How far into a loop a pose starts, if those before it are each held for their whole time.
+spec fn start_of(poses: [Pose], index: Int) -> Int { poses[..index].sum(pose => Int(pose.ticks)) }
 
 pub type SceneProblem = no_poses | missing_sprite(pose: Size)
 
@@ -55,6 +60,17 @@ pub fn Scene.new(
 pub data Beat { pose: Size?, until: Int }
 
 internal fn Scene.beat_at(self, tick: Tick) -> Beat {
+  // The pose is the one that playing without a pause would have reached.
+  spec loop_length = start_of(@poses, @poses.size)
+
+  claim if ticks_on_stage(@showtime, @ends[@ends.size - 1], tick) is some(played) {
+    result.pose is some(index)
+      and index < @poses.size
+      and start_of(@poses, index) <= played % loop_length < start_of(@poses, index + 1)
+  } else {
+    result.pose is none
+  }
+
   // Scenes only come on, or start again, as a minute begins.
   next_minute = next_multiple(tick, ticks_per_minute)
   length = @ends[@ends.size - 1]

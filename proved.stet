@@ -1,0 +1,16 @@
+// This file is only here for its proofs. Users of the package can't import it.
+import ./core/clock { Tick }
+import ./core/watch { Watch }
+
+// A running watch uses only the memory that it was made with, whatever its wearer does.
+pub fn run_without_heap(edit watch: Watch, until: Tick, raised_for: u32) -> Int {
+  require until >= watch.now
+
+  claim never allocates
+  claim never frees
+
+  var outputs = 0
+  watch.raise_wrist(raised_for)
+  watch.run_until(until, _ => { outputs += 1 })
+  outputs
+}
