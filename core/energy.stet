@@ -79,6 +79,10 @@ pub fn Ledger.new(
 ) -> Ledger {
   require allowance >= least_allowance(costs, height)
 
+  // This minute and each later one is owed a frame.
+  claim result.minutes_owed == 1440 - from / 960 % 1440
+  claim result.full_frame == costs.frame + height * (Int(costs.draw_row) + costs.send_row)
+
   ticks = ticks_per_day - from % ticks_per_day
   sleep = ticks * Int(costs.sleep_per_tick)
   Ledger {

@@ -61,6 +61,8 @@ pub fn Painter.paint(
   max_rows: Size,
   send: fn(Int, [u64]),
 ) -> Work? {
+  claim @shown == if result is none { old @shown } else { some(next) }
+
   dial = Dial(face.hands, next.reading)
   for i, scene in face.scenes { @next_placed[i] = place(scene, next.scenes_at) }
   rows_drawn = @mark_stale_rows(face, dial)

@@ -56,6 +56,27 @@ pub type Watch {
   // that was too high could pause the figures, and then there would be no frames to correct it.
   recent_costs: Int = 0,
 }
+  claim every pub method {
+    if (old self).is_on_time() { @is_on_time() }
+  }
+
+// The hands are right for the last tick that was run, and the watch will wake before they're wrong.
+spec fn Watch.is_on_time(self) -> Bool {
+  if @painter.shown is none { return @next_wake == @now }
+  @now > 0 and @next_wake >= @now and @is_right_from(@now - 1)
+}
+
+// The hands show this tick's time, which doesn't change before the next wake.
+spec fn Watch.is_right_from(self, tick: Int) -> Bool {
+  shown = @painter.shown else return false
+  shown.reading.minute == tick / 960 % 1440
+    and (@next_wake - 1) / 960 == tick / 960
+    and if shown.reading.second is some(second) {
+      second == tick / 16 % 60 and (@next_wake - 1) / 16 == tick / 16
+    } else {
+      true
+    }
+}
 
 type Glance { from: Int, until: Int }
 
@@ -77,6 +98,8 @@ fn ticks_left(tick: Tick) -> TicksLeft { ticks_per_day - tick % ticks_per_day }
 
 // A watch that will draw its first frame at the tick `start`.
 pub fn Watch.new(take face: Face, power: Power, start: Tick = 0) -> Watch fails AllowanceTooSmall {
+  claim if succeeds { result.is_on_time() }
+
   needed = least_allowance(power.costs, face.backdrop.height())
   if power.allowance < needed { fail AllowanceTooSmall { needed } }
 
@@ -89,7 +112,22 @@ pub fn Watch.new(take face: Face, power: Power, start: Tick = 0) -> Watch fails 
 pub fn Watch.run_until(edit self, until: Tick, emit: fn(Output)) {
   require until >= @now
 
-  while @next_wake < until { @wake(@next_wake, emit) }
+  claim @now == until
+  claim if (old self).is_on_time() and until > old @now { @is_right_from(until - 1) }
+
+  spec was_on_time = @is_on_time()
+  while @next_wake < until {
+    invariant if was_on_time {
+      if @painter.shown is none {
+        @next_wake == old @now
+      } else {
+        @next_wake >= old @now and 0 < @next_wake and @is_right_from(min(@next_wake, until) - 1)
+      }
+    }
+
+    @wake(@next_wake, emit)
+  }
+
   @now = until
 }
 
@@ -112,6 +150,8 @@ pub fn Watch.account(self) -> Account {
 }
 
 fn Watch.wake(edit self, tick: Tick, emit: fn(Output)) {
+  claim @next_wake > tick and @is_right_from(tick)
+
   if tick / ticks_per_day != @today.ledger.account.day {
     emit(:day_ended(@today.ledger.account))
     @today = Day(@face, @power, tick)
