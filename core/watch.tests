@@ -163,3 +163,22 @@ test "without the energy for every chime, some are cut whole and the figures pau
   expect bench.notes.size == 2 * 3 and bench.watch.account().animation == 0
   expect bench.screen == full_redraw(runner(), time(3, 30) - 1, false, 0)
 }
+
+test "a day runs with the largest costs and allowance, and with none at all" {
+  (price, allowance) = each((u32(0), 0), (u32.max_value(), 1 << 56))
+  extreme = Costs {
+    sleep_per_tick: price,
+    frame: price,
+    draw_row: price,
+    send_row: price,
+    sound_per_tick: price,
+  }
+
+  var bench =
+    Bench(with_cuckoo(runner()), Power { allowance, costs: extreme, unwatched: :every_4s }, 0)
+  bench.run_until(ticks_per_day - 20)
+  bench.watch.raise_wrist(u32.max_value())
+  bench.run_until(ticks_per_day + 20)
+  expect bench.screen == full_redraw(runner(), ticks_per_day + 19, true, ticks_per_day + 19)
+  expect bench.cuts.is_empty() and bench.days[0].left() >= 0
+}
