@@ -13,3 +13,18 @@
 5. Sending only the changed rows leaves exactly the picture of a full redraw.
 6. A chime plays whole or not at all, so it never strikes the wrong hour.
 7. A running watch works in one frame buffer and one spare row, and allocates nothing.
+
+## Other rules
+- Each day has its own allowance, and nothing carries over. A watch that starts partway through a day gets all of it.
+- A chime is paid for as it starts, even if it ends after midnight. One that had begun before the watch started isn't played.
+- If the chimes can't all be paid for, each plays if there's enough when it's due, and the figures pause until the remaining ones are covered.
+- Chimes that would overlap are refused when the face is made, since there's one buzzer.
+- A cued scene still plays if the chime that shares its cue is cut.
+- Rates run from 16 frames a second to one a minute. Below that the figures freeze as they are, even partway through a cued scene. At a slow rate a short scene may be missed, or linger until the next frame.
+- With the wrist down, the rate is one that half of the spare energy could keep up until midnight. With it up, the rate can be 32 times that, while the day's spending isn't far ahead of the clock.
+- Raising the wrist draws a frame at once, if there's energy for any rate.
+- The second hand shows only while the wrist is up and the rate is at least a frame a second.
+- The first frame sends every row, since the screen's contents aren't known, and is charged to the hands.
+- Deciding that there's nothing to draw costs nothing beyond sleep.
+- A side of a screen or a sprite is 1 to 65,535 pixels. The hands may run off the screen, but their pivot has to be on it.
+- The clock has no time zones, and can't be set. To change the time, make a new watch.

@@ -24,7 +24,7 @@ pub const ticks_per_day = clock.ticks_per_day
 pub type Tick = clock.Tick
 pub type MinuteOfDay = clock.MinuteOfDay
 
-// The tick at a time of day.
+// The tick at a time of day. The hour has to be under 24, and the minute and second under 60.
 pub fn time(hour: Int, minute: Int, second: Int = 0, day: Int = 0) -> Tick {
   clock.time(hour, minute, second, day)
 }
