@@ -2,12 +2,13 @@
 import ./core/clock { Tick }
 import ./core/watch { Watch }
 
-// A running watch uses only the memory that it was made with, whatever its wearer does.
+// A running watch uses only the memory that it was made with, and never hangs.
 pub fn run_without_heap(edit watch: Watch, until: Tick, raised_for: u32) -> Int {
   require until >= watch.now
 
   claim never allocates
   claim never frees
+  claim terminates
 
   var outputs = 0
   watch.raise_wrist(raised_for)
