@@ -115,18 +115,7 @@ pub fn Watch.run_until(edit self, until: Tick, emit: fn(Output)) {
   claim @now == until
   claim if (old self).is_on_time() and until > old @now { @is_right_from(until - 1) }
 
-  spec was_on_time = @is_on_time()
-  while @next_wake < until {
-    invariant if was_on_time {
-      if @painter.shown is none {
-        @next_wake == old @now
-      } else {
-        @next_wake >= old @now and 0 < @next_wake and @is_right_from(min(@next_wake, until) - 1)
-      }
-    }
-
-    @wake(@next_wake, emit)
-  }
+  while @next_wake < until { @wake(@next_wake, emit) }
 
   @now = until
 }
