@@ -1,6 +1,5 @@
 // Checks the rules in NOTES.md on random watches, at every tick of a few minutes. Many run
 // through midnight, and start the new day with almost nothing to spare.
-import arrays
 import ./bitmap { Bitmap }
 import ./chime { Chime, Note }
 import ./cue { Cue }
@@ -13,7 +12,7 @@ const midnight = 1_382_400
 const width = 66
 const height = 6
 
-type Cost = Int where 0 <= it <= 50
+type Cost = u32 where it <= 50
 type Surplus = Int where 0 <= it <= 24
 type Offset = Int where 0 <= it <= 3000
 type Short = Int where 0 <= it <= 400
@@ -74,8 +73,7 @@ test "the picture is right, chimes are whole, and the meter agrees with the acco
   glances: List<(Offset, Short)>,
 ) {
   set_time_limit(120s)
-  [sleep_per_tick, frame, draw_row, send_row, sound_per_tick] =
-    arrays.map(prices, price => u32(price))
+  [sleep_per_tick, frame, draw_row, send_row, sound_per_tick] = prices
   costs = Costs { sleep_per_tick, frame, draw_row, send_row, sound_per_tick }
   least = midnight * Int(sleep_per_tick) + 1440 * (Int(frame) + height * Int(draw_row + send_row))
   allowance = least + (1 << surplus) - 1
