@@ -50,7 +50,10 @@ fn main() -> u8 {
   }
 
   power = Power { allowance: Int(options.allowance) * 1_000_000, costs }
-  day = cuckoo.rehearse(chalet.face(), power, plan)
+  day = cuckoo.rehearse(chalet.face(), power, plan) catch cuckoo.AllowanceTooSmall(short) {
+    return io.report(1, "demo: keeping time needs at least {short.needed.ceil_div(1_000_000)} mJ")
+  }
+
   print_picture(day.previews[2 * ticks_per_second].picture)
   print_account(day.accounts[0])
   rows = day.transfers.sum(transfer => transfer.rows.size)
