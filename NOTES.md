@@ -1,9 +1,7 @@
 # Notes
 
 ## Open questions about the spec
-- **What if the allowance can't even keep time?** The spec wants the time always right and the battery not drained, and such an allowance can't do both. It's refused when the watch is made, with the least that would do: a day of sleep and a full redraw each minute. What the minutes don't use of that goes to the decorations.
-- **Which decoration goes first?** The spec doesn't say. Animation is cut before chimes are.
-- **Is a second hand timekeeping?** Here it's a decoration, since it would cost 60 times what the other hands do. It's taken off the screen when it can't be kept right.
+None.
 
 ## Rules that must always hold
 1. The time that I see is right, and no figure hides the hands.
@@ -15,6 +13,9 @@
 7. A running watch works in one frame buffer and one spare row, and allocates nothing.
 
 ## Other rules
+- An allowance that can't keep time is refused when the watch is made, with the least that would do: a day of sleep and a full redraw each minute. What the minutes don't use of that goes to the decorations.
+- Animation is cut before chimes are.
+- The second hand is a decoration. It's taken off the screen when it can't be kept right.
 - Each day has its own allowance, and nothing carries over. A watch that starts partway through a day gets all of it.
 - A chime is paid for as it starts, even if it ends after midnight. One that had begun before the watch started isn't played.
 - If the chimes can't all be paid for, each plays if there's enough when it's due, and the figures pause until the remaining ones are covered.
