@@ -63,7 +63,7 @@ pub type Watch {
 // The hands are right for the last tick that was run, and the watch will wake before they're wrong.
 spec fn Watch.is_on_time(self) -> Bool {
   if @painter.shown is none { return @next_wake == @now }
-  @now > 0 and @next_wake >= @now and @is_right_from(@now - 1)
+  @now > 0 and @next_wake >= @now and @is_right_from(@now - 1) and @follows_wrist_from(@now - 1)
 }
 
 // The hands show this tick's time, which doesn't change before the next wake.
@@ -76,6 +76,13 @@ spec fn Watch.is_right_from(self, tick: Int) -> Bool {
     } else {
       true
     }
+}
+
+// With the wrist up at this tick, the watch will wake by the time that it falls. With it down,
+// there's no second hand.
+spec fn Watch.follows_wrist_from(self, tick: Int) -> Bool {
+  shown = @painter.shown else return false
+  if tick < @raised.until { @next_wake <= @raised.until } else { shown.reading.second is none }
 }
 
 type Glance { from: Int, until: Int }
@@ -114,6 +121,8 @@ pub fn Watch.run_until(edit self, until: Tick, emit: fn(Output)) {
 
   claim @now == until
   claim if (old self).is_on_time() and until > old @now { @is_right_from(until - 1) }
+  claim if (old self).is_on_time() and until > old @now { @follows_wrist_from(until - 1) }
+  claim @raised == old @raised
 
   while @next_wake < until { @wake(@next_wake, emit) }
 
@@ -122,6 +131,9 @@ pub fn Watch.run_until(edit self, until: Tick, emit: fn(Output)) {
 
 // Says that the wearer is looking, from `now` for at least this many ticks.
 pub fn Watch.raise_wrist(edit self, ticks: u32) {
+  claim @raised.until
+    == if ticks == 0 { old @raised.until } else { max(old @raised.until, @now + ticks) }
+
   if ticks == 0 { return }
   if @now >= @raised.until {
     @raised.from = @now
@@ -139,7 +151,7 @@ pub fn Watch.account(self) -> Account {
 }
 
 fn Watch.wake(edit self, tick: Tick, emit: fn(Output)) {
-  claim @next_wake > tick and @is_right_from(tick)
+  claim @next_wake > tick and @is_right_from(tick) and @follows_wrist_from(tick)
 
   if tick / ticks_per_day != @today.ledger.account.day {
     emit(:day_ended(@today.ledger.account))
