@@ -11,6 +11,8 @@ None.
 5. Sending only the changed rows leaves exactly the picture of a full redraw.
 6. A chime plays whole or not at all, so it never strikes the wrong hour.
 7. A running watch works in one frame buffer and one spare row, and allocates nothing.
+8. The second hand is never on the screen with the wrist down.
+9. The same face, power and raises always give the same output, however the run is split up.
 
 ## Other rules
 - An allowance that can't keep time is refused when the watch is made, with the least that would do: a day of sleep and a full redraw each minute. What the minutes don't use of that goes to the decorations.
@@ -23,8 +25,9 @@ None.
 - A cued scene still plays if the chime that shares its cue is cut.
 - Rates run from 16 frames a second to one a minute. Below that the figures freeze as they are, even partway through a cued scene. At a slow rate a short scene may be missed, or linger until the next frame.
 - With the wrist down, the rate is one that half of the spare energy could keep up until midnight. With it up, the rate can be 32 times that, while the day's spending isn't far ahead of the clock.
-- Raising the wrist draws a frame at once, if there's energy for any rate.
-- The second hand shows only while the wrist is up and the rate is at least a frame a second.
+- Raising the wrist draws a frame at once, if there's energy for any rate. Raises that touch or overlap are one glance, so only the first does.
+- The wrist-down rate applies from the first tick with the wrist down.
+- The second hand shows only while the wrist is up and the rate is at least a frame a second. If the wrist falls as a minute begins, that minute's frame takes it off, and is charged to the hands.
 - The first frame sends every row, since the screen's contents aren't known, and is charged to the hands.
 - Deciding that there's nothing to draw costs nothing beyond sleep.
 - A side of a screen or a sprite is 1 to 65,535 pixels. The hands may run off the screen, but their pivot has to be on it.

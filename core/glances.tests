@@ -21,12 +21,16 @@ fn expect_second_hand(unwatched: Rate?, raises: [(Int, Int)], first: Int, last: 
 
   done = rehearse(face_of(design), Power { ..ample, allowance: 3000 * millijoule, unwatched }, plan)
   moves = animated_at(done)
-  pictures = done.previews.map(preview => (preview.at, preview.picture))
-    + film(done).map(((frame, picture)) => (frame.at, picture))
-  for (at, picture) in pictures {
-    has_second = first <= at - start <= last
+  for preview in done.previews {
+    at = preview.at
     scenes_at = moves.last_where(move => move <= at) else start
-    expect picture == full_redraw(design, at, has_second, scenes_at)
+    expect preview.picture == full_redraw(design, at, first <= at - start <= last, scenes_at)
+  }
+
+  var scenes_at = start
+  for (frame, picture) in film(done) {
+    if frame.purpose is :animation(_) { scenes_at = frame.at }
+    expect picture == full_redraw(design, frame.at, first <= frame.at - start <= last, scenes_at)
   }
 }
 

@@ -51,6 +51,9 @@ pub type Watch {
   today: Day,
   pub readonly now: Tick,       // Every tick before this one has been run.
   pub readonly next_wake: Int,  // Nothing happens before this tick, unless the wrist is raised.
+  // When the hands or the figures are next due, if the wrist stays as it is. It's kept apart from
+  // next_wake so that a glance that's made longer leaves no wake at its old end.
+  next_due: Int,
   raised: Glance = Glance { from: 0, until: 0 },
   // Eight times a moving average of what a frame of animation costs. It starts low, since a guess
   // that was too high could pause the figures, and then there would be no frames to correct it.
@@ -62,7 +65,7 @@ pub type Watch {
 
 // The hands are right for the last tick that was run, and the watch will wake before they're wrong.
 spec fn Watch.is_on_time(self) -> Bool {
-  if @painter.shown is none { return @next_wake == @now }
+  if @painter.shown is none { return @next_wake == @now and @next_due == @now }
   @now > 0 and @next_wake >= @now and @is_right_from(@now - 1) and @follows_wrist_from(@now - 1)
 }
 
@@ -70,9 +73,10 @@ spec fn Watch.is_on_time(self) -> Bool {
 spec fn Watch.is_right_from(self, tick: Int) -> Bool {
   shown = @painter.shown else return false
   shown.reading.minute == tick / 960 % 1440
-    and (@next_wake - 1) / 960 == tick / 960
+    and tick < @next_wake <= @next_due
+    and (@next_due - 1) / 960 == tick / 960
     and if shown.reading.second is some(second) {
-      second == tick / 16 % 60 and (@next_wake - 1) / 16 == tick / 16
+      second == tick / 16 % 60 and (@next_due - 1) / 16 == tick / 16
     } else {
       true
     }
@@ -112,7 +116,7 @@ pub fn Watch.new(take face: Face, power: Power, start: Tick = 0) -> Watch fails 
 
   today = Day(face, power, start)
   painter = Painter(face)
-  Watch { face, power, painter, today, now: start, next_wake: start }
+  Watch { face, power, painter, today, now: start, next_wake: start, next_due: start }
 }
 
 // Runs each tick from `now` up to, but not including, `until`.
@@ -129,18 +133,20 @@ pub fn Watch.run_until(edit self, until: Tick, emit: fn(Output)) {
   @now = until
 }
 
-// Says that the wearer is looking, from `now` for at least this many ticks.
+// Says that the wearer is looking, from `now` for at least this many ticks. Raises that touch or
+// overlap are one glance.
 pub fn Watch.raise_wrist(edit self, ticks: u32) {
   claim @raised.until
     == if ticks == 0 { old @raised.until } else { max(old @raised.until, @now + ticks) }
 
   if ticks == 0 { return }
-  if @now >= @raised.until {
+  if @now > @raised.until {
     @raised.from = @now
-    @next_wake = @now
+    @next_due = @now
   }
 
   @raised.until = max(@raised.until, @now + ticks)
+  @next_wake = min(@next_due, @raised.until)
 }
 
 // The account of the latest day that has been started, up to `now`.
@@ -173,8 +179,11 @@ fn Watch.wake(edit self, tick: Tick, emit: fn(Output)) {
     @hide_second_hand(tick, emit)
   }
 
-  @next_wake = @wake_after(tick, rate, wants_second)
+  @next_due = @due_after(tick, rate, wants_second)
+  @next_wake = if @is_watched(tick) { min(@next_due, @raised.until) } else { @next_due }
 }
+
+fn Watch.is_watched(self, tick: Tick) -> Bool { tick < @raised.until }
 
 fn Watch.shown(self) -> Showing {
   @painter.shown else panic("waking starts with the first frame")
@@ -189,6 +198,9 @@ fn reading_at(tick: Tick, has_second: Bool) -> Reading {
 
 // Moves the hands, and leaves the figures where they are.
 fn Watch.keep_time(edit self, tick: Tick, emit: fn(Output)) {
+  // If the wrist has just fallen, this frame takes the second hand off, which frees its deposit.
+  if @today.ledger.has_deposit and not @is_watched(tick) { @today.ledger.spend_deposit(0) }
+
   reading = reading_at(tick, @today.ledger.has_deposit)
   next = Showing { reading, scenes_at: @painter.shown?.scenes_at else tick }
   cost = @draw_reserved(tick, :hands, next, emit)
@@ -268,7 +280,7 @@ fn Watch.draw(
 }
 
 fn Watch.rate_at(self, tick: Tick) -> Rate? {
-  is_watched = tick < @raised.until
+  is_watched = @is_watched(tick)
   limit = if is_watched { @power.watched } else { try @power.unwatched }
   spare = try Energy.of(@today.ledger.spare(false))
   even_share = Int(i128(@today.spare_at_start) * ticks_left(tick) / @today.ticks)
@@ -278,13 +290,13 @@ fn Watch.rate_at(self, tick: Tick) -> Rate? {
 // The second hand is only for a wearer who's looking, and only if it can move each second.
 fn Watch.wants_second_hand(self, tick: Tick, rate: Rate?) -> Bool {
   @face.hands.second is not none
-    and tick < @raised.until
+    and @is_watched(tick)
     and rate is some(chosen)
     and chosen.period <= ticks_per_second
     and @today.ledger.spare(true) >= @today.ledger.full_frame
 }
 
-fn Watch.wake_after(self, tick: Tick, rate: Rate?, wants_second: Bool) -> Int {
+fn Watch.due_after(self, tick: Tick, rate: Rate?, wants_second: Bool) -> Int {
   hands = next_multiple(tick, if wants_second { ticks_per_second } else { ticks_per_minute })
   chosen = rate else return hands
   change = @painter.scenes_valid_until() else return hands
