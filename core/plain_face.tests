@@ -84,7 +84,7 @@ fn over(top: Ink, bottom: Ink) -> Ink {
   if top is :clear { bottom } else { top }
 }
 
-fn pose_at(script: Script, tick: Int) -> Pose? {
+pub fn pose_at(script: Script, tick: Int) -> Pose? {
   length = script.poses.sum(pose => Int(pose.ticks))
   (start, end) = match script.showtime {
     :all_day => (0, tick + 1)
