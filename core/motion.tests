@@ -1,11 +1,14 @@
 // Checks that the figures move whatever the lengths of their loops, and at their proper moments.
+import random { Rng }
 import ./bird_face { ample, animated_at, bird, design_with, film, millijoule }
 import ./chime { Chime, Note }
-import ./clock { time }
+import ./clock { Tick, time }
 import ./cue { Cue }
 import ./pace { Rate }
-import ./plain_face { Design, Script, face_of, full_redraw, pose_at }
-import ./rehearsal { Plan, Rehearsal, rehearse }
+import ./plain_face { Design, Script, face_of, full_redraw, is_start, pose_at, random_design }
+import ./rehearsal { Plan, Raise, Rehearsal, rehearse }
+import ./scene { Pose }
+import ./sprite { Sprite }
 import ./watch { Power }
 
 // The ticks at which a frame puts the scene in a new pose, in a run that begins at `from`.
@@ -72,4 +75,138 @@ test "the cuckoo comes out with its call, even at a slow rate" {
   done = rehearse(face_of(design), Power { ..ample, unwatched: :every_15s }, plan)
   expect done.previews.map(preview => preview.picture.is_black(20, 10)) == [false, true]
   expect done.sounds[0].at == call
+}
+
+// A dot that steps along row y, clear of the hands. Its loop lasts up to 30 periods, and is often a
+// round length. Its longest pose is often as long as it may be, which is two thirds of the loop.
+fn random_dot(edit rng: Rng, y: Int, period: Int) -> Script {
+  length = match rng.below(3) {
+    0 => rng.between(2, 30 * period)
+    1 => max(2, period * rng.between(1, 30))
+    else => max(2, period * rng.between(1, 3) / rng.between(1, 8))
+  }
+
+  longest = length * 2 / 3
+  var poses = List<Pose>(), left = length
+  while left > 0 {
+    ticks =
+      min(left, if rng.chance(0.5) { longest } else { rng.between(length.ceil_div(4), longest) })
+    poses.push(Pose { sprite: 0, x: i32(20 + poses.size), y: i32(y), ticks })
+    left -= ticks
+  }
+
+  rng.shuffle(edit poses)
+  Script { sprites: [Sprite.parse("#")], poses, showtime: :all_day }
+}
+
+// Rehearses a face with a dot in each row, none of which may stand still for 60 periods.
+fn rehearse_moving_dots(
+  seed: Int,
+  period: Int,
+  power: Power,
+  plan: Plan,
+  has_second: Bool = false,
+) -> Rehearsal {
+  var rng = random.new(seed)
+  dots = List.filled_by(16, y => random_dot(edit rng, y, period))
+  done = rehearse(face_of(design_with(dots, has_second)), power, plan)
+  stills = film(done)
+  for y in 0..16 {
+    var pixels: u64 = 0, since = plan.from
+    for (frame, picture) in stills {
+      if replace(edit pixels, picture.row(y)[0] >> 20) == pixels { continue }
+      expect frame.at - since < 60 * period
+      since = frame.at
+    }
+
+    expect plan.until - since < 60 * period
+  }
+
+  done
+}
+
+test "at a steady rate every scene moves, with at most a frame in each period" (
+  seed: u16,
+  from: u32,
+  rate: Rate,
+) {
+  plan = Plan { from, until: from + 300 * rate.period }
+  done = rehearse_moving_dots(seed, rate.period, Power { ..ample, unwatched: rate }, plan)
+  expect_one_frame_a_period(animated_at(done), rate)
+}
+
+type Rhythm = Int where 1 <= it <= 8
+
+test "every scene moves while the wrist keeps changing the rate" (
+  seed: u16,
+  from: u32,
+  watched: Rate,
+  unwatched: Rate,
+  up: Rhythm,
+  down: Rhythm,
+) {
+  period = max(watched.period, unwatched.period)
+  beat = period.ceil_div(4)
+  raises =
+    List.filled_by(300, i => Raise { at: from + i * (up + down) * beat, ticks: u32(up * beat) })
+  plan = Plan { from, until: from + 70 * period, raises }
+  _ = rehearse_moving_dots(seed, period, Power { ..ample, watched, unwatched }, plan)
+}
+
+test "every scene moves all day while the energy keeps changing the rate" {
+  allowance = each(920, 1000, 1200, 2000)
+  day = rehearse_moving_dots(
+    allowance,
+    960,
+    Power { ..ample, allowance: allowance * millijoule },
+    Plan {},
+  )
+  expect Rate.all.count(rate => day.transfers.any(each => each.frame.purpose == :animation(rate)))
+    > 2
+}
+
+test "the second hand's frames count toward the rate, and the scenes move in those it leaves" (
+  seed: u16,
+  minute: u16,
+) {
+  from = Int(minute) * 960
+  for rate in [Rate.fps_16, :fps_8, :fps_4, :fps_2] {
+    plan = Plan { from, until: from + 200 * rate.period, raises: [Raise { at: from, ticks: 1600 }] }
+    done = rehearse_moving_dots(
+      seed,
+      rate.period,
+      Power { ..ample, watched: rate },
+      plan,
+      has_second: true,
+    )
+    expect_one_frame_a_period(animated_at(done), rate)
+  }
+}
+
+// Whether the scene comes on, goes off or starts again at this tick, which begins a minute.
+fn is_called(script: Script, tick: Int) -> Bool {
+  minute = tick / 960 % 1440
+  is_on = pose_at(script, tick) is not none
+  is_on != (pose_at(script, tick - 1) is not none) or match script.showtime {
+    :all_day => false
+    :during(first, _) => minute == first
+    :cued(cue) => is_on and is_start(cue, minute)
+  }
+}
+
+test "a scene that comes on, goes off or starts again with a minute has that period's frame" (
+  seed: u16,
+  rate: Rate,
+) {
+  design = random_design(seed, 28, 16)
+  from = time(23, 55) + seed % 960
+  previews = List.filled_by(10, minute => Tick(time(23, 56) + minute * 960))
+  plan = Plan { from, until: from + 11 * 960, previews }
+  done = rehearse(face_of(design), Power { ..ample, unwatched: rate }, plan)
+  expect_one_frame_a_period(animated_at(done), rate)
+  for preview in done.previews {
+    if design.scripts.any(script => is_called(script, preview.at)) {
+      expect preview.picture == full_redraw(design, preview.at, false, preview.at)
+    }
+  }
 }
