@@ -1,7 +1,8 @@
 # Notes
 
 ## Open questions about the spec
-None.
+- **Whose periods count in rule 10 while the rate is changing?** Here they're those of the slowest rate in the stretch. Any part of it that keeps to faster rates has its own, shorter, promise too.
+- **Does rule 10 run across a scene's performances?** Here it's promised for each one alone, since a cue can start a loop again before it ever leaves its first pose.
 
 ## Rules that must always hold
 1. The time that I see is right, and no figure hides the hands.
@@ -13,6 +14,8 @@ None.
 7. A running watch works in one frame buffer and one spare row, and allocates nothing.
 8. The second hand is never on the screen with the wrist down.
 9. The same face, power and raises always give the same output, however the run is split up.
+10. While there's energy for frames, my figures move, even if their loops are round lengths. README.md gives the promise, of more than one pose in any 60 periods, and its limits.
+11. Every figure is drawn at its proper moment: a frame of animation shows the poses of its own tick.
 
 ## Other rules
 - An allowance that can't keep time is refused when the watch is made, with the least that would do: a day of sleep and a full redraw each minute. What the minutes don't use of that goes to the decorations.
@@ -23,9 +26,11 @@ None.
 - If the chimes can't all be paid for, each plays if there's enough when it's due, and the figures pause until the remaining ones are covered.
 - Chimes that would overlap are refused when the face is made, since there's one buzzer.
 - A cued scene still plays if the chime that shares its cue is cut.
-- Rates run from 16 frames a second to one a minute. Below that the figures freeze as they are, even partway through a cued scene. At a slow rate a short scene may be missed, or linger until the next frame.
+- Rates run from 16 frames a second to one a minute. Below that the figures freeze as they are, even partway through a cued scene. At a slow rate a short scene may be missed, or linger until the next frame, which can be almost two periods after the last.
+- An entrance or exit that leaves nothing to draw doesn't use up its period's frame.
+- A period in which the rate changes may have a frame at each rate.
 - With the wrist down, the rate is one that half of the spare energy could keep up until midnight. With it up, the rate can be 32 times that, while the day's spending isn't far ahead of the clock.
-- Raising the wrist draws a frame at once, if there's energy for any rate. Raises that touch or overlap are one glance, so only the first does.
+- Raising the wrist draws a frame at once, besides that period's own, if there's energy for any rate. Raises that touch or overlap are one glance, so only the first does.
 - The wrist-down rate applies from the first tick with the wrist down.
 - The second hand shows only while the wrist is up and the rate is at least a frame a second. If the wrist falls as a minute begins, that minute's frame takes it off, and is charged to the hands.
 - The first frame sends every row, since the screen's contents aren't known, and is charged to the hands.

@@ -77,6 +77,14 @@ test "the cuckoo comes out with its call, even at a slow rate" {
   expect done.sounds[0].at == call
 }
 
+test "a scene that starts again unchanged leaves the period's frame to the others" {
+  still = Script { ..bird([960], y: 10), showtime: :cued(Cue { interval: 1 }) }
+  face = face_of(design_with([bird([8, 8]), still]))
+  day = rehearse(face, Power { ..ample, unwatched: :every_minute }, Plan {})
+  expect hours_with_motion(bird([8, 8]), day) == 24
+  expect_one_frame_a_period(animated_at(day), :every_minute)
+}
+
 // A dot that steps along row y, clear of the hands. Its loop lasts up to 30 periods, and is often a
 // round length. Its longest pose is often as long as it may be, which is two thirds of the loop.
 fn random_dot(edit rng: Rng, y: Int, period: Int) -> Script {

@@ -1,7 +1,7 @@
 // Looping scenes. A scene keeps no position of its own: its pose is worked out from the clock, so a
 // frame that's skipped, or a pause of any length, can't put it out of step.
 import ./bitmap { Span }
-import ./clock { MinuteOfDay, Tick, minute_of_day, next_multiple, ticks_per_minute }
+import ./clock { MinuteOfDay, Tick, minute_of_day, next_multiple, ticks_per_day, ticks_per_minute }
 import ./cue { Cue, minutes_from }
 import ./sprite { Sprite, draw_row }
 
@@ -80,6 +80,19 @@ internal fn Scene.beat_at(self, tick: Tick) -> Beat {
   phase = elapsed % length
   pose = @ends.partition_point(end => end <= phase)
   Beat { pose, until: min(tick + (@ends[pose] - phase), next_minute) }
+}
+
+// Whether the scene comes on, goes off or starts a new performance as this minute begins.
+internal fn Scene.enters_or_exits(self, minute: MinuteOfDay) -> Bool {
+  if @showtime is :all_day { return false }
+
+  // The other showtimes are the same each day, and on day 1 there's always a tick before.
+  tick = ticks_per_day + minute * ticks_per_minute
+  length = @ends[@ends.size - 1]
+  match ticks_on_stage(@showtime, length, tick) {
+    some(elapsed) => elapsed == 0
+    none => ticks_on_stage(@showtime, length, tick - 1) is not none
+  }
 }
 
 // How long a scene with a loop of this length has been performing, or none if it isn't.

@@ -10,6 +10,7 @@ import ./face { Face, strikes_from }
 import ./hands { Reading }
 import ./pace { Rate, TicksLeft, budget, choose_rate }
 import ./painter { Painter, Showing }
+import ./schedule { first_frame_from, frame_tick }
 
 pub data Power {
   allowance: Energy,  // For each day, from midnight to midnight.
@@ -55,6 +56,8 @@ pub type Watch {
   // next_wake so that a glance that's made longer leaves no wake at its old end.
   next_due: Int,
   raised: Glance = Glance { from: 0, until: 0 },
+  // The scheduled frame that was last given up for a punctual one in the same period.
+  displaced: (Rate, Int)? = none,
   // Eight times a moving average of what a frame of animation costs. It starts low, since a guess
   // that was too high could pause the figures, and then there would be no frames to correct it.
   recent_costs: Int = 0,
@@ -169,9 +172,7 @@ fn Watch.wake(edit self, tick: Tick, emit: fn(Output)) {
 
   rate = @rate_at(tick)
   wants_second = @wants_second_hand(tick, rate)
-  if rate is some(chosen) and (tick % chosen.period == 0 or tick == @raised.from) {
-    @animate(tick, chosen, wants_second, emit)
-  }
+  if rate is some(chosen) { @animate_if_due(tick, chosen, wants_second, emit) }
 
   // A second hand that's stopped would show the wrong time.
   if @shown().reading.second is some(second)
@@ -225,19 +226,39 @@ fn Watch.chime(edit self, tick: Tick, emit: fn(Output)) {
   }
 }
 
-// Brings the decorations up to date, unless that could cost more than is spare.
-fn Watch.animate(edit self, tick: Tick, rate: Rate, has_second: Bool, emit: fn(Output)) {
+// Each period has one frame, at its scheduled tick unless a punctual one has taken its place. A
+// glance starts with an extra one, or raises in step with a loop could keep it in one pose.
+fn Watch.animate_if_due(edit self, tick: Tick, rate: Rate, has_second: Bool, emit: fn(Output)) {
+  scheduled = frame_tick(rate, tick)
+  if @needs_punctual_frame(tick, has_second) {
+    if @animate(tick, rate, has_second, emit) { @displaced = (rate, scheduled) }
+  } else if tick == @raised.from or (tick == scheduled and @displaced != (rate, tick)) {
+    _ = @animate(tick, rate, has_second, emit)
+  }
+}
+
+// The second hand moves on the second, and a scene enters or exits on the minute, with its chime.
+fn Watch.needs_punctual_frame(self, tick: Tick, has_second: Bool) -> Bool {
+  if has_second and tick % ticks_per_second == 0 { return true }
+  tick % ticks_per_minute == 0
+    and @face.scenes.any(scene => scene.enters_or_exits(minute_of_day(tick)))
+}
+
+// Brings the decorations up to date, unless that could cost more than is spare. Returns whether it
+// drew anything.
+fn Watch.animate(edit self, tick: Tick, rate: Rate, has_second: Bool, emit: fn(Output)) -> Bool {
   spare = Energy(@today.ledger.spare(has_second))
   next = Showing { reading: reading_at(tick, has_second), scenes_at: tick }
   max_rows = rows_within(@power.costs, spare, @face.backdrop.height())
-  cost = @draw(tick, :animation(rate), next, max_rows, emit) else {
+  frame = @draw(tick, :animation(rate), next, max_rows, emit) else {
     // Counting it as a full redraw lowers the rate, so that the watch doesn't keep waking to try.
     @note_frame_cost(@today.ledger.full_frame)
-    return
+    return false
   }
 
-  @today.ledger.pay_for_animation(cost, has_second)
-  if cost > 0 { @note_frame_cost(cost) }
+  @today.ledger.pay_for_animation(frame.energy, has_second)
+  if frame.energy > 0 { @note_frame_cost(frame.energy) }
+  frame.rows_drawn > 0
 }
 
 fn Watch.note_frame_cost(edit self, cost: Energy) { @recent_costs += cost - @recent_costs / 8 }
@@ -256,11 +277,11 @@ fn Watch.draw_reserved(
   next: Showing,
   emit: fn(Output),
 ) -> Energy {
-  @draw(tick, purpose, next, @face.backdrop.height(), emit)
+  @draw(tick, purpose, next, @face.backdrop.height(), emit)?.energy
     else panic("no frame has more rows than the screen")
 }
 
-// Returns what the frame cost, or none if it wasn't drawn because it has too many rows.
+// Returns the frame, or none if it wasn't drawn because it has too many rows.
 fn Watch.draw(
   edit self,
   tick: Tick,
@@ -268,15 +289,13 @@ fn Watch.draw(
   next: Showing,
   max_rows: Size,
   emit: fn(Output),
-) -> Energy? {
+) -> Frame? {
   work = try @painter.paint(@face, next, max_rows, (y, words) => emit(:row(y, words)))
   (rows_drawn, rows_sent) = (work.rows_drawn, work.rows_sent)
   energy = frame_cost(@power.costs, rows_drawn, rows_sent)
-  if rows_drawn > 0 {
-    emit(:frame(Frame { at: tick, purpose, rows_drawn, rows_sent, energy }))
-  }
-
-  energy
+  frame = Frame { at: tick, purpose, rows_drawn, rows_sent, energy }
+  if rows_drawn > 0 { emit(:frame(frame)) }
+  frame
 }
 
 fn Watch.rate_at(self, tick: Tick) -> Rate? {
@@ -300,5 +319,5 @@ fn Watch.due_after(self, tick: Tick, rate: Rate?, wants_second: Bool) -> Int {
   hands = next_multiple(tick, if wants_second { ticks_per_second } else { ticks_per_minute })
   chosen = rate else return hands
   change = @painter.scenes_valid_until() else return hands
-  min(hands, max(change, tick + 1).round_up(chosen.period))
+  min(hands, first_frame_from(chosen, max(change, tick + 1)))
 }

@@ -99,7 +99,8 @@ test "a glance speeds the figures up and brings out the second hand, until it's 
   }
 
   bench.run_until(time(9, 1, 12))
-  expect bench.screen == full_redraw(runner(), time(9, 1, 11), false, time(9, 1, 11) + 8)
+  last_frame = frame_tick(:fps_2, time(9, 1, 11) + 8)
+  expect bench.screen == full_redraw(runner(), time(9, 1, 11), false, last_frame)
   expect bench.animation_between(time(9, 1, 2), time(9, 1, 12)) == 20
 }
 

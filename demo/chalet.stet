@@ -74,7 +74,6 @@ fn leaning_out(figure: Sprite, doorway: Sprite) -> Sprite {
   })
 }
 
-// Loops here are odd numbers of ticks long, so that no slow rate always catches the same pose.
 fn woodcutter() -> Scene {
   poses: List<Pose> = [pose(0, 22, ground - 21, 13), pose(1, 22, ground - 21, 8)]
   Scene(sprites([art.axe_up, art.axe_down]), poses, day)
