@@ -8,6 +8,7 @@ import ./pace { Rate }
 import ./plain_face { Design, Script, face_of, full_redraw, is_start, pose_at, random_design }
 import ./rehearsal { Plan, Raise, Rehearsal, rehearse }
 import ./scene { Pose }
+import ./schedule { frame_tick }
 import ./sprite { Sprite }
 import ./watch { Power }
 
@@ -216,5 +217,28 @@ test "a scene that comes on, goes off or starts again with a minute has that per
     if design.scripts.any(script => is_called(script, preview.at)) {
       expect preview.picture == full_redraw(design, preview.at, false, preview.at)
     }
+  }
+}
+
+test "a glance just after an entrance gets all of its own rate's frames" {
+  call = time(15, 0)
+  cuckoo = Script { ..bird([24], y: 10), showtime: :cued(Cue { first: 15 * 60, last: 15 * 60 }) }
+  design = design_with([bird([5, 4]), cuckoo])
+  (first, end) = (call + 16, call + 96)
+  plan = Plan {
+    from: time(14, 0),
+    until: end,
+    raises: [Raise { at: first, ticks: 80 }],
+    previews: List.filled_by(80, tick => Tick(first + tick)),
+  }
+
+  // The entrance takes the place of a frame that would have come after the glance.
+  expect frame_tick(:every_minute, call) >= end
+
+  done = rehearse(face_of(design), Power { ..ample, unwatched: :every_minute }, plan)
+  expect animated_at(done).has(call)
+  expect animated_at(done).count(at => at >= first) == 20
+  for preview in done.previews {
+    expect preview.picture == full_redraw(design, preview.at, false, preview.at)
   }
 }

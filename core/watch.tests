@@ -183,3 +183,50 @@ test "a day runs with the largest costs and allowance, and with none at all" {
   expect bench.screen == full_redraw(runner(), ticks_per_day + 19, true, ticks_per_day + 19)
   expect bench.cuts.is_empty() and bench.days[0].left() >= 0
 }
+
+test "a glance is boosted at any hour, since the even share falls through the day" {
+  // By the end, over half of what was spare has gone, but no more than its share.
+  var bench = Bench(runner(), Power { allowance: least + 1_600_000, costs }, 0)
+  for hour in 0..24 {
+    raise = time(hour, 30, 30)
+    bench.run_until(raise)
+    bench.watch.raise_wrist(80)
+    bench.run_until(raise + 80)
+    expect bench.animation_between(raise, raise + 80) == 80
+  }
+
+  expect bench.watch.account().left() < 1_600_000 / 2
+}
+
+test "a long look is boosted until half of the even share has gone, and no further" {
+  var bench = Bench(runner(), Power { allowance: least + 1_600_000, costs }, 0)
+  bench.watch.raise_wrist(ticks_per_day)
+  for hour in [3, 12, 21] {
+    bench.run_until(time(hour, 0))
+    minutes_left = (24 - hour) * 60
+    spare = bench.watch.account().left() - minutes_left * (ticks_per_minute + 46)
+    even_share = 1_600_000 * minutes_left / 1440
+    expect (spare - even_share / 2).abs() < even_share / 100
+  }
+}
+
+test "the watch soon stops waking for a frame that it can't pay for" {
+  // Only waking and sleeping are free. The figure fills the screen, and changes at every tick.
+  rows = Costs { sleep_per_tick: 0, frame: 0, draw_row: 1000, send_row: 0, sound_per_tick: 0 }
+  figure = Script {
+    sprites: [Sprite.drawn(1, 12, (_, _) => :black)],
+    poses: List.filled_by(2, x => Pose { sprite: 0, x: i32(30 + x), y: 0, ticks: 1 }),
+    showtime: :all_day,
+  }
+
+  // The first frame is a full redraw, and so leaves one row short of the cost of another.
+  power = Power { allowance: 1440 * 12_000 + 11_000, costs: rows, unwatched: :fps_16 }
+  var bench = Bench(Design { ..runner(), scripts: [figure] }, power, 0), wakes = 0
+  while bench.watch.next_wake < ticks_per_minute {
+    bench.run_until(bench.watch.next_wake + 1)
+    wakes += 1
+  }
+
+  expect bench.frames.map(frame => frame.purpose) == [:hands]
+  expect wakes == 3
+}
