@@ -1,0 +1,189 @@
+// Random outings: a face with scenes and chimes, worn on some power through some wrist raises. They
+// start at any time of day, and range from ample energy to too little for the chimes.
+import random { Rng }
+import ./chime { Chime, Note }
+import ./cue { Cue, Loops }
+import ./energy { Account, Costs }
+import ./pace { Rate }
+import ./plain_face { Design, Script, face_of, is_start, loops_of, random_design }
+import ./rehearsal { Raise }
+import ./scene { Showtime }
+import ./watch { Frame, Output, Power, Watch }
+
+const day = 1_382_400
+
+// The raises are in order of time, and may touch or overlap.
+pub data Outing { design: Design, power: Power, from: Int, until: Int, raises: List<Raise> }
+
+pub fn random_outing(seed: Int, ticks: Int) -> Outing {
+  var rng = random.new(seed + 1_000_000)
+  from = rng.between(1, 3) * day + match rng.below(4) {
+    0 => -rng.below(min(ticks, 3000))
+    1 => rng.below(1440) * 960 + rng.below(2)
+    else => rng.below(day)
+  }
+
+  minutes = ticks / 960
+  var design = random_design(seed, 66, 6)
+  for edit script in design.scripts {
+    script.showtime = random_showtime(edit rng, from / 960, minutes)
+  }
+
+  design.chimes = List.filled_by(rng.below(4), i => random_chime(edit rng, from / 960 + i))
+  power = random_power(edit rng, design, from)
+  raises = random_raises(edit rng, from, ticks)
+  Outing { design, power, from, until: from + ticks, raises }
+}
+
+fn random_loops(edit rng: Rng) -> Loops {
+  if rng.chance(0.5) { :hour_count } else { :times(u16(rng.below(13))) }
+}
+
+fn random_showtime(edit rng: Rng, minute: Int, minutes: Int) -> Showtime {
+  first = (minute - 1 + rng.below(minutes + 1)) % 1440
+  last = (first + rng.below(minutes + 1)) % 1440
+  match rng.below(3) {
+    0 => :during(first, last)
+    1 => :cued(Cue { first, last, interval: rng.between(1, 3), loops: random_loops(edit rng) })
+    else => :all_day
+  }
+}
+
+// It lasts a minute at most, and keeps to every third minute, so that three of them never overlap.
+fn random_chime(edit rng: Rng, minute: Int) -> Chime {
+  notes = List.filled_by(rng.below(5), _ => Note {
+    hertz: u16(rng.below(4) * 220),
+    ticks: rng.between(1, 20),
+  })
+
+  first = (minute - 3 * rng.below(2)) % 1440
+  last = (first + rng.below(1440)) % 1440
+  interval = 3 * rng.between(1, if rng.chance(0.5) { 2 } else { 40 })
+  Chime { notes, cue: Cue { first, last, interval, loops: random_loops(edit rng) } }
+}
+
+// A watch that starts late has a whole day's allowance, so only dear chimes can leave it short.
+fn random_power(edit rng: Rng, design: Design, from: Int) -> Power {
+  costs = Costs {
+    sleep_per_tick: u32(rng.below(3) / 2),
+    frame: u32(rng.below(50)),
+    draw_row: u32(rng.below(50)),
+    send_row: u32(rng.below(50)),
+    sound_per_tick: u32(rng.below(1 << rng.below(20))),
+  }
+
+  chimes = chimes_from(design, costs, from)
+  wanted = timekeeping_from(design, costs, from)
+    + if rng.chance(0.25) { rng.below(chimes / 100 + 1) } else { chimes }
+  Power {
+    allowance: max(timekeeping_from(design, costs, 0), wanted) + rng.below(1 << rng.below(28)),
+    costs,
+    watched: Rate.all[rng.below(if rng.chance(0.5) { 3 } else { 9 })],
+    unwatched: if rng.chance(0.2) { none } else { Rate.all[rng.below(9)] },
+  }
+}
+
+// Many of them begin or end as a minute does, or touch the last one.
+fn random_raises(edit rng: Rng, from: Int, ticks: Int) -> List<Raise> {
+  var raises = List<Raise>(), last_end = from
+  for _ in 0..rng.below(10 + ticks / 5000) {
+    length = rng.below(if rng.chance(0.1) { ticks / 4 } else { 120 })
+    minute = (from + rng.below(ticks)).round_up(960)
+    at = match rng.below(5) {
+      0 => minute + rng.below(20)
+      1 => minute - length
+      2 => last_end + rng.between(-1, 1)
+      else => from + rng.below(ticks)
+    }
+
+    last_end = at + length
+    if from <= at < from + ticks { raises.push(Raise { at, ticks: u32(length) }) }
+  }
+
+  raises.sorted_by(raise => raise.at)
+}
+
+pub fn full_frame(design: Design, costs: Costs) -> Int {
+  costs.frame + design.backdrop.height() * (Int(costs.draw_row) + costs.send_row)
+}
+
+// The sleep from this tick until midnight, and a full redraw in its minute and each later one.
+fn timekeeping_from(design: Design, costs: Costs, tick: Int) -> Int {
+  (day - tick % day) * costs.sleep_per_tick + (1440 - tick % day / 960) * full_frame(design, costs)
+}
+
+// The notes of whichever chime starts at this tick, each with its own tick.
+pub fn notes_due(design: Design, tick: Int) -> List<(Int, Note)> {
+  var notes = List<(Int, Note)>(), at = tick
+  minute = tick / 960 % 1440
+  for chime in design.chimes {
+    if tick % 960 != 0 or not is_start(chime.cue, minute) { continue }
+    for _ in 0..loops_of(chime.cue, minute) {
+      for note in chime.notes {
+        notes.push((at, note))
+        at += note.ticks
+      }
+    }
+  }
+
+  notes
+}
+
+pub fn cost_of_notes(notes: [(Int, Note)], costs: Costs) -> Int {
+  notes.sum(((_, note)) => if note.hertz == 0 { 0 } else { note.ticks * costs.sound_per_tick })
+}
+
+// The cost of the chimes that start from this tick until midnight.
+pub fn chimes_from(design: Design, costs: Costs, tick: Int) -> Int {
+  var total = 0
+  for at in tick.round_up(960)..(tick / day + 1) * day by 960 {
+    total += cost_of_notes(notes_due(design, at), costs)
+  }
+
+  total
+}
+
+pub fn Outing.watch(self) -> Watch { Watch(face_of(@design), @power, @from) }
+
+pub fn Outing.is_up(self, tick: Int) -> Bool {
+  @raises.any(raise => raise.at <= tick < raise.at + raise.ticks)
+}
+
+// An Output that can be kept.
+pub type Event =
+  | row(y: Int, words: List<u64>)
+  | frame(Frame)
+  | note(at: Int, note: Note)
+  | chime_cut(at: Int)
+  | day_ended(Account)
+
+pub fn record_until(edit watch: Watch, until: Int, edit events: List<Event>) {
+  watch.run_until(until, output => events.push(event_of(output)))
+}
+
+fn event_of(output: Output) -> Event {
+  match output {
+    :row(y, words) => :row(y, copy words)
+    :frame(frame) => :frame(frame)
+    :note(at, note) => :note(at, note)
+    :chime_cut(at) => :chime_cut(at)
+    :day_ended(account) => :day_ended(account)
+  }
+}
+
+// All of an outing's output. Its last account is given as if that day had ended.
+pub fn Outing.events(self) -> List<Event> {
+  var watch = @watch(), events = List<Event>()
+  for raise in @raises {
+    record_until(edit watch, raise.at, edit events)
+    watch.raise_wrist(raise.ticks)
+  }
+
+  record_until(edit watch, @until, edit events)
+  events + [:day_ended(watch.account())]
+}
+
+// This shows just the first difference, since the lists are long.
+pub fn expect_same_events(found: [Event], expected: [Event]) {
+  for i in 0..max(found.size, expected.size) { expect found.get(i) == expected.get(i) }
+}

@@ -1,0 +1,105 @@
+// Checks that every row, frame, note, cut and account is the same however a run is split up.
+import random
+import ./outing { Event, Outing, expect_same_events, random_outing, record_until }
+import ./pace { Rate }
+import ./plain_face { face_of }
+import ./rehearsal { Plan, Rehearsal, Sound, Transfer, rehearse }
+
+// Runs a tick at a time, and reports each tick with the wrist up as a raise of its own.
+fn when_polling(outing: Outing) -> List<Event> {
+  var watch = outing.watch(), events = List<Event>()
+  for tick in outing.from..outing.until {
+    if outing.is_up(tick) { watch.raise_wrist(1) }
+    record_until(edit watch, tick + 1, edit events)
+  }
+
+  events + [:day_ended(watch.account())]
+}
+
+// Runs only when the watch asks to be woken or the wrist comes up, and reports each glance whole.
+fn when_sleeping(outing: Outing) -> List<Event> {
+  var watch = outing.watch(), events = List<Event>()
+  for tick in outing.from..outing.until {
+    if outing.is_up(tick) and not outing.is_up(tick - 1) {
+      var ticks: u32 = 0
+      while outing.is_up(tick + ticks) { ticks += 1 }
+      watch.run_until(tick, _ => panic("nothing was due"))
+      watch.raise_wrist(ticks)
+    }
+
+    if tick == watch.next_wake { record_until(edit watch, tick + 1, edit events) }
+  }
+
+  watch.run_until(outing.until, _ => panic("nothing was due"))
+  events + [:day_ended(watch.account())]
+}
+
+// Stops at random, sometimes twice at one tick, and there repeats part of what's left of a raise.
+fn in_pieces(outing: Outing, seed: Int) -> List<Event> {
+  var watch = outing.watch(), events = List<Event>(), rng = random.new(seed)
+  var waiting = outing.raises[..], raised_until = 0
+  while watch.now < outing.until {
+    stop = min(watch.now + rng.below(1 << rng.below(12)), waiting.first()?.at else outing.until)
+    record_until(edit watch, stop, edit events)
+    watch.raise_wrist(u32(rng.between(0, max(raised_until - stop, 0))))
+    if waiting.first() is some(raise) and raise.at == stop {
+      watch.raise_wrist(raise.ticks)
+      raised_until = raise.at + raise.ticks
+      waiting = waiting[1..]
+    }
+  }
+
+  events + [:day_ended(watch.account())]
+}
+
+fn rehearsal_of(events: [Event]) -> Rehearsal {
+  var done = Rehearsal {}, rows = List<u16>(), words = List<u64>()
+  for event in events {
+    match event {
+      :row(y, row) => {
+        rows.push(u16(y))
+        words.extend(row)
+      }
+      :frame(frame) => if frame.rows_sent > 0 {
+        done.transfers.push(Transfer { frame, rows, words })
+        (rows, words) = ([], [])
+      }
+      :note(at, note) => done.sounds.push(Sound { at, note })
+      :chime_cut(at) => done.chimes_cut.push(at)
+      :day_ended(account) => done.accounts.push(account)
+    }
+  }
+
+  done
+}
+
+fn expect_same_however_split(seed: Int, ticks: Int) {
+  outing = random_outing(seed, ticks)
+  events = outing.events()
+  expect_same_events(when_polling(outing), events)
+  expect_same_events(when_sleeping(outing), events)
+  expect_same_events(in_pieces(outing, seed), events)
+
+  plan = Plan { from: outing.from, until: outing.until, raises: outing.raises.reversed() }
+  expect rehearse(face_of(outing.design), outing.power, plan) == rehearsal_of(events)
+}
+
+test "all of the output is the same however the glances and the run are split up" (seed: u32) {
+  set_time_limit(120s)
+  expect_same_however_split(seed, 6000)
+}
+
+test "all of the output is the same however two hours are split up" {
+  set_time_limit(120s)
+  expect_same_however_split(each(0..8), 120 * 960)
+}
+
+test "the outings have every kind of output, and frames at every rate" {
+  events = List.filled_by(100, seed => seed).flat_map(seed => random_outing(seed, 6000).events())
+  expect events.count(event => event is :chime_cut(_)) > 10
+  expect events.count(event => event is :note(_, _)) > 1000
+  expect events.count(event => event is :day_ended(_)) > 110
+  purposes = events.filter_map(event => if event is :frame(frame) { frame.purpose } else { none })
+  expect purposes.has(:hide_second_hand)
+  expect Rate.all.all(rate => purposes.has(:animation(rate)))
+}
