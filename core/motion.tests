@@ -5,7 +5,7 @@ import ./chime { Chime, Note }
 import ./clock { Tick, time }
 import ./cue { Cue }
 import ./pace { Rate }
-import ./plain_face { Design, Script, face_of, full_redraw, is_start, pose_at, random_design }
+import ./plain_face { Design, Script, face_of, full_redraw, is_called, pose_at, random_design }
 import ./rehearsal { Plan, Raise, Rehearsal, rehearse }
 import ./scene { Pose }
 import ./schedule { frame_tick }
@@ -189,17 +189,6 @@ test "the second hand's frames count toward the rate, and the scenes move in tho
       has_second: true,
     )
     expect_one_frame_a_period(animated_at(done), rate)
-  }
-}
-
-// Whether the scene comes on, goes off or starts again at this tick, which begins a minute.
-fn is_called(script: Script, tick: Int) -> Bool {
-  minute = tick / 960 % 1440
-  is_on = pose_at(script, tick) is not none
-  is_on != (pose_at(script, tick - 1) is not none) or match script.showtime {
-    :all_day => false
-    :during(first, _) => minute == first
-    :cued(cue) => is_on and is_start(cue, minute)
   }
 }
 

@@ -108,6 +108,17 @@ pub fn pose_at(script: Script, tick: Int) -> Pose? {
   panic("the poses add up to the length")
 }
 
+// Whether the scene comes on, goes off or starts again at this tick, which begins a minute.
+pub fn is_called(script: Script, tick: Int) -> Bool {
+  minute = tick / 960 % 1440
+  is_on = pose_at(script, tick) is not none
+  is_on != (pose_at(script, tick - 1) is not none) or match script.showtime {
+    :all_day => false
+    :during(first, _) => minute == first
+    :cued(cue) => is_on and is_start(cue, minute)
+  }
+}
+
 fn latest_minute(tick: Int, matches: fn(Int) -> Bool) -> Int {
   var minute = tick / 960
   while not matches(minute.floor_mod(1440)) { minute -= 1 }

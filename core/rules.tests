@@ -1,11 +1,12 @@
-// Checks the rules in NOTES.md on random watches, at every tick of a few minutes. Many run
-// through midnight, and start the new day with almost nothing to spare.
+// Checks the rules in NOTES.md on random watches, at every tick.
 import ./bitmap { Bitmap }
 import ./chime { Chime, Note }
 import ./cue { Cue }
 import ./energy { Account, Costs }
+import ./outing { Event, Outing, expect_same_events, random_outing, record_until }
 import ./pace { Rate }
 import ./plain_face { Design, face_of, full_redraw, is_start, loops_of, random_design }
+import ./plain_watch { PlainWatch }
 import ./watch { Frame, Output, Power, Watch }
 
 const midnight = 1_382_400
@@ -63,6 +64,7 @@ fn Observer.expect_picture(edit self, design: Design, tick: Int) {
   }
 }
 
+// Many of these run through midnight, and start the new day with almost nothing to spare.
 test "the picture is right, chimes are whole, and the meter agrees with the account" (
   seed: u16,
   prices: [Cost; 5],
@@ -111,4 +113,49 @@ test "the picture is right, chimes are whole, and the meter agrees with the acco
     expect account.spent() == spent + (midnight - start) * sleep_per_tick
     expect account.spent() <= allowance
   }
+}
+
+// The plain watch says when each frame is due, and so which tick's poses should be on the screen.
+// That's compared with a full redraw at every `stride`th wake.
+fn expect_plain(outing: Outing, stride: Int) {
+  var watch = outing.watch(), plain = PlainWatch(outing)
+  var screen = Bitmap.blank(width, height), waiting = outing.raises[..], wakes = 0
+  for tick in outing.from..outing.until {
+    while waiting.first() is some(raise) and raise.at == tick {
+      watch.raise_wrist(raise.ticks)
+      waiting = waiting[1..]
+    }
+
+    is_awake = plain.run(tick)
+    expect (watch.next_wake == tick) == is_awake
+
+    var events = List<Event>()
+    record_until(edit watch, tick + 1, edit events)
+    expect_same_events(events, replace(edit plain.events, []))
+    expect watch.account() == plain.account and plain.account.left() >= 0
+    for event in events {
+      if event is :row(y, words) { _ = screen.store_row(y, words) }
+    }
+
+    if is_awake and wakes % stride == 0 {
+      expect screen == full_redraw(outing.design, tick, plain.has_second, plain.scenes_at)
+    }
+
+    wakes += Int(is_awake)
+  }
+}
+
+test "a watch does all that the plain one does, and nothing else, at any time of day" (seed: u32) {
+  set_time_limit(120s)
+  expect_plain(random_outing(seed, 6000), stride: 7)
+}
+
+test "a watch agrees with the plain one on many short outings" {
+  set_time_limit(120s)
+  for seed in 0..1000 { expect_plain(random_outing(seed, 2000), stride: 101) }
+}
+
+test "a watch agrees with the plain one for a day and a night" {
+  set_time_limit(120s)
+  expect_plain(random_outing(each(0..8), 30 * 60 * 960), stride: 1009)
 }

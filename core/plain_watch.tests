@@ -1,0 +1,170 @@
+// A plain version of the watch. It goes through every tick, and works out what it can afford from
+// its account each time. It shares only the painter and the pattern of frames with the real one,
+// and those have tests of their own.
+import ./energy { Account }
+import ./face { Face }
+import ./hands { Reading }
+import ./outing { Event, Outing, chimes_from, cost_of_notes, full_frame, notes_due }
+import ./pace { Rate }
+import ./painter { Painter, Showing }
+import ./plain_face { face_of, is_called }
+import ./schedule { frame_tick }
+import ./watch { Frame, Purpose }
+
+const day = 1_382_400
+
+pub type PlainWatch {
+  outing: Outing,
+  face: Face,
+  painter: Painter,
+  pub events: List<Event> = [],
+  pub readonly account: Account,
+  pub readonly scenes_at: Int,
+  pub readonly has_second: Bool = false,
+  chimes_owed: Int = 0,
+  opened_at: Int = 0,
+  spare_at_opening: Int = 0,
+  rate: Rate? = none,  // The one that it chose when it last woke.
+  wants_second: Bool = false,
+  displaced: (Rate, Int)? = none,  // The rate of the last punctual frame, and its period's number.
+  recent_costs: Int = 0,
+}
+
+pub fn PlainWatch.new(outing: Outing) -> PlainWatch {
+  face = face_of(outing.design)
+  account = Account { day: outing.from / day, allowance: outing.power.allowance }
+  PlainWatch { outing, face, painter: Painter(face), account, scenes_at: outing.from }
+}
+
+// Runs the next tick, and returns whether the watch had to wake for it.
+pub fn PlainWatch.run(edit self, tick: Int) -> Bool {
+  is_first = tick == @outing.from
+  if is_first or tick % day == 0 { @open_day(tick) }
+  @account.sleep += @outing.power.costs.sleep_per_tick
+
+  is_up = @outing.is_up(tick)
+  has_turned = is_up != @outing.is_up(tick - 1)
+  if not (is_first or has_turned or @is_due(tick)) { return false }
+
+  if is_first or tick % 960 == 0 {
+    // Yesterday's allowance paid for the second hand, so a new day takes it off.
+    has_second = @has_second and is_up and tick % day != 0
+    @account.hands += @draw(tick, :hands, has_second, @scenes_at, none) else 0
+    @chime(tick)
+  }
+
+  @rate = @choose_rate(tick, is_up)
+  @wants_second = @outing.design.hands.second is not none
+    and is_up
+    and (@rate?.period else 960) <= 16
+    and @spare(tick) >= 2 * @full_frame()
+  if @rate is some(rate) { @animate_if_due(tick, rate, is_up and has_turned) }
+
+  if @has_second and not (@wants_second and @painter.shown?.reading.second == tick / 16 % 60) {
+    @account.animation += @draw(tick, :hide_second_hand, false, @scenes_at, none) else 0
+  }
+
+  true
+}
+
+fn PlainWatch.open_day(edit self, tick: Int) {
+  if tick != @outing.from { @events.push(:day_ended(@account)) }
+  @account = Account { day: tick / day, allowance: @outing.power.allowance }
+  @chimes_owed = chimes_from(@outing.design, @outing.power.costs, tick)
+  @opened_at = tick
+
+  // This tick's sleep and frame are still to be paid for.
+  unpaid = @outing.power.costs.sleep_per_tick + @full_frame()
+  @spare_at_opening = max(@spare(tick) - unpaid, 0)
+}
+
+fn PlainWatch.is_due(self, tick: Int) -> Bool {
+  if tick % 960 == 0 or (@wants_second and tick % 16 == 0) { return true }
+  rate = @rate else return false
+  change = @painter.scenes_valid_until() else return false
+  change <= tick and frame_tick(rate, tick) == tick
+}
+
+fn PlainWatch.full_frame(self) -> Int { full_frame(@outing.design, @outing.power.costs) }
+
+// What's left, apart from the sleep after this tick and a full redraw in each later minute.
+fn PlainWatch.beyond_timekeeping(self, tick: Int) -> Int {
+  ticks = day - 1 - tick % day
+  @account.left() - ticks * @outing.power.costs.sleep_per_tick - ticks / 960 * @full_frame()
+}
+
+fn PlainWatch.spare(self, tick: Int) -> Int { @beyond_timekeeping(tick) - @chimes_owed }
+
+fn PlainWatch.chime(edit self, tick: Int) {
+  notes = notes_due(@outing.design, tick)
+  if notes.is_empty() { return }
+  cost = cost_of_notes(notes, @outing.power.costs)
+  @chimes_owed -= cost
+  if cost + Int(@has_second) * @full_frame() > @beyond_timekeeping(tick) {
+    @events.push(:chime_cut(tick))
+    return
+  }
+
+  @account.chimes += cost
+  for (at, note) in notes { @events.push(:note(at, note)) }
+}
+
+fn PlainWatch.choose_rate(self, tick: Int, is_up: Bool) -> Rate? {
+  limit = if is_up { @outing.power.watched } else { try @outing.power.unwatched }
+  (spare, ticks) = (@spare(tick), day - tick % day)
+  if spare < 0 { return none }
+  even_share = i128(@spare_at_opening) * ticks / (day - @opened_at % day)
+  budget = if not is_up { spare / 2 } else if spare >= even_share / 2 { 16 * spare } else { spare }
+  for rate in Rate.all {
+    frames = ticks.ceil_div(rate.period)
+    if rate.period >= limit.period and frames * (@recent_costs / 8) <= budget { return rate }
+  }
+
+  none
+}
+
+fn PlainWatch.animate_if_due(edit self, tick: Int, rate: Rate, begins_glance: Bool) {
+  period = (rate, tick / rate.period)
+  is_punctual = (@wants_second and tick % 16 == 0)
+    or (tick % 960 == 0 and @outing.design.scripts.any(script => is_called(script, tick)))
+  is_scheduled = tick == frame_tick(rate, tick) and @displaced != period
+  if not (is_punctual or is_scheduled or begins_glance) { return }
+
+  before = @events.size
+  limit = @spare(tick) - Int(@wants_second) * @full_frame()
+  cost = @draw(tick, :animation(rate), @wants_second, tick, limit)
+  @account.animation += cost else 0
+  if cost != 0 {
+    @recent_costs += (cost else @full_frame()) - @recent_costs / 8
+  }
+
+  if is_punctual and @events.size > before { @displaced = period }
+}
+
+// Returns what the frame cost, or none if it was refused because it could cost more than the limit.
+fn PlainWatch.draw(
+  edit self,
+  tick: Int,
+  purpose: Purpose,
+  has_second: Bool,
+  scenes_at: Int,
+  limit: Int?,
+) -> Int? {
+  costs = @outing.power.costs
+  var max_rows = @outing.design.backdrop.height()
+  while max_rows > 0
+      and limit is some(most)
+      and costs.frame + max_rows * (Int(costs.draw_row) + costs.send_row) > most {
+    max_rows -= 1
+  }
+
+  second = if has_second { some(tick / 16 % 60) } else { none }
+  next = Showing { reading: Reading { minute: tick / 960 % 1440, second }, scenes_at }
+  work = try @painter.paint(@face, next, max_rows, (y, words) => @events.push(:row(y, copy words)))
+  (@has_second, @scenes_at) = (has_second, scenes_at)
+  (rows_drawn, rows_sent) = (work.rows_drawn, work.rows_sent)
+  if rows_drawn == 0 { return 0 }
+  energy = costs.frame + rows_drawn * costs.draw_row + rows_sent * costs.send_row
+  @events.push(:frame(Frame { at: tick, purpose, rows_drawn, rows_sent, energy }))
+  energy
+}
