@@ -17,17 +17,43 @@ pub fn Span.clipped(self, extent: Extent) -> Span {
 }
 
 pub type Bitmap { pub readonly width: Extent, pub readonly height: Extent, words: List<u64> }
+  where words.size == words_for(width) * height
+  claim every y in 0..@height { ends_at(row_of(@words, @width, y), @width) }
+
+// Whether pixel x is set in a row's words. It isn't if it's outside them.
+pub spec fn bit_at(row: [u64], x: Int) -> Bool {
+  0 <= x < row.size * 64 and has_bit(row[x / 64], x % 64)
+}
+
+// No pixel is set from this column on.
+pub spec fn ends_at(row: [u64], width: Int) -> Bool {
+  every x in width..row.size * 64 { not bit_at(row, x) }
+}
+
+spec fn row_of(words: [u64], width: Extent, y: Int) -> [u64] {
+  require 0 <= y, (y + 1) * words_for(width) <= words.size
+
+  words[y * words_for(width)..(y + 1) * words_for(width)]
+}
 
 Bitmap is Equal
 
 pub fn words_for(width: Extent) -> Size { (width + 63) / 64 }
 
 pub fn Bitmap.blank(width: Extent, height: Extent) -> Bitmap {
+  claim result.width == width and result.height == height
+  claim every y in 0..height {
+    every x in 0..width { not bit_at(result.row(y), x) }
+  }
+
   Bitmap { width, height, words: List.filled(words_for(width) * height, u64(0)) }
 }
 
 pub fn Bitmap.row(self, y: Int) -> [u64] {
   require 0 <= y < @height
+
+  claim result.size == words_for(@width)
+  claim ends_at(result, @width)
 
   stride = words_for(@width)
   @words[y * stride..(y + 1) * stride]
@@ -36,11 +62,18 @@ pub fn Bitmap.row(self, y: Int) -> [u64] {
 pub fn Bitmap.is_black(self, x: Int, y: Int) -> Bool {
   require 0 <= x < @width, 0 <= y < @height
 
+  claim result == bit_at(@row(y), x)
+
   (@row(y)[x / 64] >> (x % 64)) & 1 == 1
 }
 
 pub fn Bitmap.blacken(edit self, x: Int, y: Int) {
   require 0 <= x < @width, 0 <= y < @height
+
+  claim every other in 0..@height { other == y or @row(other) == (old self).row(other) }
+  claim every at in 0..@width {
+    bit_at(@row(y), at) == (at == x or bit_at((old self).row(y), at))
+  }
 
   @words[y * words_for(@width) + x / 64] |= u64(1) << (x % 64)
 }
@@ -48,6 +81,10 @@ pub fn Bitmap.blacken(edit self, x: Int, y: Int) {
 // Replaces a row, and returns whether that changed it. Bits past the last pixel are ignored.
 pub fn Bitmap.store_row(edit self, y: Int, row: [u64]) -> Bool {
   require 0 <= y < @height, row.size == words_for(@width)
+
+  claim every x in 0..@width { bit_at(@row(y), x) == bit_at(row, x) }
+  claim every other in 0..@height { other == y or @row(other) == (old self).row(other) }
+  claim result == (@row(y) != (old self).row(y))
 
   edit stored = @words[y * row.size..(y + 1) * row.size]
   last = row.size - 1
@@ -74,7 +111,11 @@ fn store_words(edit stored: [u64], fresh: [u64]) -> Bool {
 }
 
 // The bits of a row's last word that hold pixels.
-fn last_word_mask(width: Extent) -> u64 { u64.max_value() >> (63 - (width - 1) % 64) }
+fn last_word_mask(width: Extent) -> u64 {
+  claim every bit in 0..64 { has_bit(result, bit) == (bit <= (width - 1) % 64) }
+
+  u64.max_value() >> (63 - (width - 1) % 64)
+}
 
 // A line for each row, with # for black and o for white.
 pub fn Bitmap.to_text(self) -> Text {
@@ -103,8 +144,14 @@ pub fn Bitmap.to_pbm(self) -> List<u8> {
   file
 }
 
-// Sets the bits of a span, or clears them. The span has to be inside the words, or empty.
+// Sets the bits of a span, or clears them.
 pub fn fill_span(edit words: [u64], span: Span, is_set: Bool) {
+  require span.start >= span.end or (0 <= span.start and span.end <= words.size * 64)
+
+  claim every x in 0..words.size * 64 {
+    bit_at(words, x) == if span.has(x) { is_set } else { bit_at(old words, x) }
+  }
+
   if span.start >= span.end { return }
   first = span.start / 64
   last = (span.end - 1) / 64

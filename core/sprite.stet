@@ -1,11 +1,27 @@
 // Artwork: one-bit pictures with a mask, which are drawn a row at a time at any position.
-import ./bitmap { Bitmap, Extent }
+import ./bitmap { Bitmap, Extent, bit_at, words_for }
 
 // What's behind a sprite shows through its clear pixels.
 pub type Ink = black | white | clear
 
-// The two bitmaps are the same size, and every black pixel is opaque.
 pub type Sprite { black: Bitmap, opaque: Bitmap }
+  where black.width == opaque.width and black.height == opaque.height
+  claim is_within(@black, @opaque)
+
+// Every pixel that's set in the first is set in the second.
+spec fn is_within(inner: Bitmap, outer: Bitmap) -> Bool {
+  every y in 0..min(inner.height, outer.height) {
+    every x in 0..inner.width {
+      if bit_at(inner.row(y), x) { bit_at(outer.row(y), x) }
+    }
+  }
+}
+
+// Whether the sprite's pixel at x and y looks black, over a pixel that's black or isn't.
+pub spec fn looks_black(sprite: Sprite, x: Int, y: Int, over_black: Bool) -> Bool {
+  is_opaque = 0 <= y < sprite.height() and bit_at(sprite.opaque.row(y), x)
+  if is_opaque { bit_at(sprite.black.row(y), x) } else { over_black }
+}
 
 Sprite is Equal
 
@@ -25,7 +41,7 @@ ArtProblem is Shown {
 }
 
 // Makes a sprite by asking for the ink at each x and y.
-pub fn Sprite.drawn(width: Extent, height: Extent, ink_at: fn(Int, Int) -> Ink) -> Sprite {
+pub inline fn Sprite.drawn(width: Extent, height: Extent, ink_at: fn(Int, Int) -> Ink) -> Sprite {
   var black = Bitmap.blank(width, height), opaque = Bitmap.blank(width, height)
   for y in 0..height {
     for x in 0..width {
@@ -80,6 +96,9 @@ pub fn Sprite.height(self) -> Extent { @black.height }
 
 // Everything outside the sprite is clear.
 pub fn Sprite.ink_at(self, x: Int, y: Int) -> Ink {
+  claim looks_black(self, x, y, false) == (result is :black)
+  claim looks_black(self, x, y, true) == (result is not :white)
+
   if not (0 <= x < @width() and 0 <= y < @height() and @opaque.is_black(x, y)) { return :clear }
   if @black.is_black(x, y) { :black } else { :white }
 }
@@ -92,6 +111,12 @@ pub fn Sprite.mirrored(self) -> Sprite {
 // Draws the sprite's row y over a row of the screen, starting at column left. It may hang over
 // either end.
 pub fn draw_row(sprite: Sprite, y: Int, left: i32, edit row: [u64]) {
+  require 0 <= y < sprite.height()
+
+  claim every x in 0..row.size * 64 {
+    bit_at(row, x) == looks_black(sprite, x - left, y, bit_at(old row, x))
+  }
+
   black = sprite.black.row(y)
   opaque = sprite.opaque.row(y)
   first = Int(left) >> 6
@@ -99,16 +124,59 @@ pub fn draw_row(sprite: Sprite, y: Int, left: i32, edit row: [u64]) {
 
   // Each of the sprite's words lands on one word of the row, and may spill into the next.
   for i in max(0, -first - 1)..min(black.size, row.size - first) {
-    at = first + i
-    if at >= 0 {
-      row[at] = (row[at] & ~(opaque[i] <<% shift)) | (black[i] <<% shift)
+    invariant every x in 0..row.size * 64 {
+      bit_at(row, x)
+        == if x - left < 64 * i and bit_at(opaque, x - left) {
+          bit_at(black, x - left)
+        } else {
+          bit_at(old row, x)
+        }
     }
 
-    if shift > 0 and at + 1 < row.size {
-      row[at + 1] = (row[at + 1] & ~(opaque[i] >> (64 - shift))) | (black[i] >> (64 - shift))
+    prove every bit in 0..64 {
+      if has_bit(black[i], bit) { has_bit(opaque[i], bit) }
+    } by {
+      prove bit_at(black, 64 * i + bit)
+      prove bit_at(opaque, 64 * i + bit)
     }
+
+    draw_word(black[i], opaque[i], first + i, shift, edit row)
   }
 }
 
+// Draws a word of a sprite over the row's word `at` from its bit `shift`, and spills into the next.
+inline fn draw_word(black: u64, opaque: u64, at: Int, shift: Int, edit row: [u64]) {
+  require -1 <= at < row.size, 0 <= shift < 64
+  proved require every bit in 0..64 {
+    if has_bit(black, bit) { has_bit(opaque, bit) }
+  }
+
+  claim every x in 0..row.size * 64 {
+    bit_at(row, x)
+      == if has_bit(opaque, x - 64 * at - shift) {
+        has_bit(black, x - 64 * at - shift)
+      } else {
+        bit_at(old row, x)
+      }
+  }
+
+  if at >= 0 {
+    row[at] = overlay(row[at], opaque <<% shift, black <<% shift)
+  }
+
+  if shift > 0 and at + 1 < row.size {
+    row[at + 1] = overlay(row[at + 1], opaque >> (64 - shift), black >> (64 - shift))
+  }
+}
+
+fn overlay(word: u64, opaque: u64, black: u64) -> u64 { (word & ~opaque) | black }
+
 // The sprite's row y as it looks on white.
-pub fn row_on_white(sprite: Sprite, y: Int) -> [u64] { sprite.black.row(y) }
+pub fn row_on_white(sprite: Sprite, y: Int) -> [u64] {
+  require 0 <= y < sprite.height()
+
+  claim result.size == words_for(sprite.width())
+  claim every x in 0..sprite.width() { bit_at(result, x) == looks_black(sprite, x, y, false) }
+
+  sprite.black.row(y)
+}
