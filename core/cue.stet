@@ -16,22 +16,48 @@ pub data Cue {
   loops: Loops = :times(1),
 }
 
+// Whether a performance starts in this minute, which is counted from any midnight.
+pub spec fn Cue.is_start(self, minute: Int) -> Bool {
+  after = (minute - @first).floor_mod(1440)
+  after % @interval == 0 and after <= (@last - @first).floor_mod(1440)
+}
+
+// How many times a performance goes round, if it starts in this minute.
+pub spec fn Cue.loops_from(self, minute: Int) -> Int {
+  hour = minute.floor_mod(1440) / 60
+  match @loops {
+    :times(count) => count
+    :hour_count => if hour == 0 { 12 } else if hour <= 12 { hour } else { hour - 12 }
+  }
+}
+
 // How long it takes the clock to get from one minute to another, going past midnight if it has to.
 pub fn minutes_from(from: MinuteOfDay, to: MinuteOfDay) -> MinuteOfDay {
+  claim result == (to - from).floor_mod(1440)
+
   if from <= to { to - from } else { to + minutes_per_day - from }
 }
 
 // The minutes since the latest performance started. That's 0 if one starts in this minute.
 pub fn Cue.minutes_since_start(self, minute: MinuteOfDay) -> MinuteOfDay {
+  claim @is_start(minute - result)
+  claim every later in minute - result + 1..=minute { not @is_start(later) }
+
   since_first = minutes_from(@first, minute)
   reached = min(since_first, minutes_from(@first, @last))
   since_first - (reached - reached % @interval)
 }
 
-pub fn Cue.starts_at(self, minute: MinuteOfDay) -> Bool { @minutes_since_start(minute) == 0 }
+pub fn Cue.starts_at(self, minute: MinuteOfDay) -> Bool {
+  claim result == @is_start(minute)
+
+  @minutes_since_start(minute) == 0
+}
 
 // How many times the latest performance goes round.
 pub fn Cue.loops_at(self, minute: MinuteOfDay) -> u16 {
+  claim result == @loops_from(minute - @minutes_since_start(minute))
+
   match @loops {
     :times(count) => count
     :hour_count => {

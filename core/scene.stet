@@ -1,9 +1,9 @@
 // Looping scenes. A scene keeps no position of its own: its pose is worked out from the clock, so a
 // frame that's skipped, or a pause of any length, can't put it out of step.
-import ./bitmap { Span }
+import ./bitmap { Span, bit_at }
 import ./clock { MinuteOfDay, Tick, minute_of_day, next_multiple, ticks_per_day, ticks_per_minute }
 import ./cue { Cue, minutes_from }
-import ./sprite { Sprite, draw_row }
+import ./sprite { Sprite, draw_row, looks_black }
 
 pub type Ticks = Int where 1 <= it <= 0xffff_ffff
 
@@ -16,13 +16,14 @@ pub type Showtime =
   | during(first: MinuteOfDay, last: MinuteOfDay)  // It starts afresh at the first minute each day.
   | cued(Cue)  // It's off the stage between performances, and each one cuts the last one short.
 
+type End = Int where it > 0
+
 pub type Scene {
   sprites: List<Sprite>,
   poses: List<Pose>,
-  ends: List<Int>,  // How far into the loop each pose ends.
+  ends: List<End>,  // How far into the loop each pose ends.
   showtime: Showtime,
-}
-  claim @poses.size > 0 and @ends.size == @poses.size
+} where poses.size > 0, ends.size == poses.size, poses.all(pose => pose.sprite < sprites.size)
   claim every i in 0..@poses.size { @ends[i] == start_of(@poses, i + 1) }
 
 // How far into a loop a pose starts, if those before it are each held for their whole time.
@@ -44,9 +45,21 @@ pub fn Scene.new(
   take poses: List<Pose>,
   showtime: Showtime = :all_day,
 ) -> Scene fails SceneProblem {
+  // With more, the loop's length might not fit in an Int.
+  require poses.size <= 1 << 31
+
+  claim fails == (poses.is_empty() or poses.any(pose => pose.sprite >= sprites.size))
+  claim if succeeds {
+    result.sprites == sprites and result.poses == poses and result.showtime == showtime
+  }
+
   if poses.is_empty() { fail :no_poses }
-  var ends = List<Int>(), end = 0
+  var ends = List<End>(), end = 0
   for index, pose in poses {
+    invariant 0 <= end <= index * 0xffff_ffff
+    invariant ends.size == index
+    invariant every i in 0..index { poses[i].sprite < sprites.size }
+
     if pose.sprite >= sprites.size { fail :missing_sprite(index) }
     end += pose.ticks
     ends.push(end)
@@ -71,6 +84,9 @@ internal fn Scene.beat_at(self, tick: Tick) -> Beat {
     result.pose is none
   }
 
+  claim if result.pose is some(index) { index < @pose_count() }
+  claim tick < result.until <= tick - tick % 960 + 960
+
   // Scenes only come on, or start again, as a minute begins.
   next_minute = next_multiple(tick, ticks_per_minute)
   length = @ends[@ends.size - 1]
@@ -79,7 +95,14 @@ internal fn Scene.beat_at(self, tick: Tick) -> Beat {
 
   phase = elapsed % length
   pose = @ends.partition_point(end => end <= phase)
-  Beat { pose, until: min(tick + (@ends[pose] - phase), next_minute) }
+  Beat { pose, until: tick + min(@ends[pose] - phase, next_minute - tick) }
+}
+
+// So a watch that sleeps until a beat's end misses no pose.
+pub proof fn pose_holds_until_beat_ends(scene: Scene, tick: Tick, later: Tick) {
+  require tick <= later < scene.beat_at(tick).until
+
+  claim scene.beat_at(later).pose == scene.beat_at(tick).pose
 }
 
 // Whether the scene comes on, goes off or starts a new performance as this minute begins.
@@ -95,8 +118,49 @@ internal fn Scene.enters_or_exits(self, minute: MinuteOfDay) -> Bool {
   }
 }
 
+// The minute in which the latest performance began, counted like the tick from day 0's midnight.
+spec fn began_in(showtime: Showtime, tick: Int, minute: Int) -> Bool {
+  minute <= tick / 960
+    and is_start(showtime, minute)
+    and every later in minute + 1..=tick / 960 { not is_start(showtime, later) }
+}
+
+spec fn is_start(showtime: Showtime, minute: Int) -> Bool {
+  match showtime {
+    :all_day => minute == 0
+    :during(first, _) => minute.floor_mod(1440) == first
+    :cued(cue) => cue.is_start(minute)
+  }
+}
+
+// Whether a performance that began in this minute has yet to end.
+spec fn lasts_until(showtime: Showtime, length: Int, minute: Int, tick: Int) -> Bool {
+  match showtime {
+    :all_day => true
+    :during(first, last) => tick / 960 <= minute + (last - first).floor_mod(1440)
+    :cued(cue) => tick < minute * 960 + cue.loops_from(minute) * length
+  }
+}
+
 // How long a scene with a loop of this length has been performing, or none if it isn't.
 fn ticks_on_stage(showtime: Showtime, length: Int, tick: Tick) -> Int? {
+  require length > 0
+
+  claim never panics
+  claim any start in -1440..=tick / 960 {
+    began_in(showtime, tick, start)
+      and (result is not none) == lasts_until(showtime, length, start, tick)
+      and if result is some(played) { played == tick - start * 960 }
+  }
+
+  spec began = match showtime {
+    :all_day => 0
+    :during(first, _) => tick / 960 - minutes_from(first, minute_of_day(tick))
+    :cued(cue) => tick / 960 - cue.minutes_since_start(minute_of_day(tick))
+  }
+
+  prove began_in(showtime, tick, began)
+
   minute = minute_of_day(tick)
   into_minute = tick % ticks_per_minute
   match showtime {
@@ -113,14 +177,30 @@ fn ticks_on_stage(showtime: Showtime, length: Int, tick: Tick) -> Int? {
   }
 }
 
+internal fn Scene.pose_count(self) -> Size { @poses.size }
+
+// Whether a pixel of the screen looks black with this pose drawn over it.
+pub spec fn pose_looks_black(scene: Scene, index: Size, x: Int, y: Int, over_black: Bool) -> Bool {
+  pose = scene.poses.get(index) else return over_black
+  looks_black(scene.sprites[pose.sprite], x - pose.x, y - pose.y, over_black)
+}
+
 // The rows of the screen that a pose covers.
 pub fn rows_of_pose(scene: Scene, index: Size) -> Span {
+  require index < scene.pose_count()
+
   pose = scene.poses[index]
   Span { start: pose.y, end: pose.y + scene.sprites[pose.sprite].height() }
 }
 
 // Draws a pose over row y of the screen, which has to be one of its rows.
 pub fn draw_pose(scene: Scene, index: Size, y: Int, edit row: [u64]) {
+  require index < scene.pose_count(), rows_of_pose(scene, index).has(y)
+
+  claim every x in 0..row.size * 64 {
+    bit_at(row, x) == pose_looks_black(scene, index, x, y, bit_at(old row, x))
+  }
+
   pose = scene.poses[index]
   draw_row(scene.sprites[pose.sprite], y - pose.y, pose.x, edit row)
 }
