@@ -1,7 +1,7 @@
 // The hands. Each is a black bar with a white outline, which keeps it readable over any artwork.
 // They're drawn a row at a time, by solving for the columns at which the row crosses the bar.
 import math { tau }
-import ./bitmap { Extent, Span, fill_span }
+import ./bitmap { Extent, Span, bit_at, fill_span, words_for }
 import ./clock { MinuteOfDay }
 
 // Sizes in pixels. The tail is the part on the far side of the pivot.
@@ -18,6 +18,8 @@ pub type Second = Int where 0 <= it < 60
 // The hour hand moves each minute, so it has 720 positions, counted clockwise from 12.
 const positions = 720
 
+type Position = Int where 0 <= it < positions
+
 // Directions are fixed-point numbers, in which this stands for 1.
 const unit = 1 << 24
 
@@ -26,27 +28,89 @@ const sines: List<i32> = List.filled_by(positions, position => {
   i32((sine * F64(unit)).round().to_int() else panic("a sine is finite"))
 })
 
+// Whether a direction is 1 long, apart from rounding.
+fn is_unit(right: i32, down: i32) -> Bool {
+  -unit <= right <= unit
+    and -unit <= down <= unit
+    and (Int(right) * right + Int(down) * down - unit * unit).abs() <= 2 * unit
+}
+
 // A hand that's been turned to a position. `right` and `down` are its direction.
 type Bar { hand: Hand, right: i32, down: i32 }
+  claim is_unit(@right, @down)
 
-fn Bar.new(hand: Hand, position: Int) -> Bar {
+// Whether the bar covers a pixel that's counted from the pivot, if it's grown by a margin.
+spec fn Bar.covers(self, x: Int, y: Int, margin: Int) -> Bool {
+  along = x * @right + y * @down
+  across = x * @down - y * @right
+  width = (@hand.width + 2 * margin) * unit
+  -(@hand.tail + margin) * unit <= along <= (@hand.length + margin) * unit
+    and -width <= 2 * across < width
+}
+
+proof fn outline_surrounds_bar(bar: Bar, x: Int, y: Int) {
+  about bar.covers(x, y, 0)
+
+  claim if bar.covers(x, y, 0) { bar.covers(x, y, 1) }
+}
+
+fn Bar.new(hand: Hand, position: Position) -> Bar {
   Bar { hand, right: sines[position], down: -sines[(position + positions / 4) % positions] }
 }
 
 // The rows that the bar and its outline may touch.
 fn Bar.rows(self, pivot_y: u16) -> Span {
+  claim every y in 0..65_536 {
+    every x in -65_536..65_536 {
+      if @covers(x, y - pivot_y, 1) { result.has(y) }
+    }
+  }
+
   tip = (@hand.length + 1) * @down
   tail = -(Int(@hand.tail) + 1) * @down
   side = (@hand.width + 2) * Int(@right).abs() / 2
+  prove every y in 0..65_536 {
+    every x in -65_536..65_536 {
+      if @covers(x, y - pivot_y, 1) {
+        min(tip, tail) - side < (y - pivot_y + 1) * unit
+          and (y - pivot_y - 1) * unit < max(tip, tail) + side
+      }
+    }
+  } by {
+    pixel_is_within_reach(self, x, y - pivot_y, tip, tail, side)
+  }
+
   Span {
     start: pivot_y + (min(tip, tail) - side).floor_div(unit),
     end: pivot_y + (max(tip, tail) + side).ceil_div(unit) + 1,
   }
 }
 
+// A pixel's row is made up of how far it is along the bar and how far across, and both are limited.
+proof fn pixel_is_within_reach(bar: Bar, x: Int, y: Int, tip: Int, tail: Int, side: Int) {
+  require bar.covers(x, y, 1), -65_536 < y < 65_536
+  require tip == (bar.hand.length + 1) * bar.down, tail == -(bar.hand.tail + 1) * bar.down
+  require side == (bar.hand.width + 2) * Int(bar.right).abs() / 2
+
+  claim min(tip, tail) - side < (y + 1) * unit and (y - 1) * unit < max(tip, tail) + side
+
+  along = x * bar.right + y * bar.down
+  across = x * bar.down - y * bar.right
+  square = bar.right * bar.right + bar.down * bar.down
+  prove y * square == along * bar.down - across * bar.right
+  prove min(tip, tail) * unit <= along * bar.down <= max(tip, tail) * unit
+  prove -(side + 1) * unit <= across * bar.right <= (side + 1) * unit
+  prove -2 * unit <= square - unit * unit <= 2 * unit
+  prove -131_072 * unit <= y * (square - unit * unit) <= 131_072 * unit
+}
+
 // The columns that the bar covers in a row, if it's grown by a margin on every side. Both the row
 // and the columns are counted from the pivot.
 fn Bar.columns(self, row: Int, margin: Int) -> Span {
+  require -65_536 < row < 65_536, 0 <= margin <= 1
+
+  claim every x in -65_536..65_536 { result.has(x) == @covers(x, row, margin) }
+
   half_width = @hand.width * (unit / 2) + margin * unit
   behind = (Int(@hand.tail) + margin) * unit
   ahead = (@hand.length + margin) * unit
@@ -57,6 +121,10 @@ fn Bar.columns(self, row: Int, margin: Int) -> Span {
 
 // The x for which low <= x * slope <= high. With no slope, that's every column or none.
 fn solve(slope: Int, low: Int, high: Int) -> Span {
+  require slope > Int.min_value(), -(1 << 62) < low < 1 << 62, -(1 << 62) < high < 1 << 62
+
+  claim every x in -65_536..65_536 { result.has(x) == (low <= x * slope <= high) }
+
   if slope > 0 {
     return Span { start: low.ceil_div(slope), end: high.floor_div(slope) + 1 }
   }
@@ -73,8 +141,24 @@ type Turned { bar: Bar, rows: Span }
 
 // The hands at one reading, ready to draw.
 pub type Dial { x: u16, y: u16, hands: [Turned?; 3] }
+  claim every turned in @hands {
+    if turned is some(hand) { hand.rows == hand.bar.rows(@y) }
+  }
+
+// Whether a pixel of the screen looks black with the hands drawn over it.
+pub spec fn Dial.looks_black(self, x: Int, y: Int, over_black: Bool) -> Bool {
+  @covers(x, y, 0) or (over_black and not @covers(x, y, 1))
+}
+
+spec fn Dial.covers(self, x: Int, y: Int, margin: Int) -> Bool {
+  any i in 0..3 {
+    @hands[i] is some(hand) and hand.bar.covers(x - @x, y - @y, margin)
+  }
+}
 
 pub fn Dial.new(hands: Hands, reading: Reading) -> Dial {
+  claim result.x == hands.x and result.y == hands.y
+
   hour = turn(hands.hour, reading.minute % positions, hands.y)
   minute = turn(hands.minute, reading.minute % 60 * 12, hands.y)
   var second: Turned? = none
@@ -85,29 +169,72 @@ pub fn Dial.new(hands: Hands, reading: Reading) -> Dial {
   Dial { x: hands.x, y: hands.y, hands: [some(hour), some(minute), second] }
 }
 
-fn turn(hand: Hand, position: Int, pivot_y: u16) -> Turned {
+fn turn(hand: Hand, position: Position, pivot_y: u16) -> Turned {
   bar = Bar(hand, position)
   Turned { bar, rows: bar.rows(pivot_y) }
 }
 
-// Visits spans that cover every row in which the two dials may look different.
-pub fn Dial.each_difference(self, other: Dial, visit: fn(Span)) {
-  for i in 0..3 {
-    if @hands[i] == other.hands[i] { continue }
-    if @hands[i] is some(hand) { visit(hand.rows) }
-    if other.hands[i] is some(hand) { visit(hand.rows) }
+// Spans that cover every row in which two readings of the same hands may look different.
+pub fn Dial.differences(self, other: Dial) -> [Span; 6] {
+  claim if @x == other.x and @y == other.y {
+    every y in 0..65_536 {
+      (any rows in result { rows.has(y) }) or every x in 0..65_536 {
+        every over: Bool { @looks_black(x, y, over) == other.looks_black(x, y, over) }
+      }
+    }
   }
+
+  var spans = [Span { start: 0, end: 0 }; 6]
+  for i in 0..3 {
+    invariant every done in 0..i {
+      @hands[done] == other.hands[done]
+        or (if @hands[done] is some(hand) { spans[done] == hand.rows }
+          and if other.hands[done] is some(hand) { spans[done + 3] == hand.rows })
+    }
+
+    if @hands[i] == other.hands[i] { continue }
+    if @hands[i] is some(hand) { spans[i] = hand.rows }
+    if other.hands[i] is some(hand) { spans[i + 3] = hand.rows }
+  }
+
+  spans
 }
 
 // Draws over row y of a screen. The outlines all go first, so that no hand rubs out another.
 pub fn Dial.draw_row(self, y: Int, width: Extent, edit row: [u64]) {
-  for is_black in [false, true] {
-    for turned in @hands {
-      hand = turned else continue
-      if not hand.rows.has(y) { continue }
-      columns = hand.bar.columns(y - @y, if is_black { 0 } else { 1 })
-      on_screen = Span { start: @x + columns.start, end: @x + columns.end }.clipped(width)
-      fill_span(edit row, on_screen, is_black)
+  require 0 <= y < 65_536, row.size == words_for(width)
+
+  claim every x in 0..width { bit_at(row, x) == @looks_black(x, y, bit_at(old row, x)) }
+
+  @draw_layer(y, width, false, edit row)
+  @draw_layer(y, width, true, edit row)
+}
+
+// Draws the black bars, or the white ones that are a pixel larger and make their outlines.
+inline fn Dial.draw_layer(self, y: Int, width: Extent, is_black: Bool, edit row: [u64]) {
+  require 0 <= y < 65_536, row.size == words_for(width)
+
+  claim every x in 0..width {
+    bit_at(row, x) == if @covers(x, y, Int(not is_black)) { is_black } else { bit_at(old row, x) }
+  }
+
+  margin = Int(not is_black)
+  for i, turned in @hands {
+    invariant every x in 0..width {
+      bit_at(row, x)
+        == if any done in 0..i {
+          @hands[done] is some(hand) and hand.bar.covers(x - @x, y - @y, margin)
+        } {
+          is_black
+        } else {
+          bit_at(old row, x)
+        }
     }
+
+    hand = turned else continue
+    if not hand.rows.has(y) { continue }
+    columns = hand.bar.columns(y - @y, margin)
+    on_screen = Span { start: @x + columns.start, end: @x + columns.end }.clipped(width)
+    fill_span(edit row, on_screen, is_black)
   }
 }

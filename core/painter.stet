@@ -96,8 +96,10 @@ fn Painter.mark_stale_rows(edit self, face: Face, dial: Dial) -> Size {
     return height
   }
 
-  Dial(face.hands, shown.reading)
-    .each_difference(dial, rows => mark(edit @stale_rows, rows, height))
+  for rows in Dial(face.hands, shown.reading).differences(dial) {
+    mark(edit @stale_rows, rows, height)
+  }
+
   for i, before in @placed {
     after = @next_placed[i]
     if before.beat.pose == after.beat.pose { continue }
