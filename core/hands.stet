@@ -157,6 +157,7 @@ spec fn Dial.covers(self, x: Int, y: Int, margin: Int) -> Bool {
 }
 
 pub fn Dial.new(hands: Hands, reading: Reading) -> Dial {
+  claim never panics
   claim result.x == hands.x and result.y == hands.y
 
   hour = turn(hands.hour, reading.minute % positions, hands.y)
@@ -174,13 +175,20 @@ fn turn(hand: Hand, position: Position, pivot_y: u16) -> Turned {
   Turned { bar, rows: bar.rows(pivot_y) }
 }
 
+pub spec fn Dial.shares_pivot(self, other: Dial) -> Bool { @x == other.x and @y == other.y }
+
+// Whether the two look the same in row y, over any picture.
+pub spec fn Dial.looks_the_same(self, other: Dial, y: Int) -> Bool {
+  every x in 0..65_536 {
+    every over: Bool { @looks_black(x, y, over) == other.looks_black(x, y, over) }
+  }
+}
+
 // Spans that cover every row in which two readings of the same hands may look different.
 pub fn Dial.differences(self, other: Dial) -> [Span; 6] {
-  claim if @x == other.x and @y == other.y {
+  claim if @shares_pivot(other) {
     every y in 0..65_536 {
-      (any rows in result { rows.has(y) }) or every x in 0..65_536 {
-        every over: Bool { @looks_black(x, y, over) == other.looks_black(x, y, over) }
-      }
+      (any rows in result { rows.has(y) }) or @looks_the_same(other, y)
     }
   }
 

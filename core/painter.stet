@@ -2,29 +2,75 @@
 //
 // Only the rows that a moving hand or figure leaves or enters are drawn. Each is drawn in the spare
 // row, compared with the frame buffer a word at a time, and sent if it's different.
-import ./bitmap { Bitmap, Extent, Span, fill_span, words_for }
+import ./bitmap { Bitmap, Extent, Span, bit_at, ends_at, fill_span, words_for }
 import ./clock { Tick }
 import ./face { Face }
 import ./hands { Dial, Reading }
-import ./scene { Beat, Scene, draw_pose, rows_of_pose }
-import ./sprite { row_on_white }
+import ./scene { Beat, Scene, draw_pose, pose_looks_black, rows_of_pose }
+import ./sprite { looks_black, row_on_white }
 
 // All that decides a face's picture. The scenes have a tick of their own, which falls behind the
 // hands while they're paused.
 pub data Showing { reading: Reading, scenes_at: Tick }
+
+// Whether a row is what a full redraw gives: the backdrop, each scene in turn, and then the hands.
+pub spec fn is_redrawn(row: [u64], face: Face, showing: Showing, y: Int) -> Bool {
+  every x in 0..face.backdrop.width() {
+    behind = scenery(face, showing.scenes_at, face.scenes.size, x, y)
+    bit_at(row, x) == Dial(face.hands, showing.reading).looks_black(x, y, behind)
+  }
+}
+
+// Whether a pixel is black once the first `count` scenes have been drawn over the backdrop.
+spec fn scenery(face: Face, tick: Tick, count: Int, x: Int, y: Int) -> Bool {
+  require 0 <= count <= face.scenes.size
+
+  if count == 0 { return looks_black(face.backdrop, x, y, false) }
+  behind = scenery(face, tick, count - 1, x, y)
+  pose = face.scenes[count - 1].beat_at(tick).pose else return behind
+  pose_looks_black(face.scenes[count - 1], pose, x, y, behind)
+}
 
 pub data Work { rows_drawn: Size, rows_sent: Size }
 
 // Every row that's drawn is tested against every scene, so a pose's rows are looked up just once.
 type Placed { beat: Beat, rows: Span = Span { start: 0, end: 0 } }
 
+spec fn is_placed(placed: Placed, scene: Scene, tick: Tick) -> Bool {
+  placed.beat == scene.beat_at(tick)
+    and if placed.beat.pose is some(pose) { placed.rows == rows_of_pose(scene, pose) }
+}
+
+spec fn are_placed(placed: [Placed], face: Face, tick: Tick) -> Bool {
+  placed.size == face.scenes.size
+    and every i in 0..placed.size { is_placed(placed[i], face.scenes[i], tick) }
+}
+
 fn place(scene: Scene, tick: Tick) -> Placed {
+  claim is_placed(result, scene, tick)
+
   beat = scene.beat_at(tick)
   pose = beat.pose else return Placed { beat }
   Placed { beat, rows: rows_of_pose(scene, pose) }
 }
 
+// What a screen that remembers its pixels holds. It's only for proofs, and takes no memory. A row
+// is empty until it's first sent.
+type Screen { rows: ProofOnly<List<List<u64>>> }
+
+// Every row goes out through here.
+inline fn Screen.receive(edit self, y: Int, words: [u64], send: fn(Int, [u64])) {
+  // A row that the screen already has is never sent.
+  proved require 0 <= y < @rows.size, @rows[y] != words
+
+  claim @rows == (old @rows).with_item_at(y, words)
+
+  send(y, words)
+  @rows = proof_only(@rows.with_item_at(y, words))
+}
+
 pub type Painter {
+  screen: Screen,
   frame: Bitmap,
   spare_row: List<u64>,
   // This is none until the first frame, since nothing is known about the screen before that.
@@ -34,11 +80,56 @@ pub type Painter {
   stale_rows: List<u64>,  // A bit for each row of the screen.
 }
 
+// The rows that have been sent add up to a full redraw of what's shown.
+pub spec fn Painter.has_sent(self, face: Face, showing: Showing) -> Bool {
+  @screen.rows.size == face.backdrop.height()
+    and every y in 0..face.backdrop.height() { is_redrawn(@screen.rows[y], face, showing, y) }
+}
+
+// What's true between one frame and the next.
+pub spec fn Painter.is_painting(self, face: Face) -> Bool {
+  @fits(face)
+    and (every y in 0..@frame.height { @is_waiting(y) })
+    and if @shown is some(shown) {
+      @has_sent(face, shown) and are_placed(@placed, face, shown.scenes_at)
+    }
+}
+
+spec fn Painter.fits(self, face: Face) -> Bool {
+  @frame.width == face.backdrop.width()
+    and @frame.height == face.backdrop.height()
+    and @screen.rows.size == @frame.height
+    and @spare_row.size == words_for(@frame.width)
+    and @stale_rows.size == words_for(@frame.height)
+    and @placed.size == face.scenes.size
+    and @next_placed.size == face.scenes.size
+}
+
+spec fn Painter.is_ready_for(self, face: Face, dial: Dial, next: Showing) -> Bool {
+  dial == Dial(face.hands, next.reading) and are_placed(@next_placed, face, next.scenes_at)
+}
+
+// The screen's row is as the last frame left it.
+spec fn Painter.is_waiting(self, y: Int) -> Bool {
+  require 0 <= y < @frame.height, y < @screen.rows.size
+
+  if @shown is none { @screen.rows[y].is_empty() } else { @screen.rows[y] == @frame.row(y) }
+}
+
+spec fn Painter.is_up_to_date(self, face: Face, next: Showing, y: Int) -> Bool {
+  require 0 <= y < @frame.height, y < @screen.rows.size
+
+  @screen.rows[y] == @frame.row(y) and is_redrawn(@frame.row(y), face, next, y)
+}
+
 // A painter has to be given this same face in every call.
 pub fn Painter.new(face: Face) -> Painter {
+  claim result.is_painting(face) and result.shown is none
+
   (width, height) = (face.backdrop.width(), face.backdrop.height())
   placed = face.scenes.map(scene => place(scene, 0))
   Painter {
+    screen: Screen { rows: proof_only(range_list(0, height).map(_ => List<u64>())) },
     frame: Bitmap.blank(width, height),
     spare_row: List.filled(words_for(width), u64(0)),
     placed,
@@ -61,62 +152,263 @@ pub fn Painter.paint(
   max_rows: Size,
   send: fn(Int, [u64]),
 ) -> Work? {
+  proved require @is_painting(face)
+
   claim @shown == if result is none { old @shown } else { some(next) }
-
-  dial = Dial(face.hands, next.reading)
-  for i, scene in face.scenes { @next_placed[i] = place(scene, next.scenes_at) }
-  rows_drawn = @mark_stale_rows(face, dial)
-  if rows_drawn > max_rows { return none }
-
-  var rows_sent: Size = 0
-  for i, marks in @stale_rows {
-    var left = marks
-    while left != 0 {
-      y = i * 64 + left.trailing_zeros()
-      left &= left - 1
-      draw_row(face, dial, @next_placed, y, edit @spare_row)
-      if @frame.store_row(y, @spare_row) or @shown is none {
-        send(y, @frame.row(y))
-        rows_sent += 1
-      }
-    }
+  claim @is_painting(face)
+  claim if result is some(work) {
+    work.rows_sent <= work.rows_drawn <= min(max_rows, face.backdrop.height())
+  } else {
+    max_rows < face.backdrop.height() and @screen.rows == old @screen.rows
   }
 
+  dial = Dial(face.hands, next.reading)
+  for i, scene in face.scenes {
+    invariant @next_placed.size == face.scenes.size
+    invariant every done in 0..i {
+      is_placed(@next_placed[done], face.scenes[done], next.scenes_at)
+    }
+
+    @next_placed[i] = place(scene, next.scenes_at)
+  }
+
+  @mark_stale_rows(face, dial, next)
+  rows_drawn = count_marks(@stale_rows, @frame.height)
+  if rows_drawn > max_rows { return none }
+
+  rows_sent = @repaint_stale_rows(face, dial, next, send)
   swap(edit @placed, edit @next_placed)
   @shown = next
   Work { rows_drawn, rows_sent }
 }
 
-// Marks the rows that may change in the next frame, and returns how many there are.
-fn Painter.mark_stale_rows(edit self, face: Face, dial: Dial) -> Size {
+// Marks the rows that may change in the next frame.
+fn Painter.mark_stale_rows(edit self, face: Face, dial: Dial, next: Showing) {
+  proved require @is_painting(face), @is_ready_for(face, dial, next)
+
+  claim @stale_rows.size == old @stale_rows.size and ends_at(@stale_rows, @frame.height)
+  claim every y in 0..@frame.height {
+    bit_at(@stale_rows, y) or (@shown is not none and is_redrawn(@frame.row(y), face, next, y))
+  }
+
   height = @frame.height
   @stale_rows.fill(0)
   shown = @shown else {
     mark(edit @stale_rows, Span { start: 0, end: height }, height)
-    return height
+    return
   }
 
-  for rows in Dial(face.hands, shown.reading).differences(dial) {
-    mark(edit @stale_rows, rows, height)
+  mark_hands(edit @stale_rows, Dial(face.hands, shown.reading), dial, height)
+  mark_scenes(edit @stale_rows, @placed, @next_placed, height)
+  prove every y in 0..height {
+    if not bit_at(@stale_rows, y) { is_redrawn(@frame.row(y), face, next, y) }
+  } by {
+    prove is_redrawn(@frame.row(y), face, shown, y)
+    prove every x in 0..face.backdrop.width() {
+      scenery(face, shown.scenes_at, face.scenes.size, x, y)
+        == scenery(face, next.scenes_at, face.scenes.size, x, y)
+    } by {
+      scenery_is_kept(
+        face, @placed, @next_placed, shown.scenes_at, next.scenes_at, face.scenes.size, x, y,
+      )
+    }
+  }
+}
+
+fn mark_hands(edit marks: [u64], before: Dial, after: Dial, height: Extent) {
+  proved require marks.size == words_for(height), ends_at(marks, height), before.shares_pivot(after)
+
+  claim ends_at(marks, height)
+  claim every y in 0..height { bit_at(marks, y) or before.looks_the_same(after, y) }
+
+  spans = before.differences(after)
+  for i, rows in spans {
+    invariant ends_at(marks, height)
+    invariant every y in 0..height {
+      bit_at(marks, y) or every done in 0..i { not spans[done].has(y) }
+    }
+
+    mark(edit marks, rows, height)
+  }
+}
+
+// A scene leaves a row as it was if its pose is the same, or if neither pose reaches the row.
+spec fn leaves_row(before: Placed, after: Placed, y: Int) -> Bool {
+  before.beat.pose == after.beat.pose or not (before.rows.has(y) or after.rows.has(y))
+}
+
+fn mark_scenes(edit marks: [u64], before: [Placed], after: [Placed], height: Extent) {
+  proved require marks.size == words_for(height), ends_at(marks, height), before.size == after.size
+
+  claim ends_at(marks, height)
+  claim every y in 0..height {
+    bit_at(marks, y)
+      or (not bit_at(old marks, y)
+        and every i in 0..before.size { leaves_row(before[i], after[i], y) })
   }
 
-  for i, before in @placed {
-    after = @next_placed[i]
-    if before.beat.pose == after.beat.pose { continue }
-    mark(edit @stale_rows, before.rows, height)
-    mark(edit @stale_rows, after.rows, height)
-  }
+  for i in 0..before.size {
+    invariant ends_at(marks, height)
+    invariant every y in 0..height {
+      bit_at(marks, y)
+        or (not bit_at(old marks, y)
+          and every done in 0..i { leaves_row(before[done], after[done], y) })
+    }
 
-  @stale_rows.sum(marks => marks.count_ones())
+    if before[i].beat.pose == after[i].beat.pose { continue }
+    mark(edit marks, before[i].rows, height)
+    mark(edit marks, after[i].rows, height)
+  }
+}
+
+proof fn scenery_is_kept(
+  face: Face,
+  before: [Placed],
+  after: [Placed],
+  from: Tick,
+  to: Tick,
+  count: Int,
+  x: Int,
+  y: Int,
+) {
+  require are_placed(before, face, from),
+    are_placed(after, face, to),
+    0 <= count <= face.scenes.size
+  require 0 <= x < 65_536, 0 <= y < 65_536
+  require every i in 0..before.size { leaves_row(before[i], after[i], y) }
+
+  claim scenery(face, from, count, x, y) == scenery(face, to, count, x, y)
+
+  if count > 0 {
+    scenery_is_kept(face, before, after, from, to, count - 1, x, y)
+  }
 }
 
 fn mark(edit marks: [u64], rows: Span, height: Extent) {
+  require marks.size == words_for(height)
+
+  claim every y in 0..marks.size * 64 {
+    bit_at(marks, y) == (bit_at(old marks, y) or (rows.has(y) and y < height))
+  }
+
   fill_span(edit marks, rows.clipped(height), true)
 }
 
-fn draw_row(face: Face, dial: Dial, placed: [Placed], y: Int, edit row: [u64]) {
+spec fn ones(words: [u64]) -> Int { words.sum(word => word.count_ones()) }
+
+fn count_marks(marks: [u64], height: Extent) -> Size {
+  proved require marks.size == words_for(height), ends_at(marks, height)
+
+  claim result == ones(marks) and result <= height
+
+  marks.sum(word => word.count_ones())
+}
+
+// Returns how many of them were sent.
+fn Painter.repaint_stale_rows(
+  edit self,
+  face: Face,
+  dial: Dial,
+  next: Showing,
+  send: fn(Int, [u64]),
+) -> Size {
+  proved require @fits(face), @is_ready_for(face, dial, next), ends_at(@stale_rows, @frame.height)
+  proved require every y in 0..@frame.height {
+    if bit_at(@stale_rows, y) { @is_waiting(y) } else { @is_up_to_date(face, next, y) }
+  }
+
+  claim @fits(face) and result <= ones(@stale_rows)
+  claim every y in 0..@frame.height { @is_up_to_date(face, next, y) }
+
+  var rows_sent: Size = 0
+  for i in 0..@stale_rows.size {
+    invariant @fits(face) and rows_sent <= ones(@stale_rows[..i])
+    invariant every y in 0..@frame.height {
+      if y >= i * 64 and bit_at(@stale_rows, y) {
+        @is_waiting(y)
+      } else {
+        @is_up_to_date(face, next, y)
+      }
+    }
+
+    var left = @stale_rows[i]
+    while left != 0 {
+      invariant @fits(face) and rows_sent + left.count_ones() <= ones(@stale_rows[..i + 1])
+      invariant every bit in 0..64 {
+        if has_bit(left, bit) { i * 64 + bit < @frame.height }
+      }
+
+      invariant every y in 0..@frame.height {
+        if has_bit(left, y - i * 64) or (y >= i * 64 + 64 and bit_at(@stale_rows, y)) {
+          @is_waiting(y)
+        } else {
+          @is_up_to_date(face, next, y)
+        }
+      }
+
+      y = i * 64 + take_lowest_bit(edit left)
+      if @repaint_row(face, dial, next, y, send) { rows_sent += 1 }
+    }
+  }
+
+  rows_sent
+}
+
+// Clears the lowest bit that's set, and returns its position.
+inline fn take_lowest_bit(edit word: u64) -> Int {
+  require word != 0
+
+  claim has_bit(old word, result) and word < old word
+  claim every bit in 0..64 {
+    has_bit(word, bit) == (has_bit(old word, bit) and bit != result)
+  }
+
+  claim word.count_ones() == (old word).count_ones() - 1
+
+  bit = word.trailing_zeros()
+  word &= word - 1
+  bit
+}
+
+// Returns whether it had to be sent.
+inline fn Painter.repaint_row(
+  edit self,
+  face: Face,
+  dial: Dial,
+  next: Showing,
+  y: Int,
+  send: fn(Int, [u64]),
+) -> Bool {
+  proved require @fits(face),
+    @is_ready_for(face, dial, next),
+    0 <= y < @frame.height,
+    @is_waiting(y)
+
+  claim @fits(face) and @is_up_to_date(face, next, y)
+  claim every other in 0..@frame.height {
+    other == y
+      or (@frame.row(other) == (old @frame).row(other)
+        and @screen.rows[other] == old @screen.rows[other])
+  }
+
+  draw_row(face, dial, @next_placed, next, y, edit @spare_row)
+  must_send = @frame.store_row(y, @spare_row) or @shown is none
+  if must_send { @screen.receive(y, @frame.row(y), send) }
+  must_send
+}
+
+fn draw_row(face: Face, dial: Dial, placed: [Placed], next: Showing, y: Int, edit row: [u64]) {
+  proved require 0 <= y < face.backdrop.height(), row.size == words_for(face.backdrop.width())
+  proved require dial == Dial(face.hands, next.reading), are_placed(placed, face, next.scenes_at)
+
+  claim is_redrawn(row, face, next, y)
+
   row.copy_from(row_on_white(face.backdrop, y))
   for i, each in placed {
+    invariant every x in 0..face.backdrop.width() {
+      bit_at(row, x) == scenery(face, next.scenes_at, i, x, y)
+    }
+
     if each.rows.has(y) and each.beat.pose is some(pose) {
       draw_pose(face.scenes[i], pose, y, edit row)
     }

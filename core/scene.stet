@@ -84,6 +84,8 @@ internal fn Scene.beat_at(self, tick: Tick) -> Beat {
     result.pose is none
   }
 
+  claim never panics
+  claim terminates
   claim if result.pose is some(index) { index < @pose_count() }
   claim tick < result.until <= tick - tick % 960 + 960
 
@@ -188,6 +190,13 @@ pub spec fn pose_looks_black(scene: Scene, index: Size, x: Int, y: Int, over_bla
 // The rows of the screen that a pose covers.
 pub fn rows_of_pose(scene: Scene, index: Size) -> Span {
   require index < scene.pose_count()
+
+  claim never panics
+  claim every x: Int, y: Int {
+    every over: Bool {
+      result.has(y) or pose_looks_black(scene, index, x, y, over) == over
+    }
+  }
 
   pose = scene.poses[index]
   Span { start: pose.y, end: pose.y + scene.sprites[pose.sprite].height() }

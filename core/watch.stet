@@ -62,6 +62,8 @@ pub type Watch {
   // that was too high could pause the figures, and then there would be no frames to correct it.
   recent_costs: Int = 0,
 }
+  // The rows that have been sent add up to a full redraw of what's shown.
+  claim @painter.is_painting(@face)
   claim every pub method {
     if (old self).is_on_time() { @is_on_time() }
   }
