@@ -1,6 +1,6 @@
 // All that a designer makes for one watch.
-import ./chime { Chime, Strike, timetable }
-import ./clock { MinuteOfDay }
+import ./chime { Chime, Strike, is_timetable, timetable }
+import ./clock { MinuteOfDay, ticks_per_day }
 import ./hands { Hands }
 import ./scene { Scene }
 import ./sprite { Sprite }
@@ -14,6 +14,8 @@ pub type Face {
   pub readonly chimes: List<Chime>,
   strikes: List<Strike>,
 }
+  claim is_timetable(@strikes, @chimes)
+  claim @strikes.sum(strike => Int(strike.sounding)) <= 2 * ticks_per_day
 
 pub type FaceProblem =
   | pivot_off_screen  // The hands would be out of sight for part of each hour.
@@ -42,7 +44,40 @@ pub fn Face.new(
   Face { backdrop, hands, scenes, chimes, strikes }
 }
 
-// The performances of chimes that start in this minute of the day or later.
-pub fn strikes_from(face: Face, minute: Int) -> [Strike] {
-  face.strikes[face.strikes.partition_point(strike => strike.minute < minute)..]
+// The performance of a chime that starts in this minute of the day, if there is one.
+pub fn strike_at(face: Face, minute: MinuteOfDay) -> Strike? {
+  claim if result is some(strike) { strike.minute == minute and strike.is_whole(face.chimes) }
+  claim every index in 0..face.chimes.size {
+    face.chimes[index].is_due(minute) == (result?.chime == index)
+  }
+
+  claim sounding_from(face, minute) == (result?.sounding else 0) + sounding_from(face, minute + 1)
+
+  prove every j in 0..face.strikes.size {
+    every i in 0..j { face.strikes[i].minute < face.strikes[j].minute }
+  }
+
+  strike = try face.strikes.get(face.strikes.partition_point(strike => strike.minute < minute))
+  if strike.minute == minute { strike } else { none }
+}
+
+// For how many ticks the buzzer sounds in the chimes that start in this minute of the day or later.
+pub fn sounding_from(face: Face, minute: Int) -> Int {
+  claim never panics
+  claim result == face.strikes.sum(strike => sounding_if_from(strike, minute))
+  claim 0 <= result <= 2 * ticks_per_day
+
+  var ticks = 0
+  for i, strike in face.strikes {
+    invariant ticks == face.strikes[..i].sum(each => sounding_if_from(each, minute))
+    invariant 0 <= ticks <= face.strikes[..i].sum(each => Int(each.sounding))
+
+    if strike.minute >= minute { ticks += strike.sounding }
+  }
+
+  ticks
+}
+
+spec fn sounding_if_from(strike: Strike, minute: Int) -> Int {
+  if strike.minute >= minute { strike.sounding } else { 0 }
 }

@@ -1,12 +1,12 @@
 // A running watch. It sleeps until something is due, keeps time, and then decorates as far as its
 // energy allows.
-import ./chime { Note, Strike }
+import ./chime { Note, length_of }
 import ./clock {
   Tick, minute_of_day, next_multiple, second_of_minute, ticks_per_day, ticks_per_minute,
   ticks_per_second,
 }
 import ./energy { Account, Costs, Energy, Ledger, frame_cost, least_allowance, rows_within }
-import ./face { Face, strikes_from }
+import ./face { Face, sounding_from, strike_at }
 import ./hands { Reading }
 import ./pace { Rate, TicksLeft, budget, choose_rate }
 import ./painter { Painter, Showing }
@@ -100,14 +100,10 @@ type Glance { from: Int, until: Int }
 type Day { ledger: Ledger, spare_at_start: Energy, ticks: TicksLeft }
 
 fn Day.new(face: Face, power: Power, from: Tick) -> Day {
-  strikes = strikes_from(face, (from % ticks_per_day).ceil_div(ticks_per_minute))
-  chimes_owed = strikes.sum(strike => strike_cost(power.costs, strike))
+  sounding = sounding_from(face, (from % ticks_per_day).ceil_div(ticks_per_minute))
+  chimes_owed = sounding * Int(power.costs.sound_per_tick)
   ledger = Ledger(power.allowance, power.costs, face.backdrop.height(), from, chimes_owed)
   Day { ledger, spare_at_start: max(ledger.spare(false), 0), ticks: ticks_left(from) }
-}
-
-fn strike_cost(costs: Costs, strike: Strike) -> Energy {
-  strike.sounding * Int(costs.sound_per_tick)
 }
 
 fn ticks_left(tick: Tick) -> TicksLeft { ticks_per_day - tick % ticks_per_day }
@@ -163,6 +159,7 @@ pub fn Watch.account(self) -> Account {
 
 fn Watch.wake(edit self, tick: Tick, emit: fn(Output)) {
   claim @next_wake > tick and @is_right_from(tick) and @follows_wrist_from(tick)
+  claim Watch.chime.calls.size == Int(tick % 960 == 0)
 
   if tick / ticks_per_day != @today.ledger.account.day {
     emit(:day_ended(@today.ledger.account))
@@ -212,20 +209,59 @@ fn Watch.keep_time(edit self, tick: Tick, emit: fn(Output)) {
 
 // Plays the chime that starts in this minute, if there is one.
 fn Watch.chime(edit self, tick: Tick, emit: fn(Output)) {
-  strike = strikes_from(@face, minute_of_day(tick)).first() else return
-  if strike.minute != minute_of_day(tick) { return }
-  if not @today.ledger.pay_for_chime(strike_cost(@power.costs, strike)) {
-    emit(:chime_cut(tick))
-    return
+  spec minute = minute_of_day(tick)
+
+  // A chime that's due is cut, or else all of its notes sound, as many times over as its cue says.
+  claim every chime in @face.chimes {
+    if chime.is_due(minute) {
+      sound.calls.size
+        == if cut_chime called { 0 } else { chime.cue.loops_from(minute) * chime.notes.size }
+    }
   }
 
-  var at: Int = tick
-  for _ in 0..strike.loops {
-    for note in @face.chimes[strike.chime].notes {
-      emit(:note(at, note))
+  claim before sound(at, note, _) {
+    any chime in old @face.chimes {
+      chime.is_due(minute) and is_nth_note(chime.notes, sound.calls.size, at - tick, note)
+    }
+  }
+
+  strike = strike_at(@face, minute_of_day(tick)) else return
+  if @today.ledger.pay_for_chime(strike.sounding * Int(@power.costs.sound_per_tick)) {
+    play(@face.chimes[strike.chime].notes, strike.loops, tick, emit)
+  } else {
+    cut_chime(tick, emit)
+  }
+}
+
+fn play(notes: [Note], loops: u16, from: Tick, emit: fn(Output)) {
+  proved require loops * length_of(notes) <= ticks_per_day
+
+  claim sound.calls.size == loops * notes.size
+  claim before sound(at, note, _) { is_nth_note(notes, sound.calls.size, at - from, note) }
+
+  var at: Int = from
+  for done in 0..loops {
+    invariant sound.calls.size == done * notes.size and at == from + done * length_of(notes)
+
+    for i, note in notes {
+      invariant sound.calls.size == done * notes.size + i
+      invariant at == from + done * length_of(notes) + length_of(notes[..i])
+
+      sound(at, note, emit)
       at += note.ticks
     }
   }
+}
+
+// Every note and every cut goes out through these, so that claims can name them.
+fn sound(at: Int, note: Note, emit: fn(Output)) { emit(:note(at, note)) }
+fn cut_chime(at: Tick, emit: fn(Output)) { emit(:chime_cut(at)) }
+
+// Whether this note comes after `count` others, and this many ticks in, as the notes go round.
+spec fn is_nth_note(notes: [Note], count: Int, ticks: Int, note: Note) -> Bool {
+  if notes.is_empty() or count < 0 { return false }
+  (loops, index) = (count / notes.size, count % notes.size)
+  note == notes[index] and ticks == loops * length_of(notes) + length_of(notes[..index])
 }
 
 // Each period has one frame, at its scheduled tick unless a punctual one has taken its place. A
