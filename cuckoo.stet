@@ -3,6 +3,8 @@
 
 pub module
 
+must only panic explicitly
+
 import ./core/bitmap
 import ./core/chime
 import ./core/clock
@@ -26,6 +28,8 @@ pub type MinuteOfDay = clock.MinuteOfDay
 
 // The tick at a time of day. The hour has to be under 24, and the minute and second under 60.
 pub fn time(hour: Int, minute: Int, second: Int = 0, day: Int = 0) -> Tick {
+  require 0 <= hour < 24, 0 <= minute < 60, 0 <= second < 60, 0 <= day < (1 << 48) / ticks_per_day
+
   clock.time(hour, minute, second, day)
 }
 

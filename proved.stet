@@ -2,16 +2,17 @@
 import ./core/clock { Tick }
 import ./core/watch { Watch }
 
-// A running watch uses only the memory that it was made with, and never hangs.
+// A running watch uses only the memory that it was made with, and never hangs or panics.
 pub fn run_without_heap(edit watch: Watch, until: Tick, raised_for: u32) -> Int {
   require until >= watch.now
 
   claim never allocates
   claim never frees
   claim terminates
+  claim never panics
 
   var outputs = 0
   watch.raise_wrist(raised_for)
-  watch.run_until(until, _ => { outputs += 1 })
+  watch.run_until(until, _ => { outputs = outputs +% 1 })
   outputs
 }

@@ -6,6 +6,12 @@ import ./scene { Ticks }
 // A note of 0 hertz is a rest, which costs nothing.
 pub data Note { hertz: u16, ticks: Ticks }
 
+internal fn Note.end(self, start: Int) -> Int {
+  proved require start < 1 << 62
+
+  start + @ticks
+}
+
 // The notes are played once for each of the cue's loops.
 pub data Chime { notes: List<Note>, cue: Cue }
 
@@ -32,6 +38,12 @@ pub spec fn Strike.is_whole(self, chimes: [Chime]) -> Bool {
   @loops == chime.cue.loops_from(@minute)
     and @ticks == @loops * length_of(chime.notes)
     and @sounding == @loops * sounding_of(chime.notes)
+}
+
+internal fn Strike.notes(self, chimes: [Chime]) -> [Note] {
+  proved require @is_whole(chimes)
+
+  chimes[@chime].notes
 }
 
 // Each strike is a whole chime that's due, and ends before the next starts. None is left out.

@@ -26,6 +26,7 @@ pub fn frame_cost(costs: Costs, rows_drawn: Size, rows_sent: Size) -> Energy {
 // The most rows that a frame can draw and be sure to cost no more than the limit.
 pub fn rows_within(costs: Costs, limit: Energy, height: Extent) -> Size {
   claim result <= height
+  claim result == height or frame_cost(costs, result + 1, result + 1) > limit
   claim every drawn in 0..=result {
     every sent in 0..=drawn { frame_cost(costs, drawn, sent) <= limit }
   }
@@ -115,8 +116,8 @@ spec fn Ledger.covers_chimes(self) -> Bool {
 }
 
 // This can't be refused, since it was set aside.
-pub fn Ledger.pay_for_minute(edit self, cost: Energy) {
-  require @minutes_owed > 0, cost <= @full_frame
+internal fn Ledger.pay_for_minute(edit self, cost: Energy) {
+  proved require @minutes_owed > 0, cost <= @full_frame
 
   claim @account == Account { ..old @account, hands: old @account.hands + cost }
   claim if (old self).covers_chimes() { @covers_chimes() }
@@ -126,8 +127,8 @@ pub fn Ledger.pay_for_minute(edit self, cost: Energy) {
 }
 
 // Pays for the whole of one of today's chimes, or returns false if it has to be cut.
-pub fn Ledger.pay_for_chime(edit self, cost: Energy) -> Bool {
-  require cost <= @chimes_owed
+internal fn Ledger.pay_for_chime(edit self, cost: Energy) -> Bool {
+  proved require cost <= @chimes_owed
 
   // It's cut only if timekeeping might need the energy, and then it costs nothing.
   claim result == (cost <= (old self).unreserved(@has_deposit))
@@ -141,8 +142,8 @@ pub fn Ledger.pay_for_chime(edit self, cost: Energy) -> Bool {
 }
 
 // Pays for a frame of animation, after which the second hand is showing or isn't.
-pub fn Ledger.pay_for_animation(edit self, cost: Energy, has_second_hand: Bool) {
-  require cost <= @spare(has_second_hand)
+internal fn Ledger.pay_for_animation(edit self, cost: Energy, has_second_hand: Bool) {
+  proved require cost <= @spare(has_second_hand)
 
   claim @account == Account { ..old @account, animation: old @account.animation + cost }
   claim @covers_chimes() and @chimes_owed == old @chimes_owed
@@ -152,8 +153,8 @@ pub fn Ledger.pay_for_animation(edit self, cost: Energy, has_second_hand: Bool) 
 }
 
 // Pays for taking the second hand off the screen. This can't be refused either.
-pub fn Ledger.spend_deposit(edit self, cost: Energy) {
-  require @has_deposit, cost <= @full_frame
+internal fn Ledger.spend_deposit(edit self, cost: Energy) {
+  proved require @has_deposit, cost <= @full_frame
 
   claim @account == Account { ..old @account, animation: old @account.animation + cost }
   claim if (old self).covers_chimes() { @covers_chimes() }

@@ -98,10 +98,19 @@ proof fn pixel_is_within_reach(bar: Bar, x: Int, y: Int, tip: Int, tail: Int, si
   across = x * bar.down - y * bar.right
   square = bar.right * bar.right + bar.down * bar.down
   prove y * square == along * bar.down - across * bar.right
+  half_width = (bar.hand.width + 2) * (unit / 2)
+  product_is_between(along, -(bar.hand.tail + 1) * unit, (bar.hand.length + 1) * unit, bar.down)
   prove min(tip, tail) * unit <= along * bar.down <= max(tip, tail) * unit
+  product_is_between(across, -half_width, half_width, bar.right)
   prove -(side + 1) * unit <= across * bar.right <= (side + 1) * unit
-  prove -2 * unit <= square - unit * unit <= 2 * unit
-  prove -131_072 * unit <= y * (square - unit * unit) <= 131_072 * unit
+  product_is_between(square, unit * unit - 2 * unit, unit * unit + 2 * unit, y)
+  prove -131_072 * unit <= y * square - y * unit * unit <= 131_072 * unit
+}
+
+proof fn product_is_between(n: Int, low: Int, high: Int, factor: Int) {
+  require low <= n <= high
+
+  claim min(low * factor, high * factor) <= n * factor <= max(low * factor, high * factor)
 }
 
 // The columns that the bar covers in a row, if it's grown by a margin on every side. Both the row

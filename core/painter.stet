@@ -54,6 +54,18 @@ fn place(scene: Scene, tick: Tick) -> Placed {
   Placed { beat, rows: rows_of_pose(scene, pose) }
 }
 
+fn place_scenes(edit placed: [Placed], face: Face, tick: Tick) {
+  proved require placed.size == face.scenes.size
+
+  claim are_placed(placed, face, tick)
+
+  for i, scene in face.scenes {
+    invariant every done in 0..i { is_placed(placed[done], face.scenes[done], tick) }
+
+    placed[i] = place(scene, tick)
+  }
+}
+
 // What a screen that remembers its pixels holds. It's only for proofs, and takes no memory. A row
 // is empty until it's first sent.
 type Screen { rows: ProofOnly<List<List<u64>>> }
@@ -139,13 +151,13 @@ pub fn Painter.new(face: Face) -> Painter {
 }
 
 // The tick from which the scenes on the screen may be out of date, or none if there are no scenes.
-pub fn Painter.scenes_valid_until(self) -> Int? {
+pub fn Painter.scenes_valid_until(self) -> Size? {
   @placed.min_by(each => each.beat.until)?.beat.until
 }
 
 // Brings the screen up to date, by calling `send` with each row that changes, from the top down.
 // If that would take drawing more than max_rows, it leaves the screen alone and returns none.
-pub fn Painter.paint(
+internal fn Painter.paint(
   edit self,
   face: Face,
   next: Showing,
@@ -163,15 +175,7 @@ pub fn Painter.paint(
   }
 
   dial = Dial(face.hands, next.reading)
-  for i, scene in face.scenes {
-    invariant @next_placed.size == face.scenes.size
-    invariant every done in 0..i {
-      is_placed(@next_placed[done], face.scenes[done], next.scenes_at)
-    }
-
-    @next_placed[i] = place(scene, next.scenes_at)
-  }
-
+  place_scenes(edit @next_placed, face, next.scenes_at)
   @mark_stale_rows(face, dial, next)
   rows_drawn = count_marks(@stale_rows, @frame.height)
   if rows_drawn > max_rows { return none }
@@ -301,7 +305,21 @@ fn count_marks(marks: [u64], height: Extent) -> Size {
 
   claim result == ones(marks) and result <= height
 
+  spec last = marks.size - 1
+
+  proof sum_bounds(marks[..last], word => word.count_ones(), 0, 64)
+  prove every bit in height - 64 * last..64 { not has_bit(marks[last], bit) } by {
+    prove not bit_at(marks, 64 * last + bit)
+  }
+
+  proof ones_fit_below(marks[last], height - 64 * last)
   marks.sum(word => word.count_ones())
+}
+
+proof fn ones_fit_below(word: u64, limit: Int) {
+  require 0 <= limit <= 64, every bit in 0..64 { bit < limit or not has_bit(word, bit) }
+
+  claim word.count_ones() <= limit by { cases limit }
 }
 
 // Returns how many of them were sent.
@@ -331,8 +349,12 @@ fn Painter.repaint_stale_rows(
       }
     }
 
+    invariant rows_sent <= i * 64
+
     var left = @stale_rows[i]
     while left != 0 {
+      decreases left
+      invariant rows_sent + left.count_ones() <= i * 64 + 64
       invariant @fits(face) and rows_sent + left.count_ones() <= ones(@stale_rows[..i + 1])
       invariant every bit in 0..64 {
         if has_bit(left, bit) { i * 64 + bit < @frame.height }
@@ -392,9 +414,23 @@ inline fn Painter.repaint_row(
   }
 
   draw_row(face, dial, @next_placed, next, y, edit @spare_row)
-  must_send = @frame.store_row(y, @spare_row) or @shown is none
-  if must_send { @screen.receive(y, @frame.row(y), send) }
+  must_send = store_row(edit @frame, y, @spare_row) or @shown is none
+  if must_send { @screen.receive(y, stored_row(@frame, y), send) }
   must_send
+}
+
+// A function that takes a caller's closure can't use claims to rule out a panic, so it leaves its
+// indexing and arithmetic to small helpers like these.
+fn store_row(edit frame: Bitmap, y: Int, row: [u64]) -> Bool {
+  proved require 0 <= y < frame.height, row.size == words_for(frame.width)
+
+  frame.store_row(y, row)
+}
+
+fn stored_row(frame: Bitmap, y: Int) -> [u64] {
+  proved require 0 <= y < frame.height
+
+  frame.row(y)
 }
 
 fn draw_row(face: Face, dial: Dial, placed: [Placed], next: Showing, y: Int, edit row: [u64]) {

@@ -1,6 +1,6 @@
 // Runs a watch through a record of wrist raises, against a simulated screen that remembers its
 // pixels, and collects all that it does.
-import ./bitmap { Bitmap }
+import ./bitmap { Bitmap, words_for }
 import ./chime { Note }
 import ./clock { Tick, ticks_per_day }
 import ./energy { Account }
@@ -23,6 +23,9 @@ pub data Transfer { frame: Frame, rows: List<u16>, words: List<u64> }
 
 // Does what the screen would do with the transfer.
 pub fn Transfer.apply_to(self, edit screen: Bitmap) {
+  require @rows.all(y => y < screen.height)
+  require @rows.is_empty() or @words.size / @rows.size == words_for(screen.width)
+
   for i, y in @rows {
     _ = screen.store_row(y, @words.chunk(i, @words.size / @rows.size))
   }
@@ -68,7 +71,10 @@ pub fn rehearse(face: Face, power: Power, plan: Plan) -> Rehearsal
 
   raises = plan.raises.sorted_by(raise => raise.at)
   var waiting = raises[..]
-  for at in plan.previews.sorted() {
+  previews = plan.previews.sorted()
+  for i, at in previews {
+    invariant watch.now == if i == 0 { plan.from } else { previews[i - 1] + 1 }
+
     waiting = run_with_raises(edit watch, edit recorder, waiting, at + 1)
     recorder.record.previews.push(Preview { at, picture: recorder.screen })
   }
@@ -85,8 +91,20 @@ fn run_with_raises(
   raises: [Raise],
   until: Tick,
 ) -> [Raise] {
+  proved require watch.now <= until
+  proved require every j in 0..raises.size {
+    every i in 0..j { raises[i].at <= raises[j].at }
+  }
+
+  claim watch.now == until
+  claim every j in 0..result.size {
+    every i in 0..j { result[i].at <= result[j].at }
+  }
+
   due = raises.partition_point(raise => raise.at < until)
   for raise in raises[..due] {
+    invariant watch.now <= until
+
     // A raise may have begun, or even ended, before the rehearsal did.
     start = max(raise.at, watch.now)
     ticks = u32.of(raise.at + raise.ticks - start) else continue
@@ -110,6 +128,10 @@ type Recorder {
 fn Recorder.receive(edit self, output: Output) {
   match output {
     :row(y, words) => {
+      if not (0 <= y < @screen.height and words.size == words_for(@screen.width)) {
+        panic("a watch only sends rows of its own screen")
+      }
+
       _ = @screen.store_row(y, words)
       if @keeps_transfers {
         @rows.push(u16(y))

@@ -70,7 +70,7 @@ pub fn Scene.new(
 
 // What a scene is doing at some tick. `pose` is an index, or none if the scene is off the stage. It
 // stays the same at least until just before the tick `until`.
-pub data Beat { pose: Size?, until: Int }
+pub data Beat { pose: Size?, until: Size }
 
 internal fn Scene.beat_at(self, tick: Tick) -> Beat {
   // The pose is the one that playing without a pause would have reached.

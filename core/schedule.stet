@@ -17,10 +17,17 @@ const seed = 1
 // It picks one of the next faster rate's periods inside this one, and so on down to a tick. So a
 // rate's frames are among those of every faster rate, and no change of rate can step around them.
 pub fn frame_tick(rate: Rate, tick: Int) -> Int {
-  require tick >= 0
+  require 0 <= tick < 1 << 62
+
+  claim tick - tick % rate.period <= result < tick - tick % rate.period + rate.period
+
+  spec period_start = tick - tick % rate.period
 
   var start = tick - tick % rate.period, period = rate.period
-  for faster in reverse Rate.all[..Int(rate)] {
+  for i, faster in reverse Rate.all[..Int(rate)] {
+    invariant period == Rate.all[i].period and start % period == 0
+    invariant period_start <= start and start + period <= period_start + rate.period
+
     first = start.ceil_div(faster.period)
     choices = (start + period) / faster.period - first
     var rng = random.stream(seed, period * pattern_ticks + start % pattern_ticks)
@@ -33,7 +40,9 @@ pub fn frame_tick(rate: Rate, tick: Int) -> Int {
 
 // The first of a rate's frames that's at this tick or later.
 pub fn first_frame_from(rate: Rate, tick: Int) -> Int {
-  require tick >= 0
+  require 0 <= tick < 1 << 61
+
+  claim result >= tick
 
   frame = frame_tick(rate, tick)
   if frame >= tick { frame } else { frame_tick(rate, tick + rate.period) }

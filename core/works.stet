@@ -1,0 +1,382 @@
+// What a watch does each time that it wakes. It's kept apart from the Watch, whose claims only hold
+// between one tick and the next.
+part of watch
+
+type Works {
+  face: Face,
+  power: Power,
+  painter: Painter,
+  today: Day,
+  raised: Glance = Glance { from: 0, until: 0 },
+  // The scheduled frame that was last given up for a punctual one in the same period.
+  displaced: (Rate, Int)? = none,
+  // Eight times a moving average of what a frame of animation costs. It starts low, since a guess
+  // that was too high could pause the figures, and then there would be no frames to correct it.
+  recent_costs: RecentCosts = 0,
+}
+  // The rows that have been sent add up to a full redraw of what's shown.
+  claim @painter.is_painting(@face)
+  claim @power.allowance >= least_allowance(@power.costs, @face.backdrop.height())
+  claim @today.is_for(@face, @power)
+
+type RecentCosts = Int where 0 <= it < (1 << 59) + 8
+
+// The hands show this tick's time, which doesn't change before the tick `due`.
+spec fn Works.is_right_from(self, tick: Int, due: Int) -> Bool {
+  shown = @painter.shown else return false
+  shown.reading.minute == tick / 960 % 1440
+    and tick < due
+    and (due - 1) / 960 == tick / 960
+    and if shown.reading.second is some(second) {
+      second == tick / 16 % 60 and (due - 1) / 16 == tick / 16
+    } else {
+      true
+    }
+}
+
+// The ledger is in step with the clock, if this is the next tick to be run.
+spec fn Works.is_ready_for(self, tick: Int) -> Bool {
+  if @painter.shown is none { return @today.is_opened_at(@face, @power, tick) }
+  tick > 0 and @is_paid_to(tick - 1)
+}
+
+// The ledger owes the frames and the chimes of just the minutes after this tick's.
+spec fn Works.is_paid_to(self, tick: Int) -> Bool {
+  @has_kept_time(tick)
+    and @today.ledger.chimes_owed == chimes_cost(@face, @power, tick / 960 % 1440 + 1)
+}
+
+// This tick's minute is shown and paid for, and there's a deposit just while the second hand shows.
+spec fn Works.has_kept_time(self, tick: Int) -> Bool {
+  shown = @painter.shown else return false
+  tick >= 0
+    and shown.reading.minute == tick / 960 % 1440
+    and @today.has_reached(tick)
+    and @today.ledger.minutes_owed == 1439 - tick / 960 % 1440
+    and @today.ledger.has_deposit == (shown.reading.second is not none)
+}
+
+spec fn chimes_cost(face: Face, power: Power, from_minute: Int) -> Int {
+  require 0 <= from_minute <= 1440
+
+  sounding_from(face, from_minute) * power.costs.sound_per_tick
+}
+
+type Glance { from: Tick, until: Size }
+
+// A day's ledger, with what was spare when it was opened and how long that had to last.
+type Day { ledger: Ledger, spare_at_start: Energy, ticks: TicksLeft }
+
+spec fn Day.is_for(self, face: Face, power: Power) -> Bool {
+  height = face.backdrop.height()
+  @ledger.account.allowance == power.allowance
+    and @ledger.account.sleep == @ticks * power.costs.sleep_per_tick
+    and @ledger.full_frame
+      == power.costs.frame + height * (power.costs.draw_row + power.costs.send_row)
+}
+
+spec fn Day.has_reached(self, tick: Int) -> Bool {
+  @ledger.account.day == tick / 1_382_400 and @ticks >= 1_382_400 - tick % 1_382_400
+}
+
+// Nothing has been paid for yet in this tick's minute.
+spec fn Day.is_opened_at(self, face: Face, power: Power, tick: Int) -> Bool {
+  tick >= 0
+    and @has_reached(tick)
+    and @ledger.minutes_owed == 1440 - tick / 960 % 1440
+    and @ledger.chimes_owed == chimes_cost(face, power, (tick % 1_382_400).ceil_div(960))
+    and not @ledger.has_deposit
+}
+
+fn Day.new(face: Face, power: Power, from: Tick) -> Day {
+  proved require power.allowance >= least_allowance(power.costs, face.backdrop.height())
+
+  claim result.is_for(face, power) and result.is_opened_at(face, power, from)
+
+  sounding = sounding_from(face, (from % ticks_per_day).ceil_div(ticks_per_minute))
+  chimes_owed = sounding * Int(power.costs.sound_per_tick)
+  ledger = Ledger(power.allowance, power.costs, face.backdrop.height(), from, chimes_owed)
+  Day { ledger, spare_at_start: max(ledger.spare(false), 0), ticks: ticks_left(from) }
+}
+
+fn ticks_left(tick: Tick) -> TicksLeft { ticks_per_day - tick % ticks_per_day }
+
+// Does all that this tick needs, and returns when the hands or the figures are next due.
+fn Works.wake(edit self, tick: Tick, emit: fn(Output)) -> Size {
+  proved require @is_ready_for(tick)
+
+  claim result > tick
+  claim @is_right_from(tick, result) and @is_paid_to(tick)
+  claim @is_watched(tick) or @painter.shown?.reading.second is none
+  claim Works.chime.calls.size == Int(tick % 960 == 0)
+
+  if tick / ticks_per_day != @today.ledger.account.day {
+    emit(:day_ended(@today.ledger.account))
+    @today = Day(@face, @power, tick)
+  }
+
+  if @painter.shown?.reading.minute != minute_of_day(tick) { @keep_time(tick, emit) }
+  if tick % ticks_per_minute == 0 { @chime(tick, emit) }
+
+  rate = @rate_at(tick)
+  wants_second = @wants_second_hand(tick, rate)
+  if rate is some(chosen) { @animate_if_due(tick, chosen, wants_second, emit) }
+
+  // A second hand that's stopped would show the wrong time.
+  if @shown().reading.second is some(second)
+      and not (wants_second and second == second_of_minute(tick)) {
+    @hide_second_hand(tick, emit)
+  }
+
+  @due_after(tick, rate, wants_second)
+}
+
+fn Works.is_watched(self, tick: Tick) -> Bool { tick < @raised.until }
+
+fn Works.shown(self) -> Showing {
+  proved require @painter.shown is not none
+
+  @painter.shown else never
+}
+
+fn reading_at(tick: Tick, has_second: Bool) -> Reading {
+  Reading {
+    minute: minute_of_day(tick),
+    second: if has_second { second_of_minute(tick) } else { none },
+  }
+}
+
+// Moves the hands, and leaves the figures where they are.
+fn Works.keep_time(edit self, tick: Tick, emit: fn(Output)) {
+  proved require @today.has_reached(tick), @today.ledger.minutes_owed == 1440 - tick / 960 % 1440
+
+  claim @has_kept_time(tick) and @today.ledger.chimes_owed == old @today.ledger.chimes_owed
+  claim if old @painter.shown is some(before) { @painter.shown?.scenes_at == before.scenes_at }
+
+  // If the wrist has just fallen, this frame takes the second hand off, which frees its deposit.
+  if @today.ledger.has_deposit and not @is_watched(tick) { @today.ledger.spend_deposit(0) }
+
+  reading = reading_at(tick, @today.ledger.has_deposit)
+  next = Showing { reading, scenes_at: @painter.shown?.scenes_at else tick }
+  cost = @draw_reserved(tick, :hands, next, emit)
+  @today.ledger.pay_for_minute(cost)
+}
+
+// Plays the chime that starts in this minute, if there is one.
+fn Works.chime(edit self, tick: Tick, emit: fn(Output)) {
+  spec minute = minute_of_day(tick)
+
+  proved require @has_kept_time(tick),
+    @today.ledger.chimes_owed == chimes_cost(@face, @power, minute)
+
+  claim @is_paid_to(tick)
+
+  // A chime that's due is cut, or else all of its notes sound, as many times over as its cue says.
+  claim every chime in @face.chimes {
+    if chime.is_due(minute) {
+      sound.calls.size
+        == if cut_chime called { 0 } else { chime.cue.loops_from(minute) * chime.notes.size }
+    }
+  }
+
+  claim before sound(at, note, _) {
+    any chime in old @face.chimes {
+      chime.is_due(minute) and is_nth_note(chime.notes, sound.calls.size, at - tick, note)
+    }
+  }
+
+  strike = strike_at(@face, minute_of_day(tick)) else return
+  if @today.ledger.pay_for_chime(strike.sounding * Int(@power.costs.sound_per_tick)) {
+    play(strike.notes(@face.chimes), strike.loops, tick, emit)
+  } else {
+    cut_chime(tick, emit)
+  }
+}
+
+fn play(notes: [Note], loops: u16, from: Tick, emit: fn(Output)) {
+  proved require loops * length_of(notes) <= ticks_per_day
+
+  claim sound.calls.size == loops * notes.size
+  claim before sound(at, note, _) { is_nth_note(notes, sound.calls.size, at - from, note) }
+
+  var at: Int = from
+  for done in 0..loops {
+    invariant sound.calls.size == done * notes.size and at == from + done * length_of(notes)
+
+    for i, note in notes {
+      invariant sound.calls.size == done * notes.size + i
+      invariant at == from + done * length_of(notes) + length_of(notes[..i])
+
+      sound(at, note, emit)
+      at = note.end(at)
+    }
+  }
+}
+
+// Every note and every cut goes out through these, so that claims can name them.
+fn sound(at: Int, note: Note, emit: fn(Output)) { emit(:note(at, note)) }
+fn cut_chime(at: Tick, emit: fn(Output)) { emit(:chime_cut(at)) }
+
+// Whether this note comes after `count` others, and this many ticks in, as the notes go round.
+spec fn is_nth_note(notes: [Note], count: Int, ticks: Int, note: Note) -> Bool {
+  if notes.is_empty() or count < 0 { return false }
+  (loops, index) = (count / notes.size, count % notes.size)
+  note == notes[index] and ticks == loops * length_of(notes) + length_of(notes[..index])
+}
+
+// Each period has one frame, at its scheduled tick unless a punctual one has taken its place. A
+// glance starts with an extra one, or raises in step with a loop could keep it in one pose.
+fn Works.animate_if_due(edit self, tick: Tick, rate: Rate, has_second: Bool, emit: fn(Output)) {
+  proved require @is_paid_to(tick), @today.ledger.spare(has_second) >= 0
+
+  claim @is_paid_to(tick)
+
+  scheduled = frame_tick(rate, tick)
+  if @needs_punctual_frame(tick, has_second) {
+    if @animate(tick, rate, has_second, emit) { @displaced = (rate, scheduled) }
+  } else if tick == @raised.from or (tick == scheduled and @displaced != (rate, tick)) {
+    _ = @animate(tick, rate, has_second, emit)
+  }
+}
+
+// The second hand moves on the second, and a scene enters or exits on the minute, with its chime.
+fn Works.needs_punctual_frame(self, tick: Tick, has_second: Bool) -> Bool {
+  if has_second and tick % ticks_per_second == 0 { return true }
+  tick % ticks_per_minute == 0
+    and @face.scenes.any(scene => scene.enters_or_exits(minute_of_day(tick)))
+}
+
+// Brings the decorations up to date, unless that could cost more than is spare. Returns whether it
+// drew anything.
+fn Works.animate(edit self, tick: Tick, rate: Rate, has_second: Bool, emit: fn(Output)) -> Bool {
+  proved require @is_paid_to(tick), @today.ledger.spare(has_second) >= 0
+
+  claim @is_paid_to(tick)
+
+  // Unless the frame is refused, the figures are at this tick, however long they were paused.
+  claim @painter.shown == old @painter.shown or @painter.shown?.scenes_at == tick
+  claim if result { @painter.shown?.scenes_at == tick }
+
+  next = Showing { reading: reading_at(tick, has_second), scenes_at: tick }
+  max_rows = @affordable_rows(has_second)
+  frame = @draw(tick, :animation(rate), next, max_rows, emit) else {
+    // Counting it as a full redraw lowers the rate, so that the watch doesn't keep waking to try.
+    @note_frame_cost(@today.ledger.full_frame)
+    return false
+  }
+
+  proof fewer_rows_cost_less(@power.costs, frame.rows_drawn, frame.rows_sent, max_rows)
+  @today.ledger.pay_for_animation(frame.energy, has_second)
+  if frame.energy > 0 { @note_frame_cost(frame.energy) }
+  frame.rows_drawn > 0
+}
+
+fn Works.affordable_rows(self, has_second: Bool) -> Size {
+  proved require @today.ledger.spare(has_second) >= 0
+
+  claim result <= @face.backdrop.height()
+  claim frame_cost(@power.costs, result, result) <= @today.ledger.spare(has_second)
+
+  rows_within(@power.costs, @today.ledger.spare(has_second), @face.backdrop.height())
+}
+
+proof fn fewer_rows_cost_less(costs: Costs, drawn: Size, sent: Size, rows: Size) {
+  require sent <= drawn <= rows <= 65_535
+
+  claim frame_cost(costs, drawn, sent) <= frame_cost(costs, rows, rows)
+}
+
+fn Works.note_frame_cost(edit self, cost: Energy) { @recent_costs += cost - @recent_costs / 8 }
+
+fn Works.hide_second_hand(edit self, tick: Tick, emit: fn(Output)) {
+  proved require @is_paid_to(tick), @today.ledger.has_deposit
+
+  claim @is_paid_to(tick) and not @today.ledger.has_deposit
+
+  next = Showing { ..@shown(), reading: reading_at(tick, false) }
+  cost = @draw_reserved(tick, :hide_second_hand, next, emit)
+  @today.ledger.spend_deposit(cost)
+}
+
+// Draws a frame for which a full redraw was set aside, and returns what it cost.
+fn Works.draw_reserved(
+  edit self,
+  tick: Tick,
+  purpose: Purpose,
+  next: Showing,
+  emit: fn(Output),
+) -> Energy {
+  claim @painter.shown == next and result <= @today.ledger.full_frame
+
+  cost_of_drawn(@draw(tick, purpose, next, @face.backdrop.height(), emit))
+}
+
+// A function that takes a caller's closure can't use claims to rule out a panic, so it leaves that
+// to small helpers like this.
+fn cost_of_drawn(frame: Frame?) -> Energy {
+  proved require frame is not none
+
+  frame?.energy else never
+}
+
+// Returns the frame, or none if it wasn't drawn because it has too many rows.
+fn Works.draw(
+  edit self,
+  tick: Tick,
+  purpose: Purpose,
+  next: Showing,
+  max_rows: Size,
+  emit: fn(Output),
+) -> Frame? {
+  claim @painter.shown == if result is none { old @painter.shown } else { some(next) }
+  claim if result is some(frame) {
+    frame.rows_sent <= frame.rows_drawn <= min(max_rows, @face.backdrop.height())
+      and frame.energy == frame_cost(@power.costs, frame.rows_drawn, frame.rows_sent)
+  } else {
+    max_rows < @face.backdrop.height()
+  }
+
+  work = try @painter.paint(@face, next, max_rows, (y, words) => emit(:row(y, words)))
+  frame = frame_of(work, tick, purpose, @power.costs)
+  if frame.rows_drawn > 0 { emit(:frame(frame)) }
+  frame
+}
+
+fn frame_of(work: Work, at: Tick, purpose: Purpose, costs: Costs) -> Frame {
+  proved require work.rows_sent <= work.rows_drawn <= 65_535
+
+  (rows_drawn, rows_sent) = (work.rows_drawn, work.rows_sent)
+  Frame { at, purpose, rows_drawn, rows_sent, energy: frame_cost(costs, rows_drawn, rows_sent) }
+}
+
+fn Works.rate_at(self, tick: Tick) -> Rate? {
+  proved require @today.has_reached(tick)
+
+  claim if result is not none { @today.ledger.spare(false) >= 0 }
+
+  is_watched = @is_watched(tick)
+  limit = if is_watched { @power.watched } else { try @power.unwatched }
+  spare = try Energy.of(@today.ledger.spare(false))
+  even_share = Int(i128(@today.spare_at_start) * ticks_left(tick) / @today.ticks)
+  choose_rate(budget(spare, even_share, is_watched), @recent_costs / 8, ticks_left(tick), limit)
+}
+
+// The second hand is only for a wearer who's looking, and only if it can move each second.
+fn Works.wants_second_hand(self, tick: Tick, rate: Rate?) -> Bool {
+  @face.hands.second is not none
+    and @is_watched(tick)
+    and rate is some(chosen)
+    and chosen.period <= ticks_per_second
+    and @today.ledger.spare(true) >= @today.ledger.full_frame
+}
+
+fn Works.due_after(self, tick: Tick, rate: Rate?, wants_second: Bool) -> Size {
+  claim result > tick
+  claim (result - 1) / 960 == tick / 960
+  claim if wants_second { (result - 1) / 16 == tick / 16 }
+
+  hands = next_multiple(tick, if wants_second { ticks_per_second } else { ticks_per_minute })
+  chosen = rate else return hands
+  change = @painter.scenes_valid_until() else return hands
+  min(hands, first_frame_from(chosen, max(change, tick + 1)))
+}
