@@ -90,7 +90,6 @@ pub fn timetable(chimes: [Chime]) -> List<Strike> fails Overlap {
     for index, chime in chimes {
       invariant are_in_turn(strikes, chimes) and end_by(strikes, busy_until)
       invariant every earlier in 0..minute { has_minute(strikes, chimes, earlier, chimes.size) }
-      invariant has_minute(strikes, chimes, minute, index)
 
       if not chime.cue.starts_at(minute) { continue }
       strike = strike_of(chime, index, minute)
@@ -131,7 +130,6 @@ fn strike_of(chime: Chime, index: Size, minute: MinuteOfDay) -> Strike fails Ove
   for i, note in chime.notes {
     invariant 0 <= sounding <= ticks <= ticks_per_day
     invariant ticks == loops * length_of(chime.notes[..i])
-    invariant sounding == loops * sounding_of(chime.notes[..i])
 
     ticks += note.ticks * loops
     if note.hertz > 0 { sounding += note.ticks * loops }

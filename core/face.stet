@@ -69,7 +69,6 @@ pub fn sounding_from(face: Face, minute: Int) -> Int {
 
   var ticks = 0
   for i, strike in face.strikes {
-    invariant ticks == face.strikes[..i].sum(each => sounding_if_from(each, minute))
     invariant 0 <= ticks <= face.strikes[..i].sum(each => Int(each.sounding))
 
     if strike.minute >= minute { ticks += strike.sounding }

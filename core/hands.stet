@@ -97,12 +97,20 @@ proof fn pixel_is_within_reach(bar: Bar, x: Int, y: Int, tip: Int, tail: Int, si
   along = x * bar.right + y * bar.down
   across = x * bar.down - y * bar.right
   square = bar.right * bar.right + bar.down * bar.down
+
+  // The square of the direction's length is almost unit * unit, so this is almost y times that.
   prove y * square == along * bar.down - across * bar.right
-  half_width = (bar.hand.width + 2) * (unit / 2)
+
+  // The first term is limited by the bar's ends.
   product_is_between(along, -(bar.hand.tail + 1) * unit, (bar.hand.length + 1) * unit, bar.down)
   prove min(tip, tail) * unit <= along * bar.down <= max(tip, tail) * unit
+
+  // The second is limited by its sides.
+  half_width = (bar.hand.width + 2) * (unit / 2)
   product_is_between(across, -half_width, half_width, bar.right)
   prove -(side + 1) * unit <= across * bar.right <= (side + 1) * unit
+
+  // The direction's rounding moves a pixel by less than a row.
   product_is_between(square, unit * unit - 2 * unit, unit * unit + 2 * unit, y)
   prove -131_072 * unit <= y * square - y * unit * unit <= 131_072 * unit
 }

@@ -59,11 +59,7 @@ fn place_scenes(edit placed: [Placed], face: Face, tick: Tick) {
 
   claim are_placed(placed, face, tick)
 
-  for i, scene in face.scenes {
-    invariant every done in 0..i { is_placed(placed[done], face.scenes[done], tick) }
-
-    placed[i] = place(scene, tick)
-  }
+  for i, scene in face.scenes { placed[i] = place(scene, tick) }
 }
 
 // What a screen that remembers its pixels holds. It's only for proofs, and takes no memory. A row
@@ -227,7 +223,6 @@ fn mark_hands(edit marks: [u64], before: Dial, after: Dial, height: Extent) {
 
   spans = before.differences(after)
   for i, rows in spans {
-    invariant ends_at(marks, height)
     invariant every y in 0..height {
       bit_at(marks, y) or every done in 0..i { not spans[done].has(y) }
     }
@@ -252,13 +247,6 @@ fn mark_scenes(edit marks: [u64], before: [Placed], after: [Placed], height: Ext
   }
 
   for i in 0..before.size {
-    invariant ends_at(marks, height)
-    invariant every y in 0..height {
-      bit_at(marks, y)
-        or (not bit_at(old marks, y)
-          and every done in 0..i { leaves_row(before[done], after[done], y) })
-    }
-
     if before[i].beat.pose == after[i].beat.pose { continue }
     mark(edit marks, before[i].rows, height)
     mark(edit marks, after[i].rows, height)
@@ -307,11 +295,6 @@ fn count_marks(marks: [u64], height: Extent) -> Size {
 
   spec last = marks.size - 1
 
-  proof sum_bounds(marks[..last], word => word.count_ones(), 0, 64)
-  prove every bit in height - 64 * last..64 { not has_bit(marks[last], bit) } by {
-    prove not bit_at(marks, 64 * last + bit)
-  }
-
   proof ones_fit_below(marks[last], height - 64 * last)
   marks.sum(word => word.count_ones())
 }
@@ -319,7 +302,7 @@ fn count_marks(marks: [u64], height: Extent) -> Size {
 proof fn ones_fit_below(word: u64, limit: Int) {
   require 0 <= limit <= 64, every bit in 0..64 { bit < limit or not has_bit(word, bit) }
 
-  claim word.count_ones() <= limit by { cases limit }
+  claim word.count_ones() <= limit
 }
 
 // Returns how many of them were sent.
@@ -341,6 +324,8 @@ fn Painter.repaint_stale_rows(
   var rows_sent: Size = 0
   for i in 0..@stale_rows.size {
     invariant @fits(face) and rows_sent <= ones(@stale_rows[..i])
+
+    // The marked rows in this word and the later ones are all that's left to do.
     invariant every y in 0..@frame.height {
       if y >= i * 64 and bit_at(@stale_rows, y) {
         @is_waiting(y)
@@ -348,8 +333,6 @@ fn Painter.repaint_stale_rows(
         @is_up_to_date(face, next, y)
       }
     }
-
-    invariant rows_sent <= i * 64
 
     var left = @stale_rows[i]
     while left != 0 {

@@ -103,8 +103,6 @@ fn run_with_raises(
 
   due = raises.partition_point(raise => raise.at < until)
   for raise in raises[..due] {
-    invariant watch.now <= until
-
     // A raise may have begun, or even ended, before the rehearsal did.
     start = max(raise.at, watch.now)
     ticks = u32.of(raise.at + raise.ticks - start) else continue

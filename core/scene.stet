@@ -56,10 +56,6 @@ pub fn Scene.new(
   if poses.is_empty() { fail :no_poses }
   var ends = List<End>(), end = 0
   for index, pose in poses {
-    invariant 0 <= end <= index * 0xffff_ffff
-    invariant ends.size == index
-    invariant every i in 0..index { poses[i].sprite < sprites.size }
-
     if pose.sprite >= sprites.size { fail :missing_sprite(index) }
     end += pose.ticks
     ends.push(end)

@@ -133,13 +133,6 @@ pub fn draw_row(sprite: Sprite, y: Int, left: i32, edit row: [u64]) {
         }
     }
 
-    prove every bit in 0..64 {
-      if has_bit(black[i], bit) { has_bit(opaque[i], bit) }
-    } by {
-      prove bit_at(black, 64 * i + bit)
-      prove bit_at(opaque, 64 * i + bit)
-    }
-
     draw_word(black[i], opaque[i], first + i, shift, edit row)
   }
 }

@@ -103,7 +103,6 @@ pub fn Watch.run_until(edit self, until: Tick, emit: fn(Output)) {
 
   while @next_wake < until {
     decreases until - @next_wake
-    invariant @next_wake <= @next_due
     invariant @now <= min(until, @next_wake)
     invariant @is_on_time() and @works.is_ready_for(@now)
 
