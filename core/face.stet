@@ -39,6 +39,13 @@ pub fn Face.new(
   take scenes: List<Scene> = [],
   take chimes: List<Chime> = [],
 ) -> Face fails FaceProblem {
+  claim if succeeds {
+    identical(
+      (result.backdrop, result.hands, result.scenes, result.chimes),
+      (backdrop, hands, scenes, chimes),
+    )
+  }
+
   if hands.x >= backdrop.width() or hands.y >= backdrop.height() { fail :pivot_off_screen }
   strikes = timetable(chimes) catch overlap { fail :chimes_overlap(overlap.chime, overlap.minute) }
   Face { backdrop, hands, scenes, chimes, strikes }

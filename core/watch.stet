@@ -100,6 +100,7 @@ pub fn Watch.run_until(edit self, until: Tick, emit: fn(Output)) {
   }
 
   claim @works.raised == old @works.raised
+  claim @works.power == old @works.power and identical(@works.face, old @works.face)
 
   while @next_wake < until {
     decreases until - @next_wake

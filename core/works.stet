@@ -185,6 +185,10 @@ fn Works.chime(edit self, tick: Tick, emit: fn(Output)) {
     }
   }
 
+  // It's the ledger that decides which.
+  claim before sound(_, _, _) { Ledger.pay_for_chime returned true }
+  claim before cut_chime(_, _) { Ledger.pay_for_chime returned false }
+
   strike = strike_at(@face, minute_of_day(tick)) else return
   if @today.ledger.pay_for_chime(strike.sounding * Int(@power.costs.sound_per_tick)) {
     play(strike.notes(@face.chimes), strike.loops, tick, emit)
