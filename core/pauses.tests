@@ -1,12 +1,16 @@
 // Checks that the figures pause only for want of energy, whatever earlier frames have cost.
+import random { Rng }
 import ./bird_face { ample, animated_at, bird, design_with, millijoule }
 import ./clock { time }
-import ./energy { least_allowance }
-import ./plain_face { Design, Script, face_of }
+import ./cue { Cue }
+import ./energy { Account, frame_cost, least_allowance }
+import ./hands { Hand }
+import ./pace { Rate }
+import ./plain_face { Design, Script, face_of, pose_at }
 import ./rehearsal { Plan, rehearse }
 import ./scene { Pose, Showtime }
 import ./sprite { Sprite }
-import ./watch { Power }
+import ./watch { Power, Watch }
 
 // On a screen this tall, a full redraw costs sixteen times what a frame of one row does.
 const height = 168
@@ -33,4 +37,67 @@ test "a small figure moves in every hour, though a large one performed until mid
   power = power_with(each(40, 100, 200) * millijoule)
   frames = animated_at(rehearse(face_of(design), power, Plan { until: time(0, 0, day: 2) }))
   for hour in 0..48 { expect frames.count(at => at / time(1, 0) == hour) >= 10 }
+}
+
+// It comes on for a while, or on a cue, and some time after the given minute.
+fn random_giant(edit rng: Rng, minute: Int) -> Script {
+  first = (minute + rng.below(240)) % 1440
+  last = (first + rng.below(120)) % 1440
+  cue = Cue { first, last, interval: rng.between(1, 120), loops: :times(u16(rng.below(200))) }
+  giant(rng.between(20, 150), if rng.chance(0.5) { :during(first, last) } else { :cued(cue) })
+}
+
+// A figure that's cheap though it may be tall, since only its top row ever changes.
+fn dot_on_a_stalk(rows: Int) -> Script {
+  sprites = List.filled_by(37, step => Sprite.drawn(37, rows, (x, y) => {
+    if x == (if y == 0 { step } else { 0 }) { :black } else { :clear }
+  }))
+
+  poses = List.filled_by(37, sprite => Pose { sprite, x: 20, y: 0, ticks: 1 })
+  Script { sprites, poses, showtime: :all_day }
+}
+
+// What timekeeping won't need, as this minute of the day begins.
+fn spare_before(minute: Int, account: Account) -> Int {
+  costs = ample.costs
+  account.left()
+    - (1440 - minute) * (960 * costs.sleep_per_tick + frame_cost(costs, height, height))
+}
+
+// The dear frames are those of giants and of a long second hand. The energy for them comes and goes
+// with glances and with midnight.
+test "a figure never stands still for an hour in which its frames can be paid for" (seed: u32) {
+  set_time_limit(120s)
+  var rng = random.new(seed)
+  first = if rng.chance(0.5) { 1440 - rng.below(240) } else { rng.below(1440) }
+  rows = if rng.chance(0.5) { 1 } else { rng.between(2, 100) }
+  figure = dot_on_a_stalk(rows)
+  giants = List.filled_by(rng.below(3), _ => random_giant(edit rng, first))
+  var design = tall_design(giants + [figure])
+  if rng.chance(0.5) { design.hands.second = Hand { length: 150, tail: 150 } }
+  power = Power {
+    ..power_with(rng.below(200 * millijoule)),
+    watched: Rate.all[rng.between(3, 8)],
+    unwatched: Rate.all[rng.between(6, 8)],
+  }
+
+  var watch = Watch(face_of(design), power, first * 960)
+  var pose = pose_at(figure, watch.now), minutes_still = 0
+  for minute in first..first + 480 {
+    // Half of what's spare would pay for the figure in each minute, and it has the stage to itself.
+    is_affordable = minute % 1440 > 0
+      and spare_before(minute % 1440, watch.account()) / 2
+        >= (1440 - minute % 1440) * frame_cost(power.costs, rows, 1)
+      and giants.all(script => pose_at(script, minute * 960) is none)
+    minutes_still = if is_affordable { minutes_still + 1 } else { 0 }
+
+    if rng.chance(0.02) { watch.raise_wrist(u32(rng.below(400))) }
+    watch.run_until((minute + 1) * 960, output => {
+      if output is :frame(frame) and frame.purpose is :animation(_) {
+        if replace(edit pose, pose_at(figure, frame.at)) != pose { minutes_still = 0 }
+      }
+    })
+
+    expect minutes_still < 60
+  }
 }
