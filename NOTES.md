@@ -26,7 +26,8 @@
 - If the chimes can't all be paid for, each plays if there's enough when it's due, and the figures pause until the remaining ones are covered.
 - Chimes that would overlap are refused when the face is made, since there's one buzzer.
 - A cued scene still plays if the chime that shares its cue is cut.
-- Rates run from 16 frames a second to one a minute. Below that the figures freeze as they are, even partway through a cued scene. At a slow rate a short scene may be missed, or linger until the next frame, which can be almost two periods after the last.
+- Rates run from 16 frames a second to one a minute. If recent frames have been too dear even for that, the figures pause after each frame for as many minutes as that rate's budget takes to pay for it.
+- Paused figures stay as they are, even partway through a cued scene, or after its end. At a slow rate a short scene may be missed, or linger until the next frame, which can be almost two periods after the last.
 - An entrance or exit that leaves nothing to draw doesn't use up its period's frame.
 - A period in which the rate changes may have a frame at each rate. An entrance or exit takes the place only of its own rate's frame.
 - With the wrist down, the rate is one that half of the spare energy could keep up until midnight. With it up, the rate can be 32 times that, while what's spare is at least half of the even share. That share is what was spare as the day or the watch started, and falls evenly to nothing at midnight.

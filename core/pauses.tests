@@ -3,7 +3,7 @@ import random { Rng }
 import ./bird_face { ample, animated_at, bird, design_with, millijoule }
 import ./clock { time }
 import ./cue { Cue }
-import ./energy { Account, frame_cost, least_allowance }
+import ./energy { Account, Costs, frame_cost, least_allowance }
 import ./hands { Hand }
 import ./pace { Rate }
 import ./plain_face { Design, Script, face_of, pose_at }
@@ -100,4 +100,18 @@ test "a figure never stands still for an hour in which its frames can be paid fo
 
     expect minutes_still < 60
   }
+}
+
+test "a figure that's too dear for a frame a minute still moves, within the same budget" {
+  // The hands fill the screen, so no minute adds to what's spare.
+  var design = tall_design([giant(150, :all_day)])
+  design.hands.minute = Hand { length: 200, width: 400, tail: 200 }
+  costs = Costs { ..ample.costs, draw_row: 780, send_row: 0 }
+  spare = each(10, 40, 100) * millijoule
+  power = Power { allowance: least_allowance(costs, height) + spare, costs }
+  day = rehearse(face_of(design), power, Plan { until: time(18, 0) })
+
+  // Spending at a pace that would take half of what's spare by midnight leaves half of it at 18:00.
+  // The first few frames come before their cost is known, and each wait is rounded up to a minute.
+  expect spare * 40 / 100 < day.accounts[0].animation < spare * 55 / 100
 }

@@ -28,6 +28,8 @@ pub type PlainWatch {
   wants_second: Bool = false,
   displaced: (Rate, Int)? = none,  // The rate of the last punctual frame, and its period's number.
   recent_costs: Int = 0,
+  last_cost: Int = 0,
+  minutes_waited: Int = 0,  // Those that have begun since that was spent.
 }
 
 pub fn PlainWatch.new(outing: Outing) -> PlainWatch {
@@ -41,6 +43,7 @@ pub fn PlainWatch.run(edit self, tick: Int) -> Bool {
   is_first = tick == @outing.from
   if is_first or tick % day == 0 { @open_day(tick) }
   @account.sleep += @outing.power.costs.sleep_per_tick
+  if tick % 960 == 0 { @minutes_waited += 1 }
 
   is_up = @outing.is_up(tick)
   has_turned = is_up != @outing.is_up(tick - 1)
@@ -120,7 +123,8 @@ fn PlainWatch.choose_rate(self, tick: Int, is_up: Bool) -> Rate? {
     if rate.period >= limit.period and frames * (@recent_costs / 8) <= budget { return rate }
   }
 
-  none
+  each_minute = budget / ticks.ceil_div(960)
+  if @last_cost <= each_minute * max(1, @minutes_waited) { :every_minute } else { none }
 }
 
 fn PlainWatch.animate_if_due(edit self, tick: Int, rate: Rate, begins_glance: Bool) {
@@ -135,7 +139,8 @@ fn PlainWatch.animate_if_due(edit self, tick: Int, rate: Rate, begins_glance: Bo
   cost = @draw(tick, :animation(rate), @wants_second, tick, limit)
   @account.animation += cost else 0
   if cost != 0 {
-    @recent_costs += (cost else @full_frame()) - @recent_costs / 8
+    (@last_cost, @minutes_waited) = (cost else @full_frame(), 0)
+    @recent_costs += @last_cost - @recent_costs / 8
   }
 
   if is_punctual and @events.size > before { @displaced = period }

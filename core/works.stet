@@ -10,9 +10,10 @@ type Works {
   raised: Glance = Glance { from: 0, until: 0 },
   // The scheduled frame that was last given up for a punctual one in the same period.
   displaced: (Rate, Int)? = none,
-  // Eight times a moving average of what a frame of animation costs. It starts low, since a guess
-  // that was too high could pause the figures, and then there would be no frames to correct it.
+  // Eight times a moving average of what a frame of animation costs. It starts low, since a low
+  // guess brings more frames, and so is corrected sooner.
   recent_costs: RecentCosts = 0,
+  last_frame: LastFrame = LastFrame { at: 0, cost: 0 },
 }
   // The rows that have been sent add up to a full redraw of what's shown.
   claim @painter.is_painting(@face)
@@ -20,6 +21,12 @@ type Works {
   claim @today.is_for(@face, @power)
 
 type RecentCosts = Int where 0 <= it < (1 << 59) + 8
+type LastFrame { at: Tick, cost: Energy }
+
+// Its cost, shared among the minutes that have begun since.
+fn LastFrame.cost_per_minute(self, tick: Tick) -> Energy {
+  @cost.ceil_div(max(1, tick / ticks_per_minute - @at / ticks_per_minute))
+}
 
 // The hands show this tick's time, which doesn't change before the tick `due`.
 spec fn Works.is_right_from(self, tick: Int, due: Int) -> Bool {
@@ -265,13 +272,13 @@ fn Works.animate(edit self, tick: Tick, rate: Rate, has_second: Bool, emit: fn(O
   max_rows = @affordable_rows(has_second)
   frame = @draw(tick, :animation(rate), next, max_rows, emit) else {
     // Counting it as a full redraw lowers the rate, so that the watch doesn't keep waking to try.
-    @note_frame_cost(@today.ledger.full_frame)
+    @note_frame_cost(tick, @today.ledger.full_frame)
     return false
   }
 
   proof fewer_rows_cost_less(@power.costs, frame.rows_drawn, frame.rows_sent, max_rows)
   @today.ledger.pay_for_animation(frame.energy, has_second)
-  if frame.energy > 0 { @note_frame_cost(frame.energy) }
+  if frame.energy > 0 { @note_frame_cost(tick, frame.energy) }
   frame.rows_drawn > 0
 }
 
@@ -290,7 +297,10 @@ proof fn fewer_rows_cost_less(costs: Costs, drawn: Size, sent: Size, rows: Size)
   claim frame_cost(costs, drawn, sent) <= frame_cost(costs, rows, rows)
 }
 
-fn Works.note_frame_cost(edit self, cost: Energy) { @recent_costs += cost - @recent_costs / 8 }
+fn Works.note_frame_cost(edit self, at: Tick, cost: Energy) {
+  @recent_costs += cost - @recent_costs / 8
+  @last_frame = LastFrame { at, cost }
+}
 
 fn Works.hide_second_hand(edit self, tick: Tick, emit: fn(Output)) {
   proved require @is_paid_to(tick), @today.ledger.has_deposit
@@ -362,7 +372,12 @@ fn Works.rate_at(self, tick: Tick) -> Rate? {
   limit = if is_watched { @power.watched } else { try @power.unwatched }
   spare = try Energy.of(@today.ledger.spare(false))
   even_share = Int(i128(@today.spare_at_start) * ticks_left(tick) / @today.ticks)
-  choose_rate(budget(spare, even_share, is_watched), @recent_costs / 8, ticks_left(tick), limit)
+  funds = budget(spare, even_share, is_watched)
+
+  // Only frames correct the average, so it mustn't be able to stop them for good. If it allows no
+  // rate, the figures wait just until the minutes have paid for their last frame.
+  choose_rate(funds, @recent_costs / 8, ticks_left(tick), limit)
+    else choose_rate(funds, @last_frame.cost_per_minute(tick), ticks_left(tick), :every_minute)
 }
 
 // The second hand is only for a wearer who's looking, and only if it can move each second.
