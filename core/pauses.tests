@@ -1,4 +1,5 @@
-// Checks that the figures pause only for want of energy, whatever earlier frames have cost.
+// Checks that the figures and the second hand stop only for want of energy, whatever earlier frames
+// have cost.
 import random { Rng }
 import ./bird_face { ample, animated_at, bird, design_with, millijoule }
 import ./clock { time }
@@ -7,7 +8,7 @@ import ./energy { Account, Costs, frame_cost, least_allowance }
 import ./hands { Hand }
 import ./pace { Rate }
 import ./plain_face { Design, Script, face_of, pose_at }
-import ./rehearsal { Plan, rehearse }
+import ./rehearsal { Plan, Raise, rehearse }
 import ./scene { Pose, Showtime }
 import ./sprite { Sprite }
 import ./watch { Power, Watch }
@@ -114,4 +115,13 @@ test "a figure that's too dear for a frame a minute still moves, within the same
   // Spending at a pace that would take half of what's spare by midnight leaves half of it at 18:00.
   // The first few frames come before their cost is known, and each wait is rounded up to a minute.
   expect spare * 40 / 100 < day.accounts[0].animation < spare * 55 / 100
+}
+
+test "the second hand comes back after a large scene has left an empty stage" {
+  var design = tall_design([giant(150, :during(0, 119))])
+  design.hands.second = Hand { length: 7 }
+  raises = List.filled_by(20, i => Raise { at: time(3 + i, 30, 30), ticks: 80 })
+  day = rehearse(face_of(design), power_with(200 * millijoule), Plan { raises })
+  hidden = day.transfers.filter(transfer => transfer.frame.purpose is :hide_second_hand)
+  expect hidden.map(transfer => Int(transfer.frame.at)) == raises.map(raise => raise.at + 80)
 }
