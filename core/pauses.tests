@@ -125,3 +125,39 @@ test "the second hand comes back after a large scene has left an empty stage" {
   hidden = day.transfers.filter(transfer => transfer.frame.purpose is :hide_second_hand)
   expect hidden.map(transfer => Int(transfer.frame.at)) == raises.map(raise => raise.at + 80)
 }
+
+// What the giants leave behind is an empty stage, a figure that's still, or one that moves.
+test "a glance that can pay for the second hand shows it, an hour after any giant" (seed: u32) {
+  set_time_limit(120s)
+  var rng = random.new(seed)
+  first = rng.below(900)
+  giants = List.filled_by(rng.between(1, 2), _ => random_giant(edit rng, first))
+  poses = rng.below(3)
+  var design = tall_design(giants + List.filled(min(poses, 1), bird([5, 4][..poses])))
+  design.hands.second = Hand { length: 7 }
+  power = Power {
+    ..power_with(rng.below(200 * millijoule)),
+    unwatched: Rate.all[rng.between(6, 8)],
+  }
+
+  var watch = Watch(face_of(design), power, first * 960), minutes_alone = 0
+  spare_at_first = spare_before(first, watch.account())
+  for minute in first..first + 480 {
+    is_alone = giants.all(script => pose_at(script, minute * 960) is none)
+    minutes_alone = if is_alone { minutes_alone + 1 } else { 0 }
+
+    // Boosted, it would pay for twice the rows of the hands and the bird in each second.
+    spare = spare_before(minute, watch.account())
+    is_affordable = spare >= spare_at_first / 2
+      and 16 * spare >= (1440 - minute) * 60 * frame_cost(power.costs, 36, 36)
+
+    is_up = rng.chance(0.02)
+    if is_up { watch.raise_wrist(80) }
+    var hidden_at = List<Int>()
+    watch.run_until((minute + 1) * 960, output => {
+      if output is :frame(frame) and frame.purpose is :hide_second_hand { hidden_at.push(frame.at) }
+    })
+
+    if is_up and is_affordable and minutes_alone > 60 { expect hidden_at == [minute * 960 + 80] }
+  }
+}
