@@ -31,7 +31,7 @@
 - An entrance or exit that leaves nothing to draw doesn't use up its period's frame.
 - A period in which the rate changes may have a frame at each rate. An entrance or exit takes the place only of its own rate's frame.
 - With the wrist down, the rate is one that half of the spare energy could keep up until midnight. With it up, the rate can be 32 times that, while what's spare is at least half of the even share. That share is what was spare as the day or the watch started, and falls evenly to nothing at midnight.
-- A frame that's refused for its cost counts as a full redraw when the rate is next chosen, so that the watch doesn't keep waking to try.
+- The rate is chosen as if every period had a frame, at the average cost of about the last eight. One that's refused for its cost counts as a full redraw, so that the watch doesn't keep waking to try. One with nothing to draw counts as free, but only after a whole minute without a frame.
 - Raising the wrist draws a frame at once, besides that period's own, if there's energy for any rate. Raises that touch or overlap are one glance, so only the first does.
 - The wrist-down rate applies from the first tick with the wrist down.
 - The second hand shows only while the wrist is up and the rate is at least a frame a second. If the wrist falls as a minute begins, that minute's frame takes it off, and is charged to the hands.

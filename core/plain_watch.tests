@@ -141,6 +141,8 @@ fn PlainWatch.animate_if_due(edit self, tick: Int, rate: Rate, begins_glance: Bo
   if cost != 0 {
     (@last_cost, @minutes_waited) = (cost else @full_frame(), 0)
     @recent_costs += @last_cost - @recent_costs / 8
+  } else if @minutes_waited >= 2 {
+    @recent_costs -= @recent_costs / 8
   }
 
   if is_punctual and @events.size > before { @displaced = period }

@@ -23,9 +23,13 @@ type Works {
 type RecentCosts = Int where 0 <= it < (1 << 59) + 8
 type LastFrame { at: Tick, cost: Energy }
 
+fn LastFrame.minutes_begun_by(self, tick: Tick) -> Int {
+  tick / ticks_per_minute - @at / ticks_per_minute
+}
+
 // Its cost, shared among the minutes that have begun since.
 fn LastFrame.cost_per_minute(self, tick: Tick) -> Energy {
-  @cost.ceil_div(max(1, tick / ticks_per_minute - @at / ticks_per_minute))
+  @cost.ceil_div(max(1, @minutes_begun_by(tick)))
 }
 
 // The hands show this tick's time, which doesn't change before the tick `due`.
@@ -278,7 +282,7 @@ fn Works.animate(edit self, tick: Tick, rate: Rate, has_second: Bool, emit: fn(O
 
   proof fewer_rows_cost_less(@power.costs, frame.rows_drawn, frame.rows_sent, max_rows)
   @today.ledger.pay_for_animation(frame.energy, has_second)
-  if frame.energy > 0 { @note_frame_cost(tick, frame.energy) }
+  if frame.energy > 0 { @note_frame_cost(tick, frame.energy) } else { @note_free_frame(tick) }
   frame.rows_drawn > 0
 }
 
@@ -300,6 +304,12 @@ proof fn fewer_rows_cost_less(costs: Costs, drawn: Size, sent: Size, rows: Size)
 fn Works.note_frame_cost(edit self, at: Tick, cost: Energy) {
   @recent_costs += cost - @recent_costs / 8
   @last_frame = LastFrame { at, cost }
+}
+
+// Between poses, a frame with nothing to draw says nothing about the next one's cost. After a whole
+// still minute it counts, or a scene that has gone would keep the rate down.
+fn Works.note_free_frame(edit self, at: Tick) {
+  if @last_frame.minutes_begun_by(at) > 1 { @recent_costs -= @recent_costs / 8 }
 }
 
 fn Works.hide_second_hand(edit self, tick: Tick, emit: fn(Output)) {
