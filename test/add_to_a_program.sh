@@ -11,9 +11,29 @@ stet new . tool empty > /dev/null
 stet add "$package" toys/cuckoo > added.txt 2>&1 || { cat added.txt; exit 1; }
 if grep -E 'unproved|may not terminate' added.txt; then exit 1; fi
 
-# The second example carries on inside the first one's main.
-awk '/^```/ { inside = /stet/; next } inside && !/^}$/ { print } END { print "}" }' \
-  "$package/README.md" > src/main.stet
+example() {
+  awk -v wanted="$1" '/^```/ { inside = /stet/ && ++count == wanted; next } inside' \
+    "$package/README.md"
+}
+
+# The second example carries on inside the first one's main, and then the third drives its watch.
+{
+  example 1 | sed '$d'
+  example 2
+  cat <<'END'
+  wear(edit watch)
+}
+
+// The wrist comes up later in a tick for which the alarm has already gone off.
+fn wear(edit watch: cuckoo.Watch) {
+  tick = watch.next_wake
+  on_alarm(edit watch, tick)
+  on_wrist_raised(edit watch, tick)
+}
+
+END
+  example 3
+} > src/main.stet
 stet release > released.txt 2>&1 || { cat released.txt; exit 1; }
 out/main > printed.txt
 grep -q 'transfers' printed.txt
