@@ -24,11 +24,21 @@ example() {
   wear(edit watch)
 }
 
-// The wrist comes up later in a tick for which the alarm has already gone off.
+// At each tick of ten seconds, a copy has its wrist raised before any alarm, after it, or both.
+// Once the example's own glance is over, a new one has to wake it by the next tick.
 fn wear(edit watch: cuckoo.Watch) {
-  tick = watch.next_wake
-  on_alarm(edit watch, tick)
-  on_wrist_raised(edit watch, tick)
+  start = watch.now
+  for tick in start..start + 160 {
+    for (is_before, is_after) in [(true, false), (false, true), (true, true)] {
+      var raised = copy watch
+      if is_before { on_wrist_raised(edit raised, tick) }
+      if raised.next_wake == tick { on_alarm(edit raised, tick) }
+      if is_after { on_wrist_raised(edit raised, tick) }
+      if tick > start + 80 and not is_before and raised.next_wake > tick + 1 { panic("it slept") }
+    }
+
+    if watch.next_wake == tick { on_alarm(edit watch, tick) }
+  }
 }
 
 END
