@@ -177,6 +177,10 @@ pub fn Dial.new(hands: Hands, reading: Reading) -> Dial {
   claim never panics
   claim result.x == hands.x and result.y == hands.y
 
+  // No hand is left out or takes another's shape, and there's a second hand only for a second.
+  claim result.hands[0]?.bar.hand == hands.hour and result.hands[1]?.bar.hand == hands.minute
+  claim result.hands[2]?.bar.hand == if reading.second is none { none } else { hands.second }
+
   hour = turn(hands.hour, reading.minute % positions, hands.y)
   minute = turn(hands.minute, reading.minute % 60 * 12, hands.y)
   var second: Turned? = none

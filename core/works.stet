@@ -378,6 +378,15 @@ fn Works.rate_at(self, tick: Tick) -> Rate? {
 
   claim if result is not none { @today.ledger.spare(false) >= 0 }
 
+  // It's never faster than the designer allows, for the wrist as it is at this tick.
+  claim if result is some(rate) {
+    if tick < @raised.until {
+      rate.period >= @power.watched.period
+    } else {
+      @power.unwatched is some(fastest) and rate.period >= fastest.period
+    }
+  }
+
   is_watched = @is_watched(tick)
   limit = if is_watched { @power.watched } else { try @power.unwatched }
   spare = try Energy.of(@today.ledger.spare(false))
