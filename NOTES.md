@@ -3,6 +3,11 @@
 ## Open questions about the spec
 - **Whose periods count in rule 10 while the rate is changing?** Here they're those of the slowest rate in the stretch. Any part of it that keeps to faster rates has its own, shorter, promise too.
 - **Does rule 10 run across a scene's performances?** Here it's promised for each one alone, since a cue can start a loop again before it ever leaves its first pose.
+- **Do the minutes that pay for a dear frame count in rule 10?** Here they don't. They're usually a few, but can be an hour just after midnight on the least allowance. A shorter limit would spend what's saved for glances.
+- **Should setting the time keep the day's account?** Here it takes a new watch, which gets a whole allowance, so that day can spend up to twice what rule 2 allows. The alternative is a way to set the clock, or to say what has been spent.
+- **Should a paused scene leave the stage when its performance ends?** Here it stays until the next frame. With `unwatched: none`, a cuckoo that was out as the wrist fell stays out until the next glance. Taking it off would need a frame set aside, as the second hand has.
+- **Should a face that's mostly still move faster when it does move?** Here the rate is one that could be kept up all day, so a large hourly cuckoo on a small allowance gets a few frames a performance, and over nine tenths of the spare energy goes unused.
+- **Should a second hand last its whole glance?** Here it's taken off as soon as the rate falls below a frame a second, so on a small allowance it may show for only a second or two. The alternative is to show it only if the whole glance can be paid for.
 
 ## Rules that must always hold
 1. The time that I see is right, and no figure hides the hands.
@@ -25,7 +30,7 @@
 - A chime is paid for as it starts, even if it ends after midnight. One that had begun before the watch started isn't played.
 - If the chimes can't all be paid for, each plays if there's enough when it's due, and the figures pause until the remaining ones are covered.
 - Chimes that would overlap are refused when the face is made, since there's one buzzer.
-- A cued scene still plays if the chime that shares its cue is cut.
+- Cutting a chime doesn't cancel a scene that shares its cue, but the figures are usually paused then, until the later chimes are covered.
 - Rates run from 16 frames a second to one a minute. If recent frames have been too dear even for that, the figures pause after each frame for as many minutes as that rate's budget takes to pay for it.
 - Paused figures stay as they are, even partway through a cued scene, or after its end. At a slow rate a short scene may be missed, or linger until the next frame, which can be almost two periods after the last.
 - An entrance or exit that leaves nothing to draw doesn't use up its period's frame.
@@ -35,6 +40,7 @@
 - Raising the wrist draws a frame at once, besides that period's own, if there's energy for any rate. Raises that touch or overlap are one glance, so only the first does.
 - The wrist-down rate applies from the first tick with the wrist down.
 - The second hand shows only while the wrist is up and the rate is at least a frame a second. If the wrist falls as a minute begins, that minute's frame takes it off, and is charged to the hands.
+- In a glance through midnight, the new day's first frame takes the second hand off, and another in the same tick puts it back if that day can pay.
 - The first frame sends every row, since the screen's contents aren't known, and is charged to the hands.
 - Deciding that there's nothing to draw costs nothing beyond sleep.
 - A side of a screen or a sprite is 1 to 65,535 pixels. The hands may run off the screen, but their pivot has to be on it.
