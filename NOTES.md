@@ -4,14 +4,13 @@
 - **Whose periods count in rule 10 while the rate is changing?** Here they're those of the slowest rate in the stretch. Any part of it that keeps to faster rates has its own, shorter, promise too.
 - **Does rule 10 run across a scene's performances?** Here it's promised for each one alone, since a cue can start a loop again before it ever leaves its first pose.
 - **Do the minutes that pay for a dear frame count in rule 10?** Here they don't. They're usually a few, but can be an hour just after midnight on the least allowance. A shorter limit would spend what's saved for glances.
-- **Should setting the time keep the day's account?** Here it takes a new watch, which gets a whole allowance, so that day can spend up to twice what rule 2 allows. The alternative is a way to set the clock, or to say what has been spent.
 - **Should a paused scene leave the stage when its performance ends?** Here it stays until the next frame. With `unwatched: none`, a cuckoo that was out as the wrist fell stays out until the next glance. Taking it off would need a frame set aside, as the second hand has.
 - **Should a face that's mostly still move faster when it does move?** Here the rate is one that could be kept up all day, so a large hourly cuckoo on a small allowance gets a few frames a performance, and over nine tenths of the spare energy goes unused.
 - **Should a second hand last its whole glance?** Here it's taken off as soon as the rate falls below a frame a second, so on a small allowance it may show for only a second or two. The alternative is to show it only if the whole glance can be paid for.
 
 ## Rules that must always hold
 1. The time that I see is right, and no figure hides the hands.
-2. A day never spends more than its allowance.
+2. A day never spends more than its allowance, however often I set the time and hand the account on.
 3. Decorations are cut before timekeeping is: they never take energy that the hands need before midnight.
 4. A scene that resumes after a pause is where it would have been without the pause.
 5. Sending only the changed rows leaves exactly the picture of a full redraw.
@@ -26,7 +25,7 @@
 - An allowance that can't keep time is refused when the watch is made, with the least that would do: a day of sleep and a full redraw each minute. What the minutes don't use of that goes to the decorations.
 - Animation is cut before chimes are.
 - The second hand is a decoration. It's taken off the screen when it can't be kept right.
-- Each day has its own allowance, and nothing carries over. A watch that starts partway through a day gets all of it.
+- Each day has its own allowance, and nothing carries over midnight. A watch that starts partway through a day gets all of it, less the spending in any account that it carries on.
 - A chime is paid for as it starts, even if it ends after midnight. One that had begun before the watch started isn't played.
 - If the chimes can't all be paid for, each plays if there's enough when it's due, and the figures pause until the remaining ones are covered.
 - Chimes that would overlap are refused when the face is made, since there's one buzzer.
@@ -44,4 +43,5 @@
 - The first frame sends every row, since the screen's contents aren't known, and is charged to the hands.
 - Deciding that there's nothing to draw costs nothing beyond sleep.
 - A side of a screen or a sprite is 1 to 65,535 pixels. The hands may run off the screen, but their pivot has to be on it.
-- The clock has no time zones, and can't be set. To change the time, make a new watch.
+- The clock has no time zones.
+- A new watch takes only the account from the old one. Its wrist is down, and it learns afresh what a frame costs.

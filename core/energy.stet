@@ -54,6 +54,22 @@ pub data Account {
 pub fn Account.spent(self) -> Int { @sleep + @hands + @chimes + @animation }
 pub fn Account.left(self) -> Int { @allowance - @spent() }
 
+// The account that a watch carries on from the one that it replaces. An earlier day's is over and
+// done with, but a later day's only means that the clock was set back.
+fn carried(previous: Account?, from: Tick) -> Account? {
+  account = try previous
+  if account.day >= from / ticks_per_day { account } else { none }
+}
+
+// The least allowance that keeps time from this tick, for the rest of its day and on every other.
+pub fn allowance_needed(costs: Costs, height: Extent, from: Tick, previous: Account?) -> Int {
+  ticks = ticks_per_day - from % ticks_per_day
+  today = (carried(previous, from)?.spent() else 0)
+    + ticks * Int(costs.sleep_per_tick)
+    + ticks.ceil_div(ticks_per_minute) * frame_cost(costs, height, height)
+  max(today, least_allowance(costs, height))
+}
+
 pub type Ledger {
   pub readonly account: Account,     // Sleep is already paid in it up to midnight.
   pub readonly full_frame: Energy,   // The most that any frame costs.
@@ -77,17 +93,20 @@ pub fn Ledger.new(
   height: Extent,
   from: Tick,
   chimes_owed: Energy,
+  previous: Account? = none,
 ) -> Ledger {
-  require allowance >= least_allowance(costs, height)
+  require allowance >= allowance_needed(costs, height, from, previous)
 
   // This minute and each later one is owed a frame.
   claim result.minutes_owed == 1440 - from / 960 % 1440
   claim result.full_frame == costs.frame + height * (Int(costs.draw_row) + costs.send_row)
 
   ticks = ticks_per_day - from % ticks_per_day
-  sleep = ticks * Int(costs.sleep_per_tick)
+  day = from / ticks_per_day
+  opening = carried(previous, from) else Account { day, allowance }
+  sleep = opening.sleep + ticks * Int(costs.sleep_per_tick)
   Ledger {
-    account: Account { day: from / ticks_per_day, allowance, sleep },
+    account: Account { ..opening, day, allowance, sleep },
     full_frame: frame_cost(costs, height, height),
     minutes_owed: ticks.ceil_div(ticks_per_minute),
     chimes_owed,

@@ -16,6 +16,7 @@ pub data Plan {
   raises: List<Raise> = [],
   previews: List<Tick> = [],
   keeps_transfers: Bool = true,  // They take most of a long rehearsal's memory.
+  account: Account? = none,      // That of the watch that this one replaces.
 }
 
 // The numbers of the rows that a frame sent, from the top down, and their words one after another.
@@ -63,7 +64,7 @@ pub fn rehearse(face: Face, power: Power, plan: Plan) -> Rehearsal
     if not plan.from <= at < plan.until { fail PlanProblem.preview_outside(at) }
   }
 
-  var watch = Watch(face, power, plan.from)
+  var watch = Watch(face, power, plan.from, plan.account)
   var recorder = Recorder {
     screen: Bitmap.blank(face.backdrop.width(), face.backdrop.height()),
     keeps_transfers: plan.keeps_transfers,

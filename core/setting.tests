@@ -1,18 +1,19 @@
 // Checks that a day stays within its allowance when the wearer changes the time or the face.
 import random
-import ./bird_face { ample, bird, design_with, millijoule }
+import ./bird_face { ample, animated_at, bird, design_with, millijoule }
 import ./clock { Tick, ticks_per_day, time }
-import ./energy { Costs }
+import ./energy { Account, Costs }
 import ./face { Face }
 import ./outing { random_outing }
-import ./plain_face { face_of }
+import ./plain_face { Design, face_of, full_redraw }
+import ./rehearsal { Plan, rehearse }
 import ./watch { AllowanceTooSmall, Power, Watch }
 
-fn readme_face() -> Face { face_of(design_with([bird([5, 4])])) }
+fn readme_design() -> Design { design_with([bird([5, 4])]) }
+fn readme_face() -> Face { face_of(readme_design()) }
 
-// What a wearer is told to do.
 fn set_time(edit watch: Watch, face: Face, power: Power, tick: Tick) {
-  watch = Watch(face, power, tick)
+  watch = Watch(face, power, tick, watch.account())
 }
 
 // Runs the watch, and returns what a meter on its battery would say that took.
@@ -33,6 +34,92 @@ test "a day in which the time is set at 18:00 stays within its allowance" {
   before = metered_run(edit watch, time(18, 0), power.costs)
   set_time(edit watch, readme_face(), power, time(18, 0))
   expect before + metered_run(edit watch, ticks_per_day, power.costs) <= power.allowance
+}
+
+test "skipped time is free and repeated time is paid for again, in a watch and in a rehearsal" {
+  (hour, sleep) = each((18, 829_440_000), (17, 864_000_000), (19, 794_880_000))
+  power = Power { ..ample, allowance: 1000 * millijoule }
+  var watch = Watch(readme_face(), power)
+  before = metered_run(edit watch, time(18, 0), power.costs)
+  evening = rehearse(readme_face(), power, Plan { from: time(hour, 0), account: watch.account() })
+  set_time(edit watch, readme_face(), power, time(hour, 0))
+  spent = before + metered_run(edit watch, ticks_per_day, power.costs)
+  expect watch.account().sleep == sleep and watch.account().spent() == spent
+  expect spent <= power.allowance and evening.accounts == [watch.account()]
+  for later in hour..24 {
+    expect animated_at(evening).any(at => at / time(1, 0) == later)
+  }
+}
+
+const costly = Account {
+  day: 0,
+  allowance: 3000 * millijoule,
+  sleep: 650 * millijoule,
+  hands: 10 * millijoule,
+  chimes: 40 * millijoule,
+  animation: 100 * millijoule,
+}
+
+test "the allowance has to cover what's carried and the rest of the day, and that's enough" {
+  account = Account { ..costly, day: each(0, 1) }
+  (from, needed) = (time(18, 0), 1_014_732_800)
+  previews = List.filled_by(360, minute => Tick(from + minute * 960))
+  plan = Plan { from, until: ticks_per_day + 1, previews, account }
+  short = Power { ..ample, allowance: each(0, needed - 1) }
+  expect Watch(readme_face(), short, from, account) fails AllowanceTooSmall {
+    needed: 1_014_732_800,
+  }
+
+  expect rehearse(readme_face(), short, plan) fails AllowanceTooSmall { needed: 1_014_732_800 }
+
+  power = Power { ..ample, allowance: needed }
+  expect Watch(readme_face(), power, from, account).account()
+    == Account { ..costly, allowance: needed }
+  done = rehearse(readme_face(), power, plan)
+  moves = animated_at(done)
+  for preview in done.previews {
+    scenes_at = moves.last_where(move => move <= preview.at) else from
+    expect preview.picture == full_redraw(readme_design(), preview.at, false, scenes_at)
+  }
+
+  // The next day has spent only what its own first tick did.
+  first_frames =
+    done.transfers.map(transfer => transfer.frame).filter(frame => frame.at == ticks_per_day)
+  expect done.accounts.map(each => Int(each.day)) == [0, 1] and done.accounts[0].left() >= 0
+  expect done.accounts[1].spent() == 600 + first_frames.sum(frame => frame.energy)
+}
+
+test "a watch that could finish today is still refused if it couldn't keep time tomorrow" {
+  power = Power { ..ample, allowance: 858_931_199 }
+  expect Watch(readme_face(), power, time(23, 59), costly) fails AllowanceTooSmall {
+    needed: 858_931_200,
+  }
+}
+
+test "the largest account is refused, even for the last tick of a day" {
+  most = 1 << 56
+  account = Account {
+    day: most,
+    allowance: 0,
+    sleep: most,
+    hands: most,
+    chimes: most,
+    animation: most,
+  }
+
+  power = Power { ..ample, allowance: most }
+
+  // Four times the most, and 600 + 20,480.
+  expect Watch(readme_face(), power, ticks_per_day - 1, account) fails AllowanceTooSmall {
+    needed: 0x400_0000_0000_5258,
+  }
+}
+
+test "an earlier day's account changes nothing" {
+  power = Power { ..ample, allowance: 1000 * millijoule }
+  plan = Plan { from: time(18, 0, day: 1), until: time(0, 1, day: 2) }
+  expect rehearse(readme_face(), power, Plan { ..plan, account: costly })
+    == rehearse(readme_face(), power, plan)
 }
 
 // The clock goes forward or back, even to an earlier day, but never passes a midnight. Each change

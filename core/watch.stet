@@ -7,7 +7,9 @@ import ./clock {
   Tick, minute_of_day, next_multiple, second_of_minute, ticks_per_day, ticks_per_minute,
   ticks_per_second,
 }
-import ./energy { Account, Costs, Energy, Ledger, frame_cost, least_allowance, rows_within }
+import ./energy {
+  Account, Costs, Energy, Ledger, allowance_needed, frame_cost, least_allowance, rows_within,
+}
 import ./face { Face, sounding_from, strike_at }
 import ./hands { Reading }
 import ./pace { Rate, TicksLeft, budget, choose_rate }
@@ -74,17 +76,32 @@ spec fn Watch.follows_wrist_from(self, tick: Int) -> Bool {
   }
 }
 
-// A watch that will draw its first frame at the tick `start`.
-pub fn Watch.new(take face: Face, power: Power, start: Tick = 0) -> Watch fails AllowanceTooSmall {
-  claim fails == (power.allowance < least_allowance(power.costs, face.backdrop.height()))
+// A watch that will draw its first frame at the tick `start`. To change the time, the face or the
+// power, give it the old watch's `account()`. That's carried on unless it's of an earlier day.
+pub fn Watch.new(take face: Face, power: Power, start: Tick = 0, account: Account? = none) -> Watch
+    fails AllowanceTooSmall {
+  spec day = start / 1_382_400
+  spec height = (old face).backdrop.height()
+  spec opening = if account is some(given) and given.day >= day {
+    Account { ..given, day, allowance: power.allowance }
+  } else {
+    Account { day, allowance: power.allowance }
+  }
+
+  spec timekeeping = (1_382_400 - start % 1_382_400) * power.costs.sleep_per_tick
+    + (1440 - start / 960 % 1440) * frame_cost(power.costs, height, height)
+
+  claim fails
+    == (power.allowance < least_allowance(power.costs, height) or opening.left() < timekeeping)
+  claim if succeeds { result.account() == opening }
   claim if succeeds {
     result.now == start and result.works.power == power and identical(result.works.face, face)
   }
 
-  needed = least_allowance(power.costs, face.backdrop.height())
+  needed = allowance_needed(power.costs, face.backdrop.height(), start, account)
   if power.allowance < needed { fail AllowanceTooSmall { needed } }
 
-  today = Day(face, power, start)
+  today = Day(face, power, start, account)
   painter = Painter(face)
   works = Works { face, power, painter, today }
   Watch { works, now: start, next_wake: start, next_due: start }

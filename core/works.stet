@@ -81,7 +81,7 @@ type Day { ledger: Ledger, spare_at_start: Energy, ticks: TicksLeft }
 spec fn Day.is_for(self, face: Face, power: Power) -> Bool {
   height = face.backdrop.height()
   @ledger.account.allowance == power.allowance
-    and @ledger.account.sleep == @ticks * power.costs.sleep_per_tick
+    and @ledger.account.sleep >= @ticks * power.costs.sleep_per_tick
     and @ledger.full_frame
       == power.costs.frame + height * (power.costs.draw_row + power.costs.send_row)
 }
@@ -99,14 +99,15 @@ spec fn Day.is_opened_at(self, face: Face, power: Power, tick: Int) -> Bool {
     and not @ledger.has_deposit
 }
 
-fn Day.new(face: Face, power: Power, from: Tick) -> Day {
-  proved require power.allowance >= least_allowance(power.costs, face.backdrop.height())
+fn Day.new(face: Face, power: Power, from: Tick, previous: Account? = none) -> Day {
+  proved require power.allowance
+    >= allowance_needed(power.costs, face.backdrop.height(), from, previous)
 
   claim result.is_for(face, power) and result.is_opened_at(face, power, from)
 
   sounding = sounding_from(face, (from % ticks_per_day).ceil_div(ticks_per_minute))
   chimes_owed = sounding * Int(power.costs.sound_per_tick)
-  ledger = Ledger(power.allowance, power.costs, face.backdrop.height(), from, chimes_owed)
+  ledger = Ledger(power.allowance, power.costs, face.backdrop.height(), from, chimes_owed, previous)
   Day { ledger, spare_at_start: max(ledger.spare(false), 0), ticks: ticks_left(from) }
 }
 

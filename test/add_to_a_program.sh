@@ -16,12 +16,16 @@ example() {
     "$package/README.md"
 }
 
-# The second example carries on inside the first one's main, and then the third drives its watch.
+# The second example carries on inside the first one's main, and then the others drive its watch.
 {
   example 1 | sed '$d'
   example 2
   cat <<'END'
   wear(edit watch)
+
+  before = watch.account()
+  set_time(edit watch, face, power, time(14, 0))
+  if watch.now != time(14, 0) or watch.account() != before { panic("it lost the account") }
 }
 
 // At each tick of ten seconds, a copy has its wrist raised before any alarm, after it, or both.
@@ -43,6 +47,8 @@ fn wear(edit watch: cuckoo.Watch) {
 
 END
   example 3
+  echo
+  example 4
 } > src/main.stet
 stet release > released.txt 2>&1 || { cat released.txt; exit 1; }
 out/main > printed.txt
