@@ -13,7 +13,14 @@ import ./watch { Frame, Output, Power, Watch }
 const day = 1_382_400
 
 // The raises are in order of time, and may touch or overlap.
-pub data Outing { design: Design, power: Power, from: Int, until: Int, raises: List<Raise> }
+pub data Outing {
+  design: Design,
+  power: Power,
+  from: Int,
+  until: Int,
+  raises: List<Raise>,
+  account: Account?,
+}
 
 pub fn random_outing(seed: Int, ticks: Int) -> Outing {
   var rng = random.new(seed + 1_000_000)
@@ -32,7 +39,8 @@ pub fn random_outing(seed: Int, ticks: Int) -> Outing {
   design.chimes = List.filled_by(rng.below(4), i => random_chime(edit rng, from / 960 + i))
   power = random_power(edit rng, design, from)
   raises = random_raises(edit rng, from, ticks)
-  Outing { design, power, from, until: from + ticks, raises }
+  account = if rng.chance(0.3) { some(random_account(edit rng, design, power, from)) } else { none }
+  Outing { design, power, from, until: from + ticks, raises, account }
 }
 
 fn random_loops(edit rng: Rng) -> Loops {
@@ -62,7 +70,7 @@ fn random_chime(edit rng: Rng, minute: Int) -> Chime {
   Chime { notes, cue: Cue { first, last, interval, loops: random_loops(edit rng) } }
 }
 
-// A watch that starts late has a whole day's allowance, so only dear chimes can leave it short.
+// A watch that starts late has a whole day's allowance, so it takes dear chimes to leave it short.
 fn random_power(edit rng: Rng, design: Design, from: Int) -> Power {
   costs = Costs {
     sleep_per_tick: u32(rng.below(3) / 2),
@@ -80,6 +88,22 @@ fn random_power(edit rng: Rng, design: Design, from: Int) -> Power {
     costs,
     watched: Rate.all[rng.below(if rng.chance(0.5) { 3 } else { 9 })],
     unwatched: if rng.chance(0.2) { none } else { Rate.all[rng.below(9)] },
+  }
+}
+
+// It's of the day before, the same day or the next. It leaves enough to keep time, and often little
+// more.
+fn random_account(edit rng: Rng, design: Design, power: Power, from: Int) -> Account {
+  most = power.allowance - timekeeping_from(design, power.costs, from)
+  spent = most - rng.between(0, min(most, 1 << rng.below(28)))
+  cuts = List.filled_by(3, _ => rng.between(0, spent)).sorted()
+  Account {
+    day: max(from / day + rng.between(-1, 1), 0),
+    allowance: spent + rng.below(1000),
+    sleep: cuts[0],
+    hands: cuts[1] - cuts[0],
+    chimes: cuts[2] - cuts[1],
+    animation: spent - cuts[2],
   }
 }
 
@@ -143,7 +167,7 @@ pub fn chimes_from(design: Design, costs: Costs, tick: Int) -> Int {
   total
 }
 
-pub fn Outing.watch(self) -> Watch { Watch(face_of(@design), @power, @from) }
+pub fn Outing.watch(self) -> Watch { Watch(face_of(@design), @power, @from, @account) }
 
 pub fn Outing.is_up(self, tick: Int) -> Bool {
   @raises.any(raise => raise.at <= tick < raise.at + raise.ticks)

@@ -73,6 +73,10 @@ pub fn PlainWatch.run(edit self, tick: Int) -> Bool {
 fn PlainWatch.open_day(edit self, tick: Int) {
   if tick != @outing.from { @events.push(:day_ended(@account)) }
   @account = Account { day: tick / day, allowance: @outing.power.allowance }
+  if tick == @outing.from and @outing.account is some(given) and given.day >= tick / day {
+    @account = Account { ..given, day: tick / day, allowance: @outing.power.allowance }
+  }
+
   @chimes_owed = chimes_from(@outing.design, @outing.power.costs, tick)
   @opened_at = tick
 

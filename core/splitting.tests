@@ -80,7 +80,13 @@ fn expect_same_however_split(seed: Int, ticks: Int) {
   expect_same_events(when_sleeping(outing), events)
   expect_same_events(in_pieces(outing, seed), events)
 
-  plan = Plan { from: outing.from, until: outing.until, raises: outing.raises.reversed() }
+  plan = Plan {
+    from: outing.from,
+    until: outing.until,
+    raises: outing.raises.reversed(),
+    account: outing.account,
+  }
+
   expect rehearse(face_of(outing.design), outing.power, plan) == rehearsal_of(events)
 }
 
