@@ -1,10 +1,11 @@
 // Checks that a scene which has ended leaves the screen, though the figures are paused.
 import ./bird_face { ample, animated_at, bird, design_with, millijoule }
-import ./clock { time }
+import ./clock { ticks_per_day, time }
 import ./cue { Cue }
-import ./plain_face { Design, Script, face_of, full_redraw }
+import ./outing { chimes_from, full_frame, random_outing }
+import ./plain_face { Design, Script, face_of, full_redraw, shows_ended_scene }
 import ./rehearsal { Plan, Raise, rehearse }
-import ./watch { Power }
+import ./watch { Frame, Power }
 
 const paused = Power { ..ample, allowance: 3000 * millijoule, unwatched: none }
 
@@ -33,4 +34,48 @@ test "a cuckoo that was out as the wrist fell is gone as the next minute begins"
   [last] = frames.filter(frame => frame.at >= time(22, 0, 4)) else panic("there's just one")
   expect last.at == time(22, 1) and last.purpose == :animation(:every_minute)
   expect done.accounts[0].animation == frames.sum(frame => frame.energy)
+}
+
+// Returns how many frames took a scene off.
+fn expect_only_exits(seed: Int) -> Int {
+  var outing = random_outing(seed, 20 * 960)
+  outing.power.unwatched = none
+  (design, costs) = (outing.design, outing.power.costs)
+  var watch = outing.watch(), scenes_at = outing.from, exits = 0
+  for tick in outing.from..outing.until {
+    is_up = outing.is_up(tick)
+    if is_up { watch.raise_wrist(1) }
+    is_due = tick % 960 == 0 and shows_ended_scene(design, scenes_at, tick)
+    var frames = List<Frame>()
+    watch.run_until(tick + 1, output => {
+      if output is :frame(frame) and frame.purpose is :animation(_) { frames.push(frame) }
+    })
+
+    if not frames.is_empty() { scenes_at = tick }
+    if is_up { continue }
+    if not frames.is_empty() {
+      expect is_due and frames.map(frame => frame.purpose) == [:animation(:every_minute)]
+      exits += 1
+    } else if is_due {
+      // It may wait only if half of what's spare wouldn't pay for a full redraw in each minute.
+      ticks = ticks_per_day - 1 - tick % ticks_per_day
+      spare = watch.account().left()
+        - ticks * costs.sleep_per_tick
+        - ticks / 960 * full_frame(design, costs)
+        - chimes_from(design, costs, tick + 1)
+      expect spare < 2 * (ticks / 960 + 1) * full_frame(design, costs)
+    }
+  }
+
+  exits
+}
+
+test "paused figures get a frame just when a scene has ended, if it can be paid for" (seed: u32) {
+  set_time_limit(120s)
+  _ = expect_only_exits(seed)
+}
+
+test "many paused outings have a scene to take off" {
+  set_time_limit(120s)
+  expect List.filled_by(200, seed => expect_only_exits(seed)).sum() > 30
 }

@@ -119,6 +119,17 @@ pub fn is_called(script: Script, tick: Int) -> Bool {
   }
 }
 
+// Whether the picture of the scenes at one tick shows any that's off the stage at another.
+pub fn shows_ended_scene(design: Design, scenes_at: Int, now: Int) -> Bool {
+  design.scripts.any(script => {
+    pose = pose_at(script, scenes_at) else return false
+    sprite = script.sprites[pose.sprite]
+    max(Int(pose.x), 0) < min(pose.x + sprite.width(), design.backdrop.width())
+      and max(Int(pose.y), 0) < min(pose.y + sprite.height(), design.backdrop.height())
+      and pose_at(script, now) is none
+  })
+}
+
 fn latest_minute(tick: Int, matches: fn(Int) -> Bool) -> Int {
   var minute = tick / 960
   while not matches(minute.floor_mod(1440)) { minute -= 1 }
