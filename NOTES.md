@@ -1,10 +1,10 @@
 # Notes
 
 ## Open questions about the spec
+- **When does the screen show a scene that has ended?** Here it's when any of its sprite's rectangle is on the screen. So one that was paused beyond an edge gets no frame to take it off, but one that's clear or hidden does, and the other figures move in that frame.
 - **Whose periods count in rule 10 while the rate is changing?** Here they're those of the slowest rate in the stretch. Any part of it that keeps to faster rates has its own, shorter, promise too.
 - **Does rule 10 run across a scene's performances?** Here it's promised for each one alone, since a cue can start a loop again before it ever leaves its first pose.
 - **Do the minutes that pay for a dear frame count in rule 10?** Here they don't. They're usually a few, but can be an hour just after midnight on the least allowance. A shorter limit would spend what's saved for glances.
-- **Should a paused scene leave the stage when its performance ends?** Here it stays until the next frame. With `unwatched: none`, a cuckoo that was out as the wrist fell stays out until the next glance. Taking it off would need a frame set aside, as the second hand has.
 - **Should a face that's mostly still move faster when it does move?** Here the rate is one that could be kept up all day, so a large hourly cuckoo on a small allowance gets a few frames a performance, and over nine tenths of the spare energy goes unused.
 - **Should a second hand last its whole glance?** Here it's taken off as soon as the rate falls below a frame a second, so on a small allowance it may show for only a second or two. The alternative is to show it only if the whole glance can be paid for.
 
@@ -31,9 +31,9 @@
 - Chimes that would overlap are refused when the face is made, since there's one buzzer.
 - Cutting a chime doesn't cancel a scene that shares its cue, but the figures are usually paused then, until the later chimes are covered.
 - Rates run from 16 frames a second to one a minute. If recent frames have been too dear even for that, the figures pause after each frame for as many minutes as that rate's budget takes to pay for it.
-- Paused figures stay as they are, even partway through a cued scene, or after its end. At a slow rate a short scene may be missed, or linger until the next frame, which can be almost two periods after the last.
+- Figures that are paused for want of energy stay as they are, even partway through a cued scene, or after its end. At a slow rate a short scene may be missed, or linger until the next frame, which can be almost two periods after the last.
 - An entrance or exit that leaves nothing to draw doesn't use up its period's frame.
-- A period in which the rate changes may have a frame at each rate. An entrance or exit takes the place only of its own rate's frame.
+- A period in which the rate changes may have a frame at each rate. An entrance or exit takes the place only of its own rate's frame. The frame that takes off a paused scene takes the place of none.
 - With the wrist down, the rate is one that half of the spare energy could keep up until midnight. With it up, the rate can be 32 times that, while what's spare is at least half of the even share. That share is what was spare as the day or the watch started, and falls evenly to nothing at midnight.
 - The rate is chosen as if every period had a frame, at the average cost of about the last eight. One that's refused for its cost counts as a full redraw, so that the watch doesn't keep waking to try. One with nothing to draw counts as free, but only after a whole minute without a frame.
 - Raising the wrist draws a frame at once, besides that period's own, if there's energy for any rate. Raises that touch or overlap are one glance, so only the first does.

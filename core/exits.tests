@@ -1,7 +1,9 @@
 // Checks that a scene which has ended leaves the screen, though the figures are paused.
-import ./bird_face { ample, animated_at, bird, design_with, millijoule }
+import ./bird_face { ample, animated_at, bird, design_with, film, millijoule }
+import ./chime { Chime, Note }
 import ./clock { ticks_per_day, time }
 import ./cue { Cue }
+import ./energy { Account }
 import ./outing { chimes_from, full_frame, random_outing }
 import ./plain_face { Design, Script, face_of, full_redraw, shows_ended_scene }
 import ./rehearsal { Plan, Raise, rehearse }
@@ -34,6 +36,47 @@ test "a cuckoo that was out as the wrist fell is gone as the next minute begins"
   [last] = frames.filter(frame => frame.at >= time(22, 0, 4)) else panic("there's just one")
   expect last.at == time(22, 1) and last.purpose == :animation(:every_minute)
   expect done.accounts[0].animation == frames.sum(frame => frame.energy)
+}
+
+test "an entrance alone draws nothing" {
+  done = rehearse(face_of(bird_and_cuckoo()), paused, Plan { ..night, raises: [] })
+  expect animated_at(done).is_empty() and done.accounts.all(account => account.animation == 0)
+  expect film(done).all(((_, picture)) => not picture.is_black(20, 10))
+}
+
+test "the cuckoo waits while a chime needs the energy, and goes as that chime is cut" {
+  cue = Cue { first: 22 * 60 + 10, last: 22 * 60 + 10 }
+  chime = Chime { notes: [Note { hertz: 659, ticks: 20_000 }], cue }
+  plan = Plan { ..night, from: time(22, 0), raises: [], previews: [time(22, 10) - 1, time(22, 10)] }
+  done = rehearse(face_of(Design { ..bird_and_cuckoo(), chimes: [chime] }), paused, plan)
+  expect done.previews.map(preview => preview.picture.is_black(20, 10)) == [true, false]
+  expect animated_at(done) == [time(22, 10)] and done.chimes_cut == [time(22, 10)]
+}
+
+test "with nothing set aside, the cuckoo waits until the minutes have saved enough" {
+  // This leaves just two hours of sleep and of full redraws.
+  sleep = paused.allowance - 120 * (960 * 600 + 20_480)
+  account = Account { day: 0, allowance: paused.allowance, sleep }
+  plan = Plan { ..night, from: time(22, 0), raises: [], account }
+  done = rehearse(face_of(bird_and_cuckoo()), paused, plan)
+  [at] = animated_at(done) else panic("there's just one")
+  expect time(22, 1) < at < ticks_per_day and at % 960 == 0
+}
+
+test "a cuckoo that was paused beyond an edge of the screen needs no frame" {
+  // It's 5 by 3 pixels, and the screen is 28 by 16.
+  (places, frames) = each(
+    ([(-5, 10), (28, 10), (20, -3), (20, 16)], 0),
+    ([(-4, 10), (27, 10), (20, -2), (20, 15)], 1),
+  )
+
+  for (x, y) in places {
+    var design = bird_and_cuckoo()
+    edit pose = design.scripts[1].poses[0]
+    (pose.x, pose.y) = (i32(x), i32(y))
+    expect animated_at(rehearse(face_of(design), paused, night)).count(at => at >= time(22, 1))
+      == frames
+  }
 }
 
 // Returns how many frames took a scene off.
@@ -77,5 +120,5 @@ test "paused figures get a frame just when a scene has ended, if it can be paid 
 
 test "many paused outings have a scene to take off" {
   set_time_limit(120s)
-  expect List.filled_by(200, seed => expect_only_exits(seed)).sum() > 30
+  expect List.filled_by(400, seed => expect_only_exits(seed)).sum() > 30
 }

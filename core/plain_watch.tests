@@ -7,7 +7,7 @@ import ./hands { Reading }
 import ./outing { Event, Outing, chimes_from, cost_of_notes, full_frame, notes_due }
 import ./pace { Rate }
 import ./painter { Painter, Showing }
-import ./plain_face { face_of, is_called }
+import ./plain_face { face_of, is_called, shows_ended_scene }
 import ./schedule { frame_tick }
 import ./watch { Frame, Purpose }
 
@@ -56,12 +56,19 @@ pub fn PlainWatch.run(edit self, tick: Int) -> Bool {
     @chime(tick)
   }
 
-  @rate = @choose_rate(tick, is_up)
+  limit = if is_up { some(@outing.power.watched) } else { @outing.power.unwatched }
+  @rate = if limit is some(fastest) { @choose_rate(tick, is_up, fastest) } else { none }
   @wants_second = @outing.design.hands.second is not none
     and is_up
     and (@rate?.period else 960) <= 16
     and @spare(tick) >= 2 * @full_frame()
   if @rate is some(rate) { @animate_if_due(tick, rate, is_up and has_turned) }
+  if limit is none
+      and tick % 960 == 0
+      and shows_ended_scene(@outing.design, @scenes_at, tick)
+      and @choose_rate(tick, false, :every_minute) is not none {
+    @animate(tick, :every_minute)
+  }
 
   if @has_second and not (@wants_second and @painter.shown?.reading.second == tick / 16 % 60) {
     @account.animation += @draw(tick, :hide_second_hand, false, @scenes_at, none) else 0
@@ -116,8 +123,7 @@ fn PlainWatch.chime(edit self, tick: Int) {
   for (at, note) in notes { @events.push(:note(at, note)) }
 }
 
-fn PlainWatch.choose_rate(self, tick: Int, is_up: Bool) -> Rate? {
-  limit = if is_up { @outing.power.watched } else { try @outing.power.unwatched }
+fn PlainWatch.choose_rate(self, tick: Int, is_up: Bool, limit: Rate) -> Rate? {
   (spare, ticks) = (@spare(tick), day - tick % day)
   if spare < 0 { return none }
   even_share = i128(@spare_at_opening) * ticks / (day - @opened_at % day)
@@ -139,6 +145,11 @@ fn PlainWatch.animate_if_due(edit self, tick: Int, rate: Rate, begins_glance: Bo
   if not (is_punctual or is_scheduled or begins_glance) { return }
 
   before = @events.size
+  @animate(tick, rate)
+  if is_punctual and @events.size > before { @displaced = period }
+}
+
+fn PlainWatch.animate(edit self, tick: Int, rate: Rate) {
   limit = @spare(tick) - Int(@wants_second) * @full_frame()
   cost = @draw(tick, :animation(rate), @wants_second, tick, limit)
   @account.animation += cost else 0
@@ -148,8 +159,6 @@ fn PlainWatch.animate_if_due(edit self, tick: Int, rate: Rate, begins_glance: Bo
   } else if @minutes_waited >= 2 {
     @recent_costs -= @recent_costs / 8
   }
-
-  if is_punctual and @events.size > before { @displaced = period }
 }
 
 // Returns what the frame cost, or none if it was refused because it could cost more than the limit.

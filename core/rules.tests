@@ -155,6 +155,19 @@ test "a watch agrees with the plain one on many short outings" {
   for seed in 0..1000 { expect_plain(random_outing(seed, 2000), stride: 101) }
 }
 
+test "a watch agrees with the plain one when paused scenes keep ending" {
+  set_time_limit(120s)
+  for seed in 0..200 {
+    var outing = random_outing(seed, 6000)
+    outing.power.unwatched = none
+    for edit script in outing.design.scripts {
+      script.showtime = :cued(Cue { interval: 2, loops: :hour_count })
+    }
+
+    expect_plain(outing, stride: 101)
+  }
+}
+
 test "a watch agrees with the plain one for a day and a night" {
   set_time_limit(120s)
   expect_plain(random_outing(each(0..8), 30 * 60 * 960), stride: 1009)

@@ -1,6 +1,6 @@
 // Looping scenes. A scene keeps no position of its own: its pose is worked out from the clock, so a
 // frame that's skipped, or a pause of any length, can't put it out of step.
-import ./bitmap { Span, bit_at }
+import ./bitmap { Extent, Span, bit_at }
 import ./clock { MinuteOfDay, Tick, minute_of_day, next_multiple, ticks_per_day, ticks_per_minute }
 import ./cue { Cue, minutes_from }
 import ./sprite { Sprite, draw_row, looks_black }
@@ -114,6 +114,14 @@ internal fn Scene.enters_or_exits(self, minute: MinuteOfDay) -> Bool {
     some(elapsed) => elapsed == 0
     none => ticks_on_stage(@showtime, length, tick - 1) is not none
   }
+}
+
+// Whether any of the scene's sprite is within a screen of this size, at this tick.
+internal fn Scene.is_in_view(self, tick: Tick, width: Extent, height: Extent) -> Bool {
+  index = @beat_at(tick).pose else return false
+  pose = @poses[index]
+  sprite = @sprites[pose.sprite]
+  -sprite.width() < pose.x < width and -sprite.height() < pose.y < height
 }
 
 // The minute in which the latest performance began, counted like the tick from day 0's midnight.

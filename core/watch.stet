@@ -20,7 +20,7 @@ pub data Power {
   allowance: Energy,  // For each day, from midnight to midnight.
   costs: Costs,
   // The fastest rates that are worth paying for, with the wrist up and with it down. With none, the
-  // scenes pause whenever the wrist is down.
+  // scenes pause whenever the wrist is down, but for a frame that takes off one that has ended.
   watched: Rate = :fps_16,
   unwatched: Rate? = some(:fps_2),
 }

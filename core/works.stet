@@ -132,7 +132,11 @@ fn Works.wake(edit self, tick: Tick, emit: fn(Output)) -> Size {
 
   rate = @rate_at(tick)
   wants_second = @wants_second_hand(tick, rate)
-  if rate is some(chosen) { @animate_if_due(tick, chosen, wants_second, emit) }
+  if rate is some(chosen) {
+    @animate_if_due(tick, chosen, wants_second, emit)
+  } else if @must_clear_stage(tick) and @rate_within(tick, :every_minute) is some(slowest) {
+    _ = @animate(tick, slowest, false, emit)
+  }
 
   // A second hand that's stopped would show the wrong time.
   if @shown().reading.second is some(second)
@@ -262,6 +266,19 @@ fn Works.needs_punctual_frame(self, tick: Tick, has_second: Bool) -> Bool {
     and @face.scenes.any(scene => scene.enters_or_exits(minute_of_day(tick)))
 }
 
+// Paused figures get a frame only to take off a scene that has ended, which would look broken.
+fn Works.must_clear_stage(self, tick: Tick) -> Bool {
+  proved require @painter.shown is not none
+
+  (width, height) = (@face.backdrop.width(), @face.backdrop.height())
+  @power.unwatched is none
+    and not @is_watched(tick)
+    and tick % ticks_per_minute == 0
+    and @face.scenes.any(scene => {
+      scene.is_in_view(@shown().scenes_at, width, height) and scene.beat_at(tick).pose is none
+    })
+}
+
 // Brings the decorations up to date, unless that could cost more than is spare. Returns whether it
 // drew anything.
 fn Works.animate(edit self, tick: Tick, rate: Rate, has_second: Bool, emit: fn(Output)) -> Bool {
@@ -388,11 +405,21 @@ fn Works.rate_at(self, tick: Tick) -> Rate? {
     }
   }
 
-  is_watched = @is_watched(tick)
-  limit = if is_watched { @power.watched } else { try @power.unwatched }
+  limit = if @is_watched(tick) { @power.watched } else { try @power.unwatched }
+  @rate_within(tick, limit)
+}
+
+// The fastest rate, up to the limit, that the energy allows.
+fn Works.rate_within(self, tick: Tick, limit: Rate) -> Rate? {
+  proved require @today.has_reached(tick)
+
+  claim if result is some(rate) {
+    rate.period >= limit.period and @today.ledger.spare(false) >= 0
+  }
+
   spare = try Energy.of(@today.ledger.spare(false))
   even_share = Int(i128(@today.spare_at_start) * ticks_left(tick) / @today.ticks)
-  funds = budget(spare, even_share, is_watched)
+  funds = budget(spare, even_share, @is_watched(tick))
 
   // Only frames correct the average, so it mustn't be able to stop them for good. If it allows no
   // rate, the figures wait just until the minutes have paid for their last frame.
