@@ -3,6 +3,7 @@ import ./chime { Chime }
 import ./clock { time }
 import ./cue { Cue }
 import ./hands { Hand, Hands }
+import ./outing { full_frame, random_outing }
 import ./plain_face { Design, Script, face_of, full_redraw }
 import ./scene { Pose }
 import ./sprite { Sprite }
@@ -229,4 +230,28 @@ test "the watch soon stops waking for a frame that it can't pay for" {
 
   expect bench.frames.map(frame => frame.purpose) == [:hands]
   expect wakes == 3
+}
+
+fn expect_no_blinking(seed: Int) {
+  outing = random_outing(seed, 6000)
+  var watch = outing.watch(), came_on: Int? = none
+  for tick in outing.from..outing.until {
+    if outing.is_up(tick) { watch.raise_wrist(1) }
+    if not outing.is_up(tick) or tick % ticks_per_day == 0 { came_on = none }
+    before = watch.account().animation
+    watch.run_until(tick + 1, _ => {})
+    if watch.works.painter.shown?.reading.second is not none {
+      came_on = came_on else tick
+    } else if came_on.take() is some(since) and tick < since + 160 {
+      spare = watch.works.today.ledger.spare(false) + watch.account().animation - before
+      expect spare < 2 * full_frame(outing.design, outing.power.costs)
+    }
+  }
+}
+
+test "the second hand goes early only with the wrist, at midnight or for want of two redraws" (
+  seed: u32,
+) {
+  set_time_limit(120s)
+  for i in 0..5 { expect_no_blinking(5 * Int(seed) + i) }
 }
