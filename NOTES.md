@@ -6,7 +6,6 @@
 - **Does rule 10 run across a scene's performances?** Here it's promised for each one alone, since a cue can start a loop again before it ever leaves its first pose.
 - **Do the minutes that pay for a dear frame count in rule 10?** Here they don't. They're usually a few, but can be an hour just after midnight on the least allowance. A shorter limit would spend what's saved for glances.
 - **Should a face that's mostly still move faster when it does move?** Here the rate is one that could be kept up all day, so a large hourly cuckoo on a small allowance gets a few frames a performance, and over nine tenths of the spare energy goes unused.
-- **Should a second hand last its whole glance?** Here it's taken off as soon as the rate falls below a frame a second, so on a small allowance it may show for only a second or two. The alternative is to show it only if the whole glance can be paid for.
 
 ## Rules that must always hold
 1. The time that I see is right, and no figure hides the hands.
@@ -39,7 +38,7 @@
 - Raising the wrist draws a frame at once, besides that period's own, if there's energy for any rate. Raises that touch or overlap are one glance, so only the first does.
 - The wrist-down rate applies from the first tick with the wrist down.
 - The second hand shows only while the wrist is up and the rate is at least a frame a second. If the wrist falls as a minute begins, that minute's frame takes it off, and is charged to the hands.
-- In a glance through midnight, the new day's first frame takes the second hand off, and another in the same tick puts it back if that day can pay.
+- In a glance through midnight, the new day's first frame takes the second hand off, and another in the same tick puts it back if that day can pay. Its 160 ticks then start again.
 - The first frame sends every row, since the screen's contents aren't known, and is charged to the hands.
 - Deciding that there's nothing to draw costs nothing beyond sleep.
 - A side of a screen or a sprite is 1 to 65,535 pixels. The hands may run off the screen, but their pivot has to be on it.

@@ -26,6 +26,7 @@ pub type PlainWatch {
   spare_at_opening: Int = 0,
   rate: Rate? = none,  // The one that it chose when it last woke.
   wants_second: Bool = false,
+  second_ticks: Int = 0,  // For how many ticks in a row the second hand has been on the screen.
   displaced: (Rate, Int)? = none,  // The rate of the last punctual frame, and its period's number.
   recent_costs: Int = 0,
   last_cost: Int = 0,
@@ -44,6 +45,7 @@ pub fn PlainWatch.run(edit self, tick: Int) -> Bool {
   if is_first or tick % day == 0 { @open_day(tick) }
   @account.sleep += @outing.power.costs.sleep_per_tick
   if tick % 960 == 0 { @minutes_waited += 1 }
+  @second_ticks = if @has_second and tick % day != 0 { @second_ticks + 1 } else { 0 }
 
   is_up = @outing.is_up(tick)
   has_turned = is_up != @outing.is_up(tick - 1)
@@ -58,6 +60,8 @@ pub fn PlainWatch.run(edit self, tick: Int) -> Bool {
 
   limit = if is_up { some(@outing.power.watched) } else { @outing.power.unwatched }
   @rate = if limit is some(fastest) { @choose_rate(tick, is_up, fastest) } else { none }
+  is_held = @has_second and is_up and @second_ticks < 160 and @spare(tick) >= 2 * @full_frame()
+  if is_held and (@rate?.period else 960) > 16 { @rate = :fps_1 }
   @wants_second = @outing.design.hands.second is not none
     and is_up
     and (@rate?.period else 960) <= 16

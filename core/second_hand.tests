@@ -32,3 +32,8 @@ test "on a small allowance, the second hand stays for ten seconds or until the w
   (glance, shown) = each((u32(80), 80), (u32(400), 160))
   expect ticks_with_second_hand(865 * millijoule, glance) == List.filled_by(shown, i => 480 + i)
 }
+
+test "the second hand goes sooner when two full redraws are no longer spare" {
+  ticks = ticks_with_second_hand(858_991_200, 80)
+  expect 0 < ticks.size < 80 and ticks == List.filled_by(ticks.size, i => 480 + i)
+}

@@ -14,11 +14,16 @@ type Works {
   // guess brings more frames, and so is corrected sooner.
   recent_costs: RecentCosts = 0,
   last_frame: LastFrame = LastFrame { at: 0, cost: 0 },
+  second_hand_since: Tick? = none,  // While the second hand shows, this is when it came on.
 }
   // The rows that have been sent add up to a full redraw of what's shown.
   claim @painter.is_painting(@face)
   claim @power.allowance >= least_allowance(@power.costs, @face.backdrop.height())
   claim @today.is_for(@face, @power)
+  claim if @second_hand_since is not none { @power.watched.period <= 16 }
+
+// A second hand that went any sooner would seem to blink.
+const second_hand_hold = 10 * ticks_per_second
 
 type RecentCosts = Int where 0 <= it < (1 << 59) + 8
 type LastFrame { at: Tick, cost: Energy }
@@ -132,6 +137,7 @@ fn Works.wake(edit self, tick: Tick, emit: fn(Output)) -> Size {
 
   rate = @rate_at(tick)
   wants_second = @wants_second_hand(tick, rate)
+  if wants_second and not @today.ledger.has_deposit { @second_hand_since = tick }
   if rate is some(chosen) {
     @animate_if_due(tick, chosen, wants_second, emit)
   } else if @must_clear_stage(tick) and @rate_within(tick, :every_minute) is some(slowest) {
@@ -406,7 +412,9 @@ fn Works.rate_at(self, tick: Tick) -> Rate? {
   }
 
   limit = if @is_watched(tick) { @power.watched } else { try @power.unwatched }
-  @rate_within(tick, limit)
+  rate = @rate_within(tick, limit)
+  if rate is some(chosen) and chosen.period <= ticks_per_second { return rate }
+  if @holds_second_hand(tick) { :fps_1 } else { rate }
 }
 
 // The fastest rate, up to the limit, that the energy allows.
@@ -433,7 +441,21 @@ fn Works.wants_second_hand(self, tick: Tick, rate: Rate?) -> Bool {
     and @is_watched(tick)
     and rate is some(chosen)
     and chosen.period <= ticks_per_second
-    and @today.ledger.spare(true) >= @today.ledger.full_frame
+    and @can_afford_second_hand()
+}
+
+// Whether the second hand has only just come on, and so keeps the rate up to a frame a second.
+fn Works.holds_second_hand(self, tick: Tick) -> Bool {
+  @today.ledger.has_deposit
+    and @second_hand_since is some(since)
+    and tick < since + second_hand_hold
+    and @is_watched(tick)
+    and @can_afford_second_hand()
+}
+
+// What's spare covers a full redraw to move it, besides the one to take it off.
+fn Works.can_afford_second_hand(self) -> Bool {
+  @today.ledger.spare(true) >= @today.ledger.full_frame
 }
 
 fn Works.due_after(self, tick: Tick, rate: Rate?, wants_second: Bool) -> Size {
