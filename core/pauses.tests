@@ -2,7 +2,7 @@
 // have cost.
 import random { Rng }
 import ./bird_face { ample, animated_at, bird, design_with, millijoule }
-import ./clock { time }
+import ./clock { ticks_per_day, time }
 import ./cue { Cue }
 import ./energy { Account, Costs, frame_cost, least_allowance }
 import ./hands { Hand }
@@ -11,7 +11,7 @@ import ./plain_face { Design, Script, face_of, pose_at }
 import ./rehearsal { Plan, Raise, rehearse }
 import ./scene { Pose, Showtime }
 import ./sprite { Sprite }
-import ./watch { Power, Watch }
+import ./watch { Frame, Power, Watch }
 
 // On a screen this tall, a full redraw costs sixteen times what a frame of one row does.
 const height = 168
@@ -159,5 +159,30 @@ test "a glance that can pay for the second hand shows it, an hour after any gian
     })
 
     if is_up and is_affordable and minutes_alone > 60 { expect hidden_at == [minute * 960 + 80] }
+  }
+}
+
+// Until 18:00 the second hand has the screen to itself, so no figure's frames keep the rate down.
+test "a second hand on a wrist that's stuck up leaves the evening's figure its energy" {
+  set_time_limit(120s)
+  evening = Script { ..dot_on_a_stalk(1), showtime: :during(18 * 60, 24 * 60 - 1) }
+  var design = tall_design([evening] + List.filled(each(0, 1), bird([5, 4], y: -50)))
+  design.hands.second = each(Hand { length: 7 }, Hand { length: 150, tail: 150 })
+
+  // The hands fill the screen, so no minute adds to what's spare.
+  design.hands.minute = Hand { length: 200, width: 400, tail: 200 }
+  costs = Costs { ..ample.costs, draw_row: 780, send_row: 0 }
+  spare = each(10, 20, 40, 100) * millijoule
+  power = Power { allowance: least_allowance(costs, height) + spare, costs }
+  var watch = Watch(face_of(design), power), frames = List<Frame>()
+  watch.raise_wrist(ticks_per_day)
+  watch.run_until(ticks_per_day, output => {
+    if output is :frame(frame) and frame.purpose != :hands { frames.push(frame) }
+  })
+
+  // The boost leaves the evening an eighth of what was spare, and it gets at least half of that.
+  expect frames.filter(frame => frame.at >= time(18, 0)).sum(frame => frame.energy) > spare / 16
+  for hour in 18..24 {
+    expect frames.count(frame => frame.at / time(1, 0) == hour) >= 5
   }
 }
