@@ -1,6 +1,7 @@
 # Notes
 
 ## Open questions about the spec
+- **How often should a wrist that's stuck up get the second hand back?** Each return costs ten seconds of frames. So once a glance has had it and has no boost left, a still stage alone doesn't bring it back. A hold can still spend past the end of the boost, so a day with only about twenty full redraws to spare can lose nearly all of them to two holds.
 - **When does the screen show a scene that has ended?** Here it's when any of its sprite's rectangle is on the screen. So one that was paused beyond an edge gets no frame to take it off, but one that's clear or hidden does, and the other figures move in that frame.
 - **Whose periods count in rule 10 while the rate is changing?** Here they're those of the slowest rate in the stretch. Any part of it that keeps to faster rates has its own, shorter, promise too.
 - **Does rule 10 run across a scene's performances?** Here it's promised for each one alone, since a cue can start a loop again before it ever leaves its first pose.
@@ -34,7 +35,7 @@
 - An entrance or exit that leaves nothing to draw doesn't use up its period's frame.
 - A period in which the rate changes may have a frame at each rate. An entrance or exit takes the place only of its own rate's frame. The frame that takes off a paused scene takes the place of none.
 - With the wrist down, the rate is one that half of the spare energy could keep up until midnight. With it up, the rate can be 32 times that, while what's spare is at least half of the even share. That share is what was spare as the day or the watch started, and falls evenly to nothing at midnight.
-- The rate is chosen as if every period had a frame, at the average cost of about the last eight. One that's refused for its cost counts as a full redraw, so that the watch doesn't keep waking to try. One with nothing to draw counts as free, but only after a whole minute without a frame.
+- The rate is chosen as if every period had a frame, at the average cost of about the last eight. One that's refused for its cost counts as a full redraw, so that the watch doesn't keep waking to try. One with nothing to draw counts as free, but only after a whole minute without a frame. In a glance that has had the second hand and has no boost left, those stop counting once the rate is a frame every two seconds.
 - Raising the wrist draws a frame at once, besides that period's own, if there's energy for any rate. Raises that touch or overlap are one glance, so only the first does.
 - The wrist-down rate applies from the first tick with the wrist down.
 - The second hand shows only while the wrist is up and the rate is at least a frame a second. If the wrist falls as a minute begins, that minute's frame takes it off, and is charged to the hands.

@@ -27,8 +27,10 @@ const glance_boost = 16
 // once half of the even share has gone, so that one long look can't use up the evening's show.
 pub fn budget(spare: Energy, even_share: Energy, is_watched: Bool) -> Int {
   if not is_watched { return spare / 2 }
-  if spare >= even_share / 2 { spare * glance_boost } else { spare }
+  if has_boost(spare, even_share) { spare * glance_boost } else { spare }
 }
+
+pub fn has_boost(spare: Int, even_share: Energy) -> Bool { spare >= even_share / 2 }
 
 // The fastest rate, up to the limit, whose frames until midnight fit in the budget. With none, the
 // scenes pause.

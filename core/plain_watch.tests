@@ -26,6 +26,7 @@ pub type PlainWatch {
   spare_at_opening: Int = 0,
   rate: Rate? = none,  // The one that it chose when it last woke.
   wants_second: Bool = false,
+  glance_had_second: Bool = false,
   second_ticks: Int = 0,  // For how many ticks in a row the second hand has been on the screen.
   displaced: (Rate, Int)? = none,  // The rate of the last punctual frame, and its period's number.
   recent_costs: Int = 0,
@@ -66,6 +67,7 @@ pub fn PlainWatch.run(edit self, tick: Int) -> Bool {
     and is_up
     and (@rate?.period else 960) <= 16
     and @spare(tick) >= 2 * @full_frame()
+  @glance_had_second = is_up and (@glance_had_second or @wants_second)
   if @rate is some(rate) { @animate_if_due(tick, rate, is_up and has_turned) }
   if limit is none
       and tick % 960 == 0
@@ -127,11 +129,14 @@ fn PlainWatch.chime(edit self, tick: Int) {
   for (at, note) in notes { @events.push(:note(at, note)) }
 }
 
+fn PlainWatch.has_boost(self, tick: Int) -> Bool {
+  @spare(tick) >= i128(@spare_at_opening) * (day - tick % day) / (day - @opened_at % day) / 2
+}
+
 fn PlainWatch.choose_rate(self, tick: Int, is_up: Bool, limit: Rate) -> Rate? {
   (spare, ticks) = (@spare(tick), day - tick % day)
   if spare < 0 { return none }
-  even_share = i128(@spare_at_opening) * ticks / (day - @opened_at % day)
-  budget = if not is_up { spare / 2 } else if spare >= even_share / 2 { 16 * spare } else { spare }
+  budget = if not is_up { spare / 2 } else if @has_boost(tick) { 16 * spare } else { spare }
   for rate in Rate.all {
     frames = ticks.ceil_div(rate.period)
     if rate.period >= limit.period and frames * (@recent_costs / 8) <= budget { return rate }
@@ -160,7 +165,8 @@ fn PlainWatch.animate(edit self, tick: Int, rate: Rate) {
   if cost != 0 {
     (@last_cost, @minutes_waited) = (cost else @full_frame(), 0)
     @recent_costs += @last_cost - @recent_costs / 8
-  } else if @minutes_waited >= 2 {
+  } else if @minutes_waited >= 2
+      and (rate.period > 32 or not @glance_had_second or @has_boost(tick)) {
     @recent_costs -= @recent_costs / 8
   }
 }

@@ -3,11 +3,13 @@ import ./bitmap { Bitmap }
 import ./chime { Chime, Note }
 import ./cue { Cue }
 import ./energy { Account, Costs }
+import ./hands { Hand }
 import ./outing { Event, Outing, expect_same_events, random_outing, record_until }
 import ./pace { Rate }
 import ./plain_face { Design, face_of, full_redraw, is_start, loops_of, random_design }
 import ./plain_watch { PlainWatch }
 import ./watch { Frame, Output, Power, Watch }
+import ./rehearsal { Raise }
 
 const midnight = 1_382_400
 const width = 66
@@ -166,6 +168,20 @@ test "a watch agrees with the plain one when paused scenes keep ending" {
 
     expect_plain(outing, stride: 101)
   }
+}
+
+test "a watch agrees with the plain one when the wrist is stuck up before an empty stage" {
+  set_time_limit(120s)
+  var design = Design { ..random_design(each(0..3), width, height), scripts: [] }
+  design.hands.second = Hand { length: 12 }
+  design.hands.minute = Hand { length: 70, width: 140, tail: 70 }
+  costs = Costs { sleep_per_tick: 0, frame: 50, draw_row: 50, send_row: 0, sound_per_tick: 0 }
+  power = Power { allowance: (1440 + 60) * 350, costs }
+  raises = List.filled_by(2, i => Raise { at: i * 400 * 960, ticks: 399 * 960 })
+  expect_plain(
+    Outing { design, power, from: 0, until: 540 * 960, raises, account: none },
+    stride: 101,
+  )
 }
 
 test "a watch agrees with the plain one for a day and a night" {

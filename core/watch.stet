@@ -12,7 +12,7 @@ import ./energy {
 }
 import ./face { Face, sounding_from, strike_at }
 import ./hands { Reading }
-import ./pace { Rate, TicksLeft, budget, choose_rate }
+import ./pace { Rate, TicksLeft, budget, choose_rate, has_boost }
 import ./painter { Painter, Showing, Work }
 import ./schedule { first_frame_from, frame_tick }
 

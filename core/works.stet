@@ -14,7 +14,7 @@ type Works {
   // guess brings more frames, and so is corrected sooner.
   recent_costs: RecentCosts = 0,
   last_frame: LastFrame = LastFrame { at: 0, cost: 0 },
-  second_hand_since: Tick? = none,  // While the second hand shows, this is when it came on.
+  second_hand_since: Tick? = none,  // When the second hand last came on, or was about to.
 }
   // The rows that have been sent add up to a full redraw of what's shown.
   claim @painter.is_painting(@face)
@@ -114,6 +114,13 @@ fn Day.new(face: Face, power: Power, from: Tick, previous: Account? = none) -> D
   chimes_owed = sounding * Int(power.costs.sound_per_tick)
   ledger = Ledger(power.allowance, power.costs, face.backdrop.height(), from, chimes_owed, previous)
   Day { ledger, spare_at_start: max(ledger.spare(false), 0), ticks: ticks_left(from) }
+}
+
+// What would be spare at this tick if the day's spending had been even.
+fn Day.even_share(self, tick: Tick) -> Energy {
+  proved require @has_reached(tick)
+
+  Int(i128(@spare_at_start) * ticks_left(tick) / @ticks)
 }
 
 fn ticks_left(tick: Tick) -> TicksLeft { ticks_per_day - tick % ticks_per_day }
@@ -306,7 +313,7 @@ fn Works.animate(edit self, tick: Tick, rate: Rate, has_second: Bool, emit: fn(O
 
   proof fewer_rows_cost_less(@power.costs, frame.rows_drawn, frame.rows_sent, max_rows)
   @today.ledger.pay_for_animation(frame.energy, has_second)
-  if frame.energy > 0 { @note_frame_cost(tick, frame.energy) } else { @note_free_frame(tick) }
+  if frame.energy > 0 { @note_frame_cost(tick, frame.energy) } else { @note_free_frame(tick, rate) }
   frame.rows_drawn > 0
 }
 
@@ -332,8 +339,25 @@ fn Works.note_frame_cost(edit self, at: Tick, cost: Energy) {
 
 // Between poses, a frame with nothing to draw says nothing about the next one's cost. After a whole
 // still minute it counts, or a scene that has gone would keep the rate down.
-fn Works.note_free_frame(edit self, at: Tick) {
-  if @last_frame.minutes_begun_by(at) > 1 { @recent_costs -= @recent_costs / 8 }
+fn Works.note_free_frame(edit self, at: Tick, rate: Rate) {
+  proved require @today.has_reached(at)
+
+  if @last_frame.minutes_begun_by(at) <= 1 { return }
+
+  // Any faster, and a wrist that's stuck up would get one hold after another until nothing was
+  // left.
+  if rate.period <= Rate.every_2s.period and @is_glance_spent(at) { return }
+  @recent_costs -= @recent_costs / 8
+}
+
+// Whether this glance has already had the second hand, and has no boost left.
+fn Works.is_glance_spent(self, tick: Tick) -> Bool {
+  proved require @today.has_reached(tick)
+
+  @is_watched(tick)
+    and @second_hand_since is some(since)
+    and since >= @raised.from
+    and not has_boost(@today.ledger.spare(false), @today.even_share(tick))
 }
 
 fn Works.hide_second_hand(edit self, tick: Tick, emit: fn(Output)) {
@@ -426,8 +450,7 @@ fn Works.rate_within(self, tick: Tick, limit: Rate) -> Rate? {
   }
 
   spare = try Energy.of(@today.ledger.spare(false))
-  even_share = Int(i128(@today.spare_at_start) * ticks_left(tick) / @today.ticks)
-  funds = budget(spare, even_share, @is_watched(tick))
+  funds = budget(spare, @today.even_share(tick), @is_watched(tick))
 
   // Only frames correct the average, so it mustn't be able to stop them for good. If it allows no
   // rate, the figures wait just until the minutes have paid for their last frame.
