@@ -3,15 +3,11 @@
 ## Open questions about the spec
 - **How often should a wrist that's stuck up get the second hand back?** Each return costs ten seconds of frames. So once a glance has had it and has no boost left, a still stage alone doesn't bring it back. A hold can still spend past the end of the boost, so a day with only about twenty full redraws to spare can lose nearly all of them to two holds.
 - **When does the screen show a scene that has ended?** Here it's when any of its sprite's rectangle is on the screen. So one that was paused beyond an edge gets no frame to take it off, but one that's clear or hidden does, and the other figures move in that frame.
-- **Whose periods count in rule 10 while the rate is changing?** Here they're those of the slowest rate in the stretch. Any part of it that keeps to faster rates has its own, shorter, promise too.
-- **Does rule 10 run across a scene's performances?** Here it's promised for each one alone, since a cue can start a loop again before it ever leaves its first pose.
-- **Do the minutes that pay for a dear frame count in rule 10?** Here they don't. They're usually a few, but can be an hour just after midnight on the least allowance. A shorter limit would spend what's saved for glances.
-- **Should a face that's mostly still move faster when it does move?** Here the rate is one that could be kept up all day, so a large hourly cuckoo on a small allowance gets a few frames a performance, and over nine tenths of the spare energy goes unused.
 
 ## Rules that must always hold
 1. The time that I see is right, and no figure hides the hands.
 2. A day never spends more than its allowance, however often I set the time and hand the account on.
-3. Decorations are cut before timekeeping is: they never take energy that the hands need before midnight.
+3. Decorations are cut before timekeeping is: they never take energy that the hands need before midnight. No figure or second hand takes the chimes'.
 4. A scene that resumes after a pause is where it would have been without the pause.
 5. Sending only the changed rows leaves exactly the picture of a full redraw.
 6. A chime plays whole or not at all, so it never strikes the wrong hour.
@@ -20,10 +16,10 @@
 9. The same face, power and raises always give the same output, however the run is split up.
 10. While there's energy for frames, my figures move, even if their loops are round lengths. README.md gives the promise, of more than one pose in any 60 periods, and its limits.
 11. Every figure is drawn at its proper moment: a frame of animation shows the poses of its own tick.
+12. A wrist that's stuck up doesn't starve the evening.
 
 ## Other rules
 - An allowance that can't keep time is refused when the watch is made, with the least that would do: a day of sleep and a full redraw each minute. What the minutes don't use of that goes to the decorations.
-- Animation is cut before chimes are.
 - The second hand is a decoration. It's taken off the screen when it can't be kept right.
 - Each day has its own allowance, and nothing carries over midnight. A watch that starts partway through a day gets all of it, less the spending in any account that it carries on.
 - A chime is paid for as it starts, even if it ends after midnight. One that had begun before the watch started isn't played.
@@ -36,6 +32,7 @@
 - A period in which the rate changes may have a frame at each rate. An entrance or exit takes the place only of its own rate's frame. The frame that takes off a paused scene takes the place of none.
 - With the wrist down, the rate is one that half of the spare energy could keep up until midnight. With it up, the rate can be 32 times that, while what's spare is at least half of the even share. That share is what was spare as the day or the watch started, and falls evenly to nothing at midnight.
 - The rate is chosen as if every period had a frame, at the average cost of about the last eight. One that's refused for its cost counts as a full redraw, so that the watch doesn't keep waking to try. One with nothing to draw counts as free, but only after a whole minute without a frame. In a glance that has had the second hand and has no boost left, those stop counting once the rate is a frame every two seconds.
+- A face that's mostly still gets no faster rate when it does move, even if most of its spare energy goes unused.
 - Raising the wrist draws a frame at once, besides that period's own, if there's energy for any rate. Raises that touch or overlap are one glance, so only the first does.
 - The wrist-down rate applies from the first tick with the wrist down.
 - The second hand shows only while the wrist is up and the rate is at least a frame a second. If the wrist falls as a minute begins, that minute's frame takes it off, and is charged to the hands.
