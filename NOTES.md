@@ -13,7 +13,7 @@
 6. A chime plays whole or not at all, so it never strikes the wrong hour.
 7. A running watch works in one frame buffer and one spare row, and allocates nothing.
 8. The second hand is never on the screen with the wrist down.
-9. The same face, power and raises always give the same output, however the run is split up.
+9. The same face, power, account and raises always give the same output, however the run is split up.
 10. While there's energy for frames, my figures move, even if their loops are round lengths. README.md gives the promise, of more than one pose in any 60 periods, and its limits.
 11. Every figure is drawn at its proper moment: a frame of animation shows the poses of its own tick.
 12. A wrist that's stuck up doesn't starve the evening.
