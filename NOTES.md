@@ -1,8 +1,8 @@
 # Notes
 
 ## Open questions about the spec
-- **How often should a wrist that's stuck up get the second hand back?** Each return costs ten seconds of frames. So once a glance has had it and has no boost left, a still stage alone doesn't bring it back. A hold can still spend past the end of the boost, so a day with only about twenty full redraws to spare can lose nearly all of them to two holds.
-- **When does the screen show a scene that has ended?** Here it's when any of its sprite's rectangle is on the screen. So one that was paused beyond an edge gets no frame to take it off, but one that's clear or hidden does, and the other figures move in that frame.
+- **Is it a change of pose if the next pose looks the same?** Here each pose in a featured scene's list gets its frame and its price, even if it has the last one's sprite and place. A scene of just one pose doesn't change as it loops, so its show has only an entrance and an exit.
+- **Should a show be cut for the sake of a later chime that's then cut anyway?** Here it is, as the ticket says: while the day's remaining chimes aren't all covered, every show is cut, even one with no price. So one chime that the day can never afford cuts all the shows before it.
 
 ## Rules that must always hold
 1. The time that I see is right, and no figure hides the hands.
@@ -17,6 +17,8 @@
 10. While there's energy for frames, my figures move, even if their loops are round lengths. README.md gives the promise, of more than one pose in any 60 periods, and its limits.
 11. Every figure is drawn at its proper moment: a frame of animation shows the poses of its own tick.
 12. A wrist that's stuck up doesn't starve the evening.
+13. A show plays whole, with every pose and its exit on their own ticks, or not at all. Only replacing the watch ends one early.
+14. No show takes energy that the hands or the chimes need, and no other figure or second hand takes a show's.
 
 ## Other rules
 - An allowance that can't keep time is refused when the watch is made, with the least that would do: a day of sleep and a full redraw each minute. What the minutes don't use of that goes to the decorations.
@@ -25,9 +27,14 @@
 - A chime is paid for as it starts, even if it ends after midnight. One that had begun before the watch started isn't played.
 - If the chimes can't all be paid for, each plays if there's enough when it's due, and the figures pause until the remaining ones are covered.
 - Chimes that would overlap are refused when the face is made, since there's one buzzer.
-- Cutting a chime doesn't cancel a scene that shares its cue, but the figures are usually paused then, until the later chimes are covered.
+- Cutting a chime cuts a show that's due on its tick. It doesn't cancel any other scene that shares its cue, but the figures are usually paused then, until the later chimes are covered.
+- If the shows can't all be paid for, each plays if its own price is covered when it's due, whatever that leaves for later shows. The other figures and the second hand pause until the remaining ones are covered.
+- A show's frames don't go by any rate. In the rules below, figures, scenes, entrances and exits are those that aren't featured, and a show's frames don't count as frames. Energy that a show frees changes the rate only when the watch next wakes for something else.
+- Within a tick, the second hand counts as other animation, so a frame that only moves it or takes it off comes after the show's.
+- Where two shows clash, the refusal names the later one, or the later scene if they start together. For a show that would reach midnight, it names the minute in which that starts.
 - Rates run from 16 frames a second to one a minute. If recent frames have been too dear even for that, the figures pause after each frame for as many minutes as that rate's budget takes to pay for it.
 - Figures that are paused for want of energy stay as they are, even partway through a cued scene, or after its end. At a slow rate a short scene may be missed, or linger until the next frame, which can be almost two periods after the last.
+- The screen shows a scene that has ended if any of its sprite's rectangle is on the screen. So one that was paused beyond an edge gets no frame to take it off, but one that's clear or hidden does, and the other figures move in that frame.
 - An entrance or exit that leaves nothing to draw doesn't use up its period's frame.
 - A period in which the rate changes may have a frame at each rate. An entrance or exit takes the place only of its own rate's frame. The frame that takes off a paused scene takes the place of none.
 - With the wrist down, the rate is one that half of the spare energy could keep up until midnight. With it up, the rate can be 32 times that, while what's spare is at least half of the even share. That share is what was spare as the day or the watch started, and falls evenly to nothing at midnight.
@@ -36,6 +43,7 @@
 - Raising the wrist draws a frame at once, besides that period's own, if there's energy for any rate. Raises that touch or overlap are one glance, so only the first does.
 - The wrist-down rate applies from the first tick with the wrist down.
 - The second hand shows only while the wrist is up and the rate is at least a frame a second. If the wrist falls as a minute begins, that minute's frame takes it off, and is charged to the hands.
+- Once a glance has had the second hand and has no boost left, a still stage alone doesn't bring it back. A hold can still spend past the end of the boost, so a day with only about twenty full redraws to spare can lose nearly all of them to two holds.
 - In a glance through midnight, the new day's first frame takes the second hand off, and another in the same tick puts it back if that day can pay. Its 160 ticks then start again.
 - The first frame sends every row, since the screen's contents aren't known, and is charged to the hands.
 - Deciding that there's nothing to draw costs nothing beyond sleep.
