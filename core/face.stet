@@ -3,6 +3,7 @@ import ./chime { Chime, Strike, is_timetable, timetable }
 import ./clock { MinuteOfDay, ticks_per_day }
 import ./hands { Hands }
 import ./scene { Scene }
+import ./show { Show, program }
 import ./sprite { Sprite }
 
 // The backdrop is the size of the screen, and is white where it's clear. The scenes are drawn over
@@ -13,6 +14,7 @@ pub type Face {
   pub readonly scenes: List<Scene>,
   pub readonly chimes: List<Chime>,
   strikes: List<Strike>,
+  shows: List<Show>,
 }
   claim is_timetable(@strikes, @chimes)
   claim @strikes.sum(strike => Int(strike.sounding)) <= 2 * ticks_per_day
@@ -21,17 +23,29 @@ pub type FaceProblem =
   | pivot_off_screen  // The hands would be out of sight for part of each hour.
   // There's one buzzer, and the chime at this index would start while it's in use.
   | chimes_overlap(chime: Size, minute: MinuteOfDay)
+  // The scene at this index would start a show before or on the tick of the previous show's exit.
+  | shows_overlap(scene: Size, minute: MinuteOfDay)
+  // The show that it starts in this minute would exit at or after midnight.
+  | show_reaches_midnight(scene: Size, minute: MinuteOfDay)
 
 FaceProblem is Shown {
   fn text(self) -> Text {
     match self {
       :pivot_off_screen => "the hands' pivot is outside the backdrop"
       :chimes_overlap(chime, minute) => {
-        "chime {chime} is due at {minute / 60}:{(minute % 60).zero_pad(2)}, while a chime is playing"
+        "chime {chime} is due at {clock_text(minute)}, while a chime is playing"
+      }
+      :shows_overlap(scene, minute) => {
+        "scene {scene} has a show at {clock_text(minute)}, before the previous show is over"
+      }
+      :show_reaches_midnight(scene, minute) => {
+        "scene {scene} has a show at {clock_text(minute)} that isn't over before midnight"
       }
     }
   }
 }
+
+fn clock_text(minute: MinuteOfDay) -> Text { "{minute / 60}:{(minute % 60).zero_pad(2)}" }
 
 pub fn Face.new(
   take backdrop: Sprite,
@@ -48,7 +62,14 @@ pub fn Face.new(
 
   if hands.x >= backdrop.width() or hands.y >= backdrop.height() { fail :pivot_off_screen }
   strikes = timetable(chimes) catch overlap { fail :chimes_overlap(overlap.chime, overlap.minute) }
-  Face { backdrop, hands, scenes, chimes, strikes }
+  shows = program(scenes) catch clash {
+    match clash {
+      :stage_in_use(scene, minute) => fail :shows_overlap(scene, minute)
+      :reaches_midnight(scene, minute) => fail :show_reaches_midnight(scene, minute)
+    }
+  }
+
+  Face { backdrop, hands, scenes, chimes, strikes, shows }
 }
 
 // The performance of a chime that starts in this minute of the day, if there is one.

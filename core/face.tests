@@ -1,10 +1,11 @@
 import ./chime { Note }
 import ./cue { Cue }
 import ./hands { Hand }
+import ./scene { Pose, Showtime }
 
-fn face_with(take chimes: List<Chime>) -> Face {
+fn face_with(take chimes: List<Chime> = [], take scenes: List<Scene> = []) -> Face {
   hands = Hands { x: 0, y: 0, hour: Hand { length: 1 }, minute: Hand { length: 1 } }
-  Face(Sprite.parse("o"), hands, [], chimes)
+  Face(Sprite.parse("o"), hands, scenes, chimes)
 }
 
 fn beep(minute: MinuteOfDay, ticks: Int) -> Chime {
@@ -20,4 +21,47 @@ test "a face finds each minute's chime, and how much sound is still to come" {
 
 test "a face whose chimes overlap is refused" {
   expect face_with([beep(60, 961), beep(61, 1)]) fails :chimes_overlap(1, 61)
+}
+
+const noon = Cue { first: 720, last: 720 }
+const noon_and_next = Cue { first: 720, last: 721, interval: 1 }
+const after_noon = Cue { first: 721, last: 721 }
+const last_minute = Cue { first: 1439, last: 1439 }
+
+// It has a scene of one pose for each showtime.
+fn staging(ticks: Int, showtimes: [Showtime]) -> Face {
+  pose = Pose { sprite: 0, x: 0, y: 0, ticks }
+  face_with(scenes: showtimes.map(showtime => Scene([Sprite.parse("#")], [pose], showtime)))
+}
+
+test "a show has to exit before the next one's tick, and before midnight" {
+  expect staging(960, [:featured(noon_and_next)]) fails :shows_overlap(0, 721)
+  expect staging(960, [:featured(noon), :featured(after_noon)]) fails :shows_overlap(1, 721)
+  expect staging(960, [:featured(after_noon), :featured(noon)]) fails :shows_overlap(0, 721)
+  expect staging(960, [:all_day, :featured(last_minute)]) fails :show_reaches_midnight(1, 1439)
+  expect staging(each(959, 960), [:featured(noon), :featured(noon)]) fails :shows_overlap(1, 720)
+
+  expect staging(959, [:featured(noon_and_next)]).shows.size == 2
+  expect staging(959, [:featured(noon), :featured(after_noon)]).shows.size == 2
+  expect staging(959, [:featured(last_minute)]).shows.size == 1
+}
+
+test "a show may last nearly all day, but the longest is refused" {
+  midnight = Cue { last: 0 }
+  expect staging(ticks_per_day - 1, [:featured(midnight)]).shows.size == 1
+  endless = Cue { ..midnight, loops: :times(65_535) }
+  expect staging(0xffff_ffff, [:featured(endless)]) fails :show_reaches_midnight(0, 0)
+}
+
+test "a scene that isn't featured, or that has no loops, may overlap any show" {
+  never_plays: Showtime = :featured(Cue { interval: 1, loops: :times(0) })
+  face = staging(960, [:cued(noon_and_next), :featured(noon), never_plays, :cued(last_minute)])
+  expect face.shows.map(show => Int(show.scene)) == [1]
+}
+
+test "a refusal names the scene and the minute" {
+  expect "{FaceProblem.shows_overlap(1, 721)}"
+    == "scene 1 has a show at 12:01, before the previous show is over"
+  expect "{FaceProblem.show_reaches_midnight(0, 1439)}"
+    == "scene 0 has a show at 23:59 that isn't over before midnight"
 }

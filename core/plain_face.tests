@@ -84,7 +84,13 @@ fn over(top: Ink, bottom: Ink) -> Ink {
   if top is :clear { bottom } else { top }
 }
 
+// A featured scene is only seen in a show.
 pub fn pose_at(script: Script, tick: Int) -> Pose? {
+  if script.showtime is :featured(_) { none } else { scripted_pose(script, tick) }
+}
+
+// The pose at this tick, if no performance is cut.
+pub fn scripted_pose(script: Script, tick: Int) -> Pose? {
   length = script.poses.sum(pose => Int(pose.ticks))
   (start, end) = match script.showtime {
     :all_day => (0, tick + 1)
@@ -92,7 +98,7 @@ pub fn pose_at(script: Script, tick: Int) -> Pose? {
       minute = latest_minute(tick, of_day => of_day == first)
       (minute * 960, (minute + (last - first).floor_mod(1440) + 1) * 960)
     }
-    :cued(cue) => {
+    :cued(cue) | :featured(cue) => {
       minute = latest_minute(tick, of_day => is_start(cue, of_day))
       (minute * 960, minute * 960 + length * loops_of(cue, minute.floor_mod(1440)))
     }
@@ -116,6 +122,7 @@ pub fn is_called(script: Script, tick: Int) -> Bool {
     :all_day => false
     :during(first, _) => minute == first
     :cued(cue) => is_on and is_start(cue, minute)
+    :featured(_) => false
   }
 }
 

@@ -15,6 +15,9 @@ pub type Showtime =
   | all_day  // It has been looping since tick 0.
   | during(first: MinuteOfDay, last: MinuteOfDay)  // It starts afresh at the first minute each day.
   | cued(Cue)  // It's off the stage between performances, and each one cuts the last one short.
+  // Each performance is a show, which has frames and energy of its own, and plays whole or not at
+  // all.
+  | featured(Cue)
 
 type End = Int where it > 0
 
@@ -64,10 +67,21 @@ pub fn Scene.new(
   Scene { sprites, poses, ends, showtime }
 }
 
+internal fn Scene.featured_cue(self) -> Cue? {
+  if @showtime is :featured(cue) { cue } else { none }
+}
+
+internal fn Scene.loop_length(self) -> End {
+  claim result == start_of(@poses, @poses.size)
+
+  @ends[@ends.size - 1]
+}
+
 // What a scene is doing at some tick. `pose` is an index, or none if the scene is off the stage. It
 // stays the same at least until just before the tick `until`.
 pub data Beat { pose: Size?, until: Size }
 
+// The clock alone never puts a featured scene on the stage, since its show may have been cut.
 internal fn Scene.beat_at(self, tick: Tick) -> Beat {
   // The pose is the one that playing without a pause would have reached.
   spec loop_length = start_of(@poses, @poses.size)
@@ -87,7 +101,7 @@ internal fn Scene.beat_at(self, tick: Tick) -> Beat {
 
   // Scenes only come on, or start again, as a minute begins.
   next_minute = next_multiple(tick, ticks_per_minute)
-  length = @ends[@ends.size - 1]
+  length = @loop_length()
   elapsed = ticks_on_stage(@showtime, length, tick)
     else return Beat { pose: none, until: next_minute }
 
@@ -109,7 +123,7 @@ internal fn Scene.enters_or_exits(self, minute: MinuteOfDay) -> Bool {
 
   // The other showtimes are the same each day, and on day 1 there's always a tick before.
   tick = ticks_per_day + minute * ticks_per_minute
-  length = @ends[@ends.size - 1]
+  length = @loop_length()
   match ticks_on_stage(@showtime, length, tick) {
     some(elapsed) => elapsed == 0
     none => ticks_on_stage(@showtime, length, tick - 1) is not none
@@ -135,7 +149,7 @@ spec fn is_start(showtime: Showtime, minute: Int) -> Bool {
   match showtime {
     :all_day => minute == 0
     :during(first, _) => minute.floor_mod(1440) == first
-    :cued(cue) => cue.is_start(minute)
+    :cued(cue) | :featured(cue) => cue.is_start(minute)
   }
 }
 
@@ -145,6 +159,7 @@ spec fn lasts_until(showtime: Showtime, length: Int, minute: Int, tick: Int) -> 
     :all_day => true
     :during(first, last) => tick / 960 <= minute + (last - first).floor_mod(1440)
     :cued(cue) => tick < minute * 960 + cue.loops_from(minute) * length
+    :featured(_) => false
   }
 }
 
@@ -162,7 +177,7 @@ fn ticks_on_stage(showtime: Showtime, length: Int, tick: Tick) -> Int? {
   spec began = match showtime {
     :all_day => 0
     :during(first, _) => tick / 960 - minutes_from(first, minute_of_day(tick))
-    :cued(cue) => tick / 960 - cue.minutes_since_start(minute_of_day(tick))
+    :cued(cue) | :featured(cue) => tick / 960 - cue.minutes_since_start(minute_of_day(tick))
   }
 
   prove began_in(showtime, tick, began)
@@ -180,6 +195,7 @@ fn ticks_on_stage(showtime: Showtime, length: Int, tick: Tick) -> Int? {
       elapsed = cue.minutes_since_start(minute) * ticks_per_minute + into_minute
       if elapsed / length < cue.loops_at(minute) { elapsed } else { none }
     }
+    :featured(_) => none
   }
 }
 
