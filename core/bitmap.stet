@@ -16,6 +16,17 @@ pub fn Span.clipped(self, extent: Extent) -> Span {
   Span { start: max(@start, 0), end: min(@end, extent) }
 }
 
+// How many of the first `extent` rows or columns are in either span.
+pub fn count_in_either(first: Span, second: Span, extent: Size) -> Size {
+  both = Span { start: max(first.start, second.start), end: min(first.end, second.end) }
+  first.count_below(extent) - both.count_below(extent) + second.count_below(extent)
+}
+
+fn Span.count_below(self, extent: Size) -> Size {
+  (start, end) = (max(@start, 0), min(@end, extent))
+  if start < end { end - start } else { 0 }
+}
+
 pub type Bitmap { pub readonly width: Extent, pub readonly height: Extent, words: List<u64> }
   where words.size == words_for(width) * height
   claim every y in 0..@height { ends_at(row_of(@words, @width, y), @width) }

@@ -40,3 +40,12 @@ test "a span changes its own bits and no others" (
     expect ((words[x / 64] >> (x % 64)) & 1 == 1) == if start <= x < end { is_set } else { was_set }
   }
 }
+
+test "rows that are in both of two spans count once, and those off the screen don't" (
+  ends: [i8; 4],
+  extent: u8,
+) {
+  (first, second) = (Span { start: ends[0], end: ends[1] }, Span { start: ends[2], end: ends[3] })
+  expect count_in_either(first, second, extent)
+    == List.filled_by(extent, y => y).count(y => first.has(y) or second.has(y))
+}

@@ -1,6 +1,7 @@
 // All that a designer makes for one watch.
 import ./chime { Chime, Strike, is_timetable, timetable }
 import ./clock { MinuteOfDay, ticks_per_day }
+import ./energy { Costs, least_allowance }
 import ./hands { Hands }
 import ./scene { Scene }
 import ./show { Show, program }
@@ -62,7 +63,7 @@ pub fn Face.new(
 
   if hands.x >= backdrop.width() or hands.y >= backdrop.height() { fail :pivot_off_screen }
   strikes = timetable(chimes) catch overlap { fail :chimes_overlap(overlap.chime, overlap.minute) }
-  shows = program(scenes) catch clash {
+  shows = program(scenes, backdrop.height()) catch clash {
     match clash {
       :stage_in_use(scene, minute) => fail :shows_overlap(scene, minute)
       :reaches_midnight(scene, minute) => fail :show_reaches_midnight(scene, minute)
@@ -107,4 +108,22 @@ pub fn sounding_from(face: Face, minute: Int) -> Int {
 
 spec fn sounding_if_from(strike: Strike, minute: Int) -> Int {
   if strike.minute >= minute { strike.sounding } else { 0 }
+}
+
+// The prices of the shows that start in this minute of the day or later.
+pub fn price_of_shows_from(face: Face, costs: Costs, minute: Int) -> i128 {
+  var total: i128 = 0
+  for show in face.shows {
+    if show.minute >= minute { total += show.load.price(costs) }
+  }
+
+  total
+}
+
+// On this allowance, a day that carries no spending cuts no chime and no show, whatever the wrist
+// does. It's an i128, since the dearest shows need more than any Energy.
+pub fn Face.sure_allowance(self, costs: Costs) -> i128 {
+  least_allowance(costs, @backdrop.height())
+    + sounding_from(self, 0) * Int(costs.sound_per_tick)
+    + price_of_shows_from(self, costs, 0)
 }

@@ -105,9 +105,15 @@ internal fn Scene.beat_at(self, tick: Tick) -> Beat {
   elapsed = ticks_on_stage(@showtime, length, tick)
     else return Beat { pose: none, until: next_minute }
 
-  phase = elapsed % length
+  (pose, held) = @pose_after(elapsed)
+  Beat { pose, until: tick + min(held, next_minute - tick) }
+}
+
+// The pose that it has reached this many ticks into a performance, and how much longer that's held.
+internal fn Scene.pose_after(self, played: Size) -> (Size, Int) {
+  phase = played % @loop_length()
   pose = @ends.partition_point(end => end <= phase)
-  Beat { pose, until: tick + min(@ends[pose] - phase, next_minute - tick) }
+  (pose, @ends[pose] - phase)
 }
 
 // So a watch that sleeps until a beat's end misses no pose.
