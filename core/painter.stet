@@ -11,23 +11,39 @@ import ./sprite { looks_black, row_on_white }
 
 // All that decides a face's picture. The scenes have a tick of their own, which falls behind the
 // hands while they're paused.
-pub data Showing { reading: Reading, scenes_at: Tick }
+pub data Showing { reading: Reading, scenes_at: Tick, spotlight: Spotlight? = none }
+
+// The one featured scene that's on the stage, and how many ticks into its show it was drawn.
+pub data Spotlight { scene: Size, played: Size }
+
+const end_of_time = 1 << 56
+
+// What the scene at this index is doing in a picture. A featured one never falls out of date, since
+// no frame of animation would move it.
+fn Showing.beat_of(self, scene: Scene, index: Size) -> Beat {
+  if scene.featured_cue() is none { return scene.beat_at(@scenes_at) }
+  if @spotlight is some(lit) and lit.scene == index {
+    Beat { pose: scene.pose_after(lit.played).0, until: end_of_time }
+  } else {
+    Beat { pose: none, until: end_of_time }
+  }
+}
 
 // Whether a row is what a full redraw gives: the backdrop, each scene in turn, and then the hands.
 pub spec fn is_redrawn(row: [u64], face: Face, showing: Showing, y: Int) -> Bool {
   every x in 0..face.backdrop.width() {
-    behind = scenery(face, showing.scenes_at, face.scenes.size, x, y)
+    behind = scenery(face, showing, face.scenes.size, x, y)
     bit_at(row, x) == Dial(face.hands, showing.reading).looks_black(x, y, behind)
   }
 }
 
 // Whether a pixel is black once the first `count` scenes have been drawn over the backdrop.
-spec fn scenery(face: Face, tick: Tick, count: Int, x: Int, y: Int) -> Bool {
+spec fn scenery(face: Face, showing: Showing, count: Int, x: Int, y: Int) -> Bool {
   require 0 <= count <= face.scenes.size
 
   if count == 0 { return looks_black(face.backdrop, x, y, false) }
-  behind = scenery(face, tick, count - 1, x, y)
-  pose = face.scenes[count - 1].beat_at(tick).pose else return behind
+  behind = scenery(face, showing, count - 1, x, y)
+  pose = showing.beat_of(face.scenes[count - 1], count - 1).pose else return behind
   pose_looks_black(face.scenes[count - 1], pose, x, y, behind)
 }
 
@@ -36,30 +52,30 @@ pub data Work { rows_drawn: Size, rows_sent: Size }
 // Every row that's drawn is tested against every scene, so a pose's rows are looked up just once.
 type Placed { beat: Beat, rows: Span = Span { start: 0, end: 0 } }
 
-spec fn is_placed(placed: Placed, scene: Scene, tick: Tick) -> Bool {
-  placed.beat == scene.beat_at(tick)
+spec fn is_placed(placed: Placed, scene: Scene, index: Size, showing: Showing) -> Bool {
+  placed.beat == showing.beat_of(scene, index)
     and if placed.beat.pose is some(pose) { placed.rows == rows_of_pose(scene, pose) }
 }
 
-spec fn are_placed(placed: [Placed], face: Face, tick: Tick) -> Bool {
+spec fn are_placed(placed: [Placed], face: Face, showing: Showing) -> Bool {
   placed.size == face.scenes.size
-    and every i in 0..placed.size { is_placed(placed[i], face.scenes[i], tick) }
+    and every i in 0..placed.size { is_placed(placed[i], face.scenes[i], i, showing) }
 }
 
-fn place(scene: Scene, tick: Tick) -> Placed {
-  claim is_placed(result, scene, tick)
+fn place(scene: Scene, index: Size, showing: Showing) -> Placed {
+  claim is_placed(result, scene, index, showing)
 
-  beat = scene.beat_at(tick)
+  beat = showing.beat_of(scene, index)
   pose = beat.pose else return Placed { beat }
   Placed { beat, rows: rows_of_pose(scene, pose) }
 }
 
-fn place_scenes(edit placed: [Placed], face: Face, tick: Tick) {
+fn place_scenes(edit placed: [Placed], face: Face, showing: Showing) {
   proved require placed.size == face.scenes.size
 
-  claim are_placed(placed, face, tick)
+  claim are_placed(placed, face, showing)
 
-  for i, scene in face.scenes { placed[i] = place(scene, tick) }
+  for i, scene in face.scenes { placed[i] = place(scene, i, showing) }
 }
 
 // What a screen that remembers its pixels holds. It's only for proofs, and takes no memory. A row
@@ -98,9 +114,7 @@ pub spec fn Painter.has_sent(self, face: Face, showing: Showing) -> Bool {
 pub spec fn Painter.is_painting(self, face: Face) -> Bool {
   @fits(face)
     and (every y in 0..@frame.height { @is_waiting(y) })
-    and if @shown is some(shown) {
-      @has_sent(face, shown) and are_placed(@placed, face, shown.scenes_at)
-    }
+    and if @shown is some(shown) { @has_sent(face, shown) and are_placed(@placed, face, shown) }
 }
 
 spec fn Painter.fits(self, face: Face) -> Bool {
@@ -114,7 +128,7 @@ spec fn Painter.fits(self, face: Face) -> Bool {
 }
 
 spec fn Painter.is_ready_for(self, face: Face, dial: Dial, next: Showing) -> Bool {
-  dial == Dial(face.hands, next.reading) and are_placed(@next_placed, face, next.scenes_at)
+  dial == Dial(face.hands, next.reading) and are_placed(@next_placed, face, next)
 }
 
 // The screen's row is as the last frame left it.
@@ -135,7 +149,7 @@ pub fn Painter.new(face: Face) -> Painter {
   claim result.is_painting(face) and result.shown is none
 
   (width, height) = (face.backdrop.width(), face.backdrop.height())
-  placed = face.scenes.map(scene => place(scene, 0))
+  placed = List.filled(face.scenes.size, Placed { beat: Beat { pose: none, until: 0 } })
   Painter {
     screen: Screen { rows: proof_only(range_list(0, height).map(_ => List<u64>())) },
     frame: Bitmap.blank(width, height),
@@ -171,7 +185,7 @@ internal fn Painter.paint(
   }
 
   dial = Dial(face.hands, next.reading)
-  place_scenes(edit @next_placed, face, next.scenes_at)
+  place_scenes(edit @next_placed, face, next)
   @mark_stale_rows(face, dial, next)
   rows_drawn = count_marks(@stale_rows, @frame.height)
   if rows_drawn > max_rows { return none }
@@ -205,12 +219,9 @@ fn Painter.mark_stale_rows(edit self, face: Face, dial: Dial, next: Showing) {
   } by {
     prove is_redrawn(@frame.row(y), face, shown, y)
     prove every x in 0..face.backdrop.width() {
-      scenery(face, shown.scenes_at, face.scenes.size, x, y)
-        == scenery(face, next.scenes_at, face.scenes.size, x, y)
+      scenery(face, shown, face.scenes.size, x, y) == scenery(face, next, face.scenes.size, x, y)
     } by {
-      scenery_is_kept(
-        face, @placed, @next_placed, shown.scenes_at, next.scenes_at, face.scenes.size, x, y,
-      )
+      scenery_is_kept(face, @placed, @next_placed, shown, next, face.scenes.size, x, y)
     }
   }
 }
@@ -257,8 +268,8 @@ proof fn scenery_is_kept(
   face: Face,
   before: [Placed],
   after: [Placed],
-  from: Tick,
-  to: Tick,
+  from: Showing,
+  to: Showing,
   count: Int,
   x: Int,
   y: Int,
@@ -418,15 +429,13 @@ fn stored_row(frame: Bitmap, y: Int) -> [u64] {
 
 fn draw_row(face: Face, dial: Dial, placed: [Placed], next: Showing, y: Int, edit row: [u64]) {
   proved require 0 <= y < face.backdrop.height(), row.size == words_for(face.backdrop.width())
-  proved require dial == Dial(face.hands, next.reading), are_placed(placed, face, next.scenes_at)
+  proved require dial == Dial(face.hands, next.reading), are_placed(placed, face, next)
 
   claim is_redrawn(row, face, next, y)
 
   row.copy_from(row_on_white(face.backdrop, y))
   for i, each in placed {
-    invariant every x in 0..face.backdrop.width() {
-      bit_at(row, x) == scenery(face, next.scenes_at, i, x, y)
-    }
+    invariant every x in 0..face.backdrop.width() { bit_at(row, x) == scenery(face, next, i, x, y) }
 
     if each.rows.has(y) and each.beat.pose is some(pose) {
       draw_pose(face.scenes[i], pose, y, edit row)

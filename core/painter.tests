@@ -1,4 +1,5 @@
 import ./clock { minute_of_day, second_of_minute, ticks_per_day }
+import ./cue { Cue }
 import ./hands { Hand, Hands }
 import ./plain_face { face_of, full_redraw, random_design }
 import ./scene { Pose, Scene }
@@ -68,5 +69,22 @@ test "sending changed rows leaves the picture of a full redraw" (seed: u16, step
     expect sent
       == List.filled_by(height, y => y).filter(y => is_first or screen.row(y) != before.row(y))
     expect done.rows_sent == sent.size and sent.size <= done.rows_drawn <= step.max_rows
+  }
+}
+
+test "a featured scene is drawn only in the spotlight, and in its own place in the order" (
+  seed: u16,
+) {
+  var design = random_design(seed, 70, 12)
+  if design.scripts.is_empty() { return }
+  star = seed % design.scripts.size
+  design.scripts[star].showtime = :featured(Cue { last: 0, loops: :times(50) })
+  face = face_of(design)
+  var painter = Painter(face), screen = Bitmap.blank(70, 12)
+  for played in 0..50 by 7 {
+    spotlight = if played % 3 == 0 { none } else { some(Spotlight { scene: star, played }) }
+    next = Showing { reading: Reading { minute: 0 }, scenes_at: 3, spotlight }
+    _ = painter.paint(face, next, 12, (y, row) => { _ = screen.store_row(y, row) })
+    expect screen == full_redraw(design, played, false, 3, spotlight.map(lit => Int(lit.scene)))
   }
 }

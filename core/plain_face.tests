@@ -58,11 +58,19 @@ fn random_script(edit rng: Rng, width: Extent, height: Extent) -> Script {
   Script { sprites, poses, showtime }
 }
 
-// The picture with the hands at one tick and the scenes at another.
-pub fn full_redraw(design: Design, now: Int, has_second: Bool, scenes_at: Int) -> Bitmap {
+// The picture with the hands at one tick and the scenes at another. If `star` is the index of a
+// featured scene, its show is playing, and keeps up with the hands.
+pub fn full_redraw(
+  design: Design,
+  now: Int,
+  has_second: Bool,
+  scenes_at: Int,
+  star: Int? = none,
+) -> Bitmap {
   second: Int? = if has_second { now / 16 % 60 } else { none }
   pointings = point(design.hands, now / 57_600 % 24, now / 960 % 60, second)
-  poses = design.scripts.map(script => pose_at(script, scenes_at))
+  var poses = design.scripts.map(script => pose_at(script, scenes_at))
+  if star is some(i) { poses[i] = scripted_pose(design.scripts[i], now) }
   var picture = Bitmap.blank(design.backdrop.width(), design.backdrop.height())
   for y in 0..picture.height {
     for x in 0..picture.width {
