@@ -1,10 +1,14 @@
 // One day's energy. What the hands may need before midnight is set aside first, then what the
-// chimes will, and animation gets only what's left after both.
+// chimes will, then the shows' prices, and animation gets only what's left after them all.
 import ./bitmap { Extent }
 import ./clock { Tick, minutes_per_day, ticks_per_day, ticks_per_minute }
 
 // An amount in any one unit, such as nanojoules.
 pub type Energy = Size
+
+// The most that some shows could cost. It can be far more than any allowance, but a day's never
+// comes near this bound.
+pub type Price = i128 where 0 <= it <= 1 << 101
 
 // What the hardware spends, in the same unit as the allowance.
 pub data Costs {
@@ -48,10 +52,11 @@ pub data Account {
   sleep: Energy = 0,
   hands: Energy = 0,  // The frames that keep the hour and minute hands right.
   chimes: Energy = 0,
-  animation: Energy = 0,  // The figures and the second hand.
+  animation: Energy = 0,  // The figures that aren't featured, and the second hand.
+  shows: Energy = 0,
 }
 
-pub fn Account.spent(self) -> Int { @sleep + @hands + @chimes + @animation }
+pub fn Account.spent(self) -> Int { @sleep + @hands + @chimes + @animation + @shows }
 pub fn Account.left(self) -> Int { @allowance - @spent() }
 
 // The account that a watch carries on from the one that it replaces. An earlier day's is over and
@@ -71,10 +76,12 @@ pub fn allowance_needed(costs: Costs, height: Extent, from: Tick, previous: Acco
 }
 
 pub type Ledger {
-  pub readonly account: Account,     // Sleep is already paid in it up to midnight.
-  pub readonly full_frame: Energy,   // The most that any frame costs.
-  pub readonly minutes_owed: Size,   // How many more times the minute hand is drawn today.
-  pub readonly chimes_owed: Energy,  // What the rest of today's chimes cost.
+  pub readonly account: Account,          // Sleep is already paid in it up to midnight.
+  pub readonly full_frame: Energy,        // The most that any frame costs.
+  pub readonly minutes_owed: Size,        // How many more times the minute hand is drawn today.
+  pub readonly chimes_owed: Energy,       // What the rest of today's chimes cost.
+  pub readonly shows_owed: Price,         // The prices of today's shows that aren't due yet.
+  pub readonly show_reserve: Energy = 0,  // The prices of the frames left in the show under way.
   // While the second hand is showing, a frame is set aside for taking it off again.
   pub readonly has_deposit: Bool = false,
 }
@@ -83,6 +90,7 @@ pub type Ledger {
       + @account.hands
       + @account.chimes
       + @account.animation
+      + @account.shows
       + (@minutes_owed + Int(@has_deposit)) * @full_frame
     <= @account.allowance
 
@@ -93,6 +101,7 @@ pub fn Ledger.new(
   height: Extent,
   from: Tick,
   chimes_owed: Energy,
+  shows_owed: Price = 0,
   previous: Account? = none,
 ) -> Ledger {
   require allowance >= allowance_needed(costs, height, from, previous)
@@ -110,6 +119,7 @@ pub fn Ledger.new(
     full_frame: frame_cost(costs, height, height),
     minutes_owed: ticks.ceil_div(ticks_per_minute),
     chimes_owed,
+    shows_owed,
   }
 }
 
@@ -118,9 +128,9 @@ fn Ledger.unreserved(self, has_second_hand: Bool) -> Int {
   @account.left() - (@minutes_owed + Int(has_second_hand)) * @full_frame
 }
 
-// What's left for animation. It's negative if today's chimes can't all be paid for.
-pub fn Ledger.spare(self, has_second_hand: Bool) -> Int {
-  @unreserved(has_second_hand) - @chimes_owed
+// What's left for animation. It's negative if today's chimes and shows aren't all covered.
+pub fn Ledger.spare(self, has_second_hand: Bool) -> i128 {
+  @unreserved(has_second_hand) - @chimes_owed - @show_reserve - @shows_owed
 }
 
 // Whether the rest of today's chimes can be paid for, whatever the hands turn out to cost.
@@ -129,6 +139,7 @@ spec fn Ledger.covers_chimes(self) -> Bool {
       + @account.hands
       + @account.chimes
       + @account.animation
+      + @account.shows
       + @chimes_owed
       + (@minutes_owed + Int(@has_deposit)) * @full_frame
     <= @account.allowance
@@ -158,6 +169,25 @@ internal fn Ledger.pay_for_chime(edit self, cost: Energy) -> Bool {
   if cost > @unreserved(@has_deposit) { return false }
   @account.chimes += cost
   true
+}
+
+// Holds the price of one of today's shows for its frames, or returns false if it has to be cut. It
+// goes with a chime that's cut on its tick, so that the cuckoo never mimes.
+internal fn Ledger.reserve_show(edit self, price: Price, is_chime_cut: Bool) -> Bool {
+  proved require price <= @shows_owed, @show_reserve == 0
+
+  @shows_owed -= price
+  if is_chime_cut or price > @unreserved(@has_deposit) - @chimes_owed { return false }
+  @show_reserve = Int(price)
+  true
+}
+
+// Pays for a frame of the show under way, which frees the rest of that frame's price.
+internal fn Ledger.pay_for_show_frame(edit self, cost: Energy, price: Energy) {
+  proved require cost <= price <= @show_reserve
+
+  @show_reserve -= price
+  @account.shows += cost
 }
 
 // Pays for a frame of animation, after which the second hand is showing or isn't.

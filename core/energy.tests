@@ -36,3 +36,14 @@ test "a day that starts late owes only its remaining sleep and minutes" {
   expect ledger.account == Account { day: 2, allowance: least, sleep: 61 * 16 }
   expect ledger.minutes_owed == 2
 }
+
+test "a show comes after the chimes, but before later shows, and frees what it doesn't use" {
+  var ledger = Ledger(least + 100, costs, 10, 0, chimes_owed: 40, shows_owed: 61 + 1 + 60 + 30)
+  expect not ledger.reserve_show(61, is_chime_cut: false)
+  expect not ledger.reserve_show(1, is_chime_cut: true)
+  expect ledger.reserve_show(60, is_chime_cut: false) and ledger.spare(false) == -30
+  ledger.pay_for_show_frame(cost: 15, price: 40)
+  expect ledger.pay_for_chime(40) and ledger.spare(false) == -5
+  ledger.pay_for_show_frame(cost: 11, price: 20)
+  expect ledger.account.shows == 26 and ledger.spare(false) == 4
+}

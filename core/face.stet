@@ -1,7 +1,7 @@
 // All that a designer makes for one watch.
 import ./chime { Chime, Strike, is_timetable, timetable }
 import ./clock { MinuteOfDay, ticks_per_day }
-import ./energy { Costs, least_allowance }
+import ./energy { Costs, Price, least_allowance }
 import ./hands { Hands }
 import ./scene { Scene }
 import ./show { Show, program }
@@ -111,8 +111,8 @@ spec fn sounding_if_from(strike: Strike, minute: Int) -> Int {
 }
 
 // The prices of the shows that start in this minute of the day or later.
-pub fn price_of_shows_from(face: Face, costs: Costs, minute: Int) -> i128 {
-  var total: i128 = 0
+pub fn price_of_shows_from(face: Face, costs: Costs, minute: Int) -> Price {
+  var total: Price = 0
   for show in face.shows {
     if show.minute >= minute { total += show.load.price(costs) }
   }

@@ -30,7 +30,7 @@ pub fn budget(spare: Energy, even_share: Energy, is_watched: Bool) -> Int {
   if has_boost(spare, even_share) { spare * glance_boost } else { spare }
 }
 
-pub fn has_boost(spare: Int, even_share: Energy) -> Bool { spare >= even_share / 2 }
+pub fn has_boost(spare: i128, even_share: Energy) -> Bool { spare >= even_share / 2 }
 
 // The fastest rate, up to the limit, whose frames until midnight fit in the budget. With none, the
 // scenes pause.

@@ -1,7 +1,7 @@
 // Shows, which are the performances of featured scenes, and the day's program of them.
 import ./bitmap { Extent, Span, count_in_either }
 import ./clock { MinuteOfDay, minutes_per_day, ticks_per_day, ticks_per_minute }
-import ./energy { Costs }
+import ./energy { Costs, Price }
 import ./scene { Scene, rows_of_pose }
 
 // A show exits on the day that it starts.
@@ -16,8 +16,8 @@ pub fn Show.exit(self) -> Int { @minute * ticks_per_minute + @ticks }
 // Some frames, and the rows that they draw in all.
 pub data Load { frames: Size = 0, rows: Size = 0 }
 
-// What it would cost if every row were sent. That can be far more than any allowance.
-pub fn Load.price(self, costs: Costs) -> i128 {
+// What it would cost if every row were sent.
+pub fn Load.price(self, costs: Costs) -> Price {
   i128(@frames) * costs.frame + i128(@rows) * (Int(costs.draw_row) + costs.send_row)
 }
 

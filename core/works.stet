@@ -112,8 +112,15 @@ fn Day.new(face: Face, power: Power, from: Tick, previous: Account? = none) -> D
 
   sounding = sounding_from(face, (from % ticks_per_day).ceil_div(ticks_per_minute))
   chimes_owed = sounding * Int(power.costs.sound_per_tick)
-  ledger = Ledger(power.allowance, power.costs, face.backdrop.height(), from, chimes_owed, previous)
-  Day { ledger, spare_at_start: max(ledger.spare(false), 0), ticks: ticks_left(from) }
+  ledger = Ledger(
+    power.allowance,
+    power.costs,
+    face.backdrop.height(),
+    from,
+    chimes_owed,
+    previous: previous,
+  )
+  Day { ledger, spare_at_start: Int(max(ledger.spare(false), 0)), ticks: ticks_left(from) }
 }
 
 // What would be spare at this tick if the day's spending had been even.
@@ -323,7 +330,7 @@ fn Works.affordable_rows(self, has_second: Bool) -> Size {
   claim result <= @face.backdrop.height()
   claim frame_cost(@power.costs, result, result) <= @today.ledger.spare(has_second)
 
-  rows_within(@power.costs, @today.ledger.spare(has_second), @face.backdrop.height())
+  rows_within(@power.costs, Int(@today.ledger.spare(has_second)), @face.backdrop.height())
 }
 
 proof fn fewer_rows_cost_less(costs: Costs, drawn: Size, sent: Size, rows: Size) {
