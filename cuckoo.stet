@@ -78,6 +78,7 @@ pub type Rehearsal = rehearsal.Rehearsal
 pub type Transfer = rehearsal.Transfer
 pub type Preview = rehearsal.Preview
 pub type Sound = rehearsal.Sound
+pub type ShowCut = rehearsal.ShowCut
 
 // Runs a face through a record of wrist raises, against a screen that remembers its pixels.
 pub fn rehearse(design: Face, power: Power, plan: Plan) -> Rehearsal

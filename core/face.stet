@@ -110,6 +110,12 @@ spec fn sounding_if_from(strike: Strike, minute: Int) -> Int {
   if strike.minute >= minute { strike.sounding } else { 0 }
 }
 
+// The show that starts in this minute of the day, if there is one.
+pub fn show_at(face: Face, minute: MinuteOfDay) -> Show? {
+  show = try face.shows.get(face.shows.partition_point(show => show.minute < minute))
+  if show.minute == minute { show } else { none }
+}
+
 // The prices of the shows that start in this minute of the day or later.
 pub fn price_of_shows_from(face: Face, costs: Costs, minute: Int) -> Price {
   var total: Price = 0

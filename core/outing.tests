@@ -179,6 +179,7 @@ pub type Event =
   | frame(Frame)
   | note(at: Int, note: Note)
   | chime_cut(at: Int)
+  | show_cut(at: Int, scene: Int)
   | day_ended(Account)
 
 pub fn record_until(edit watch: Watch, until: Int, edit events: List<Event>) {
@@ -191,6 +192,7 @@ fn event_of(output: Output) -> Event {
     :frame(frame) => :frame(frame)
     :note(at, note) => :note(at, note)
     :chime_cut(at) => :chime_cut(at)
+    :show_cut(at, scene) => :show_cut(at, scene)
     :day_ended(account) => :day_ended(account)
   }
 }

@@ -37,12 +37,16 @@ pub data Preview { at: Tick, picture: Bitmap }
 
 pub data Sound { at: Int, note: Note }
 
+// When a show would have started, and its scene's index.
+pub data ShowCut { at: Tick, scene: Size }
+
 // Each list is in order of time.
 pub data Rehearsal {
   transfers: List<Transfer> = [],
   previews: List<Preview> = [],
   sounds: List<Sound> = [],
   chimes_cut: List<Tick> = [],
+  shows_cut: List<ShowCut> = [],
   accounts: List<Account> = [],  // One for each day, though the first and last may be partial.
 }
 
@@ -144,6 +148,7 @@ fn Recorder.receive(edit self, output: Output) {
     }
     :note(at, note) => @record.sounds.push(Sound { at, note })
     :chime_cut(at) => @record.chimes_cut.push(at)
+    :show_cut(at, scene) => @record.shows_cut.push(ShowCut { at, scene })
     :day_ended(account) => @record.accounts.push(account)
   }
 }

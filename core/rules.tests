@@ -44,7 +44,7 @@ fn Observer.receive(edit self, output: Output) {
       @sounding += note.ticks
       @spent += note.ticks * @costs.sound_per_tick
     }
-    :chime_cut(_) => {}
+    :chime_cut(_) | :show_cut(_, _) => {}
     :day_ended(account) => @days.push((account, replace(edit @spent, 0)))
   }
 }

@@ -3,7 +3,7 @@ import random
 import ./outing { Event, Outing, expect_same_events, random_outing, record_until }
 import ./pace { Rate }
 import ./plain_face { face_of }
-import ./rehearsal { Plan, Rehearsal, Sound, Transfer, rehearse }
+import ./rehearsal { Plan, Rehearsal, ShowCut, Sound, Transfer, rehearse }
 
 // Runs a tick at a time, and reports each tick with the wrist up as a raise of its own.
 fn when_polling(outing: Outing) -> List<Event> {
@@ -66,6 +66,7 @@ fn rehearsal_of(events: [Event]) -> Rehearsal {
       }
       :note(at, note) => done.sounds.push(Sound { at, note })
       :chime_cut(at) => done.chimes_cut.push(at)
+      :show_cut(at, scene) => done.shows_cut.push(ShowCut { at, scene })
       :day_ended(account) => done.accounts.push(account)
     }
   }

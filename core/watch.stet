@@ -1,6 +1,6 @@
 // A running watch. It sleeps until something is due, keeps time, and then decorates as far as its
 // energy allows.
-part works
+part works, stage
 
 import ./chime { Note, length_of }
 import ./clock {
@@ -10,17 +10,19 @@ import ./clock {
 import ./energy {
   Account, Costs, Energy, Ledger, allowance_needed, frame_cost, least_allowance, rows_within,
 }
-import ./face { Face, sounding_from, strike_at }
+import ./face { Face, price_of_shows_from, show_at, sounding_from, strike_at }
 import ./hands { Reading }
 import ./pace { Rate, TicksLeft, budget, choose_rate, has_boost }
-import ./painter { Painter, Showing, Work }
+import ./painter { Painter, Showing, Spotlight, Work }
 import ./schedule { first_frame_from, frame_tick }
+import ./show { Step }
 
 pub data Power {
   allowance: Energy,  // For each day, from midnight to midnight.
   costs: Costs,
   // The fastest rates that are worth paying for, with the wrist up and with it down. With none, the
   // scenes pause whenever the wrist is down, but for a frame that takes off one that has ended.
+  // Neither affects a show.
   watched: Rate = :fps_16,
   unwatched: Rate? = some(:fps_2),
 }
@@ -35,6 +37,7 @@ pub type Purpose =
   | hands  // The first frame, or a new minute.
   | animation(Rate)
   | hide_second_hand
+  | show  // A featured scene's entrance, change of pose or exit.
 
 pub data Frame { at: Tick, purpose: Purpose, rows_drawn: Size, rows_sent: Size, energy: Energy }
 
@@ -47,6 +50,7 @@ pub type Output =
   // A note or a rest for the buzzer. All of a chime's come as it starts, each with its own tick.
   | note(at: Int, note: Note)
   | chime_cut(at: Tick)  // There wasn't the energy for the whole chime, so none of it plays.
+  | show_cut(at: Tick, scene: Size)  // The scene at this index doesn't appear for this show.
   | day_ended(Account)
 
 pub type Watch {
@@ -54,7 +58,8 @@ pub type Watch {
   pub readonly now: Tick,        // Every tick before this one has been run.
   pub readonly next_wake: Size,  // Nothing happens before this tick, unless the wrist is raised.
   // When the hands or the figures are next due, if the wrist stays as it is. It's kept apart from
-  // next_wake so that a glance that's made longer leaves no wake at its old end.
+  // next_wake so that a glance that's made longer leaves no wake at its old end, and so that a
+  // show's frames bring no others.
   next_due: Size,
 } where now <= next_wake <= next_due
   claim @is_on_time() and @works.is_ready_for(@now)
@@ -125,13 +130,14 @@ pub fn Watch.run_until(edit self, until: Tick, emit: fn(Output)) {
     invariant @is_on_time() and @works.is_ready_for(@now)
 
     tick = @next_wake
-    @next_due = @works.wake(tick, emit)
-    @next_wake = if @works.is_watched(tick) {
-      min(@next_due, @works.raised.until)
+    if tick == @next_due or tick == @works.raised.until {
+      @next_due = @works.wake(tick, emit)
     } else {
-      @next_due
+      // It has woken just for a show. Choosing a rate now could change the other figures' frames.
+      @works.perform(tick, emit)
     }
 
+    @next_wake = @works.first_wake(@next_due, @works.is_watched(tick))
     @now = tick + 1
   }
 
@@ -151,7 +157,13 @@ pub fn Watch.raise_wrist(edit self, ticks: u32) {
   }
 
   @works.raised.until = max(@works.raised.until, @now + ticks)
-  @next_wake = min(@next_due, @works.raised.until)
+  @next_wake = @works.first_wake(@next_due, is_watched: true)
+}
+
+// That's the tick `due`, unless the glance ends or the show has a frame before it.
+fn Works.first_wake(self, due: Size, is_watched: Bool) -> Size {
+  wake = if is_watched { min(due, @raised.until) } else { due }
+  if @playing is some(playing) { min(wake, playing.due()) } else { wake }
 }
 
 // The account of the latest day that has been started, up to `now`.

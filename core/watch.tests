@@ -46,6 +46,7 @@ fn Bench.run_until(edit self, until: Tick) {
     :frame(frame) => @frames.push(frame)
     :note(at, note) => @notes.push((at, note))
     :chime_cut(at) => @cuts.push(at)
+    :show_cut(_, _) => panic("these faces have no shows")
     :day_ended(account) => @days.push(account)
   })
 }

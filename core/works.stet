@@ -15,6 +15,7 @@ type Works {
   recent_costs: RecentCosts = 0,
   last_frame: LastFrame = LastFrame { at: 0, cost: 0 },
   second_hand_since: Tick? = none,  // When the second hand last came on, or was about to.
+  playing: Playing? = none,
 }
   // The rows that have been sent add up to a full redraw of what's shown.
   claim @painter.is_painting(@face)
@@ -110,16 +111,11 @@ fn Day.new(face: Face, power: Power, from: Tick, previous: Account? = none) -> D
 
   claim result.is_for(face, power) and result.is_opened_at(face, power, from)
 
-  sounding = sounding_from(face, (from % ticks_per_day).ceil_div(ticks_per_minute))
-  chimes_owed = sounding * Int(power.costs.sound_per_tick)
-  ledger = Ledger(
-    power.allowance,
-    power.costs,
-    face.backdrop.height(),
-    from,
-    chimes_owed,
-    previous: previous,
-  )
+  minute = (from % ticks_per_day).ceil_div(ticks_per_minute)
+  chimes_owed = sounding_from(face, minute) * Int(power.costs.sound_per_tick)
+  shows_owed = price_of_shows_from(face, power.costs, minute)
+  height = face.backdrop.height()
+  ledger = Ledger(power.allowance, power.costs, height, from, chimes_owed, shows_owed, previous)
   Day { ledger, spare_at_start: Int(max(ledger.spare(false), 0)), ticks: ticks_left(from) }
 }
 
@@ -147,7 +143,12 @@ fn Works.wake(edit self, tick: Tick, emit: fn(Output)) -> Size {
   }
 
   if @painter.shown?.reading.minute != minute_of_day(tick) { @keep_time(tick, emit) }
-  if tick % ticks_per_minute == 0 { @chime(tick, emit) }
+  if tick % ticks_per_minute == 0 {
+    is_chime_cut = @chime(tick, emit)
+    @start_show(tick, is_chime_cut, emit)
+  }
+
+  @perform(tick, emit)
 
   rate = @rate_at(tick)
   wants_second = @wants_second_hand(tick, rate)
@@ -193,13 +194,18 @@ fn Works.keep_time(edit self, tick: Tick, emit: fn(Output)) {
   if @today.ledger.has_deposit and not @is_watched(tick) { @today.ledger.spend_deposit(0) }
 
   reading = reading_at(tick, @today.ledger.has_deposit)
-  next = Showing { reading, scenes_at: @painter.shown?.scenes_at else tick }
+  next = Showing {
+    reading,
+    scenes_at: @painter.shown?.scenes_at else tick,
+    spotlight: @painter.shown?.spotlight,
+  }
+
   cost = @draw_reserved(tick, :hands, next, emit)
   @today.ledger.pay_for_minute(cost)
 }
 
-// Plays the chime that starts in this minute, if there is one.
-fn Works.chime(edit self, tick: Tick, emit: fn(Output)) {
+// Plays the chime that starts in this minute, if there is one. Returns whether one was cut.
+fn Works.chime(edit self, tick: Tick, emit: fn(Output)) -> Bool {
   spec minute = minute_of_day(tick)
 
   proved require @has_kept_time(tick),
@@ -225,11 +231,13 @@ fn Works.chime(edit self, tick: Tick, emit: fn(Output)) {
   claim before sound(_, _, _) { Ledger.pay_for_chime returned true }
   claim before cut_chime(_, _) { Ledger.pay_for_chime returned false }
 
-  strike = strike_at(@face, minute_of_day(tick)) else return
+  strike = strike_at(@face, minute_of_day(tick)) else return false
   if @today.ledger.pay_for_chime(strike.sounding * Int(@power.costs.sound_per_tick)) {
     play(strike.notes(@face.chimes), strike.loops, tick, emit)
+    false
   } else {
     cut_chime(tick, emit)
+    true
   }
 }
 
@@ -310,7 +318,7 @@ fn Works.animate(edit self, tick: Tick, rate: Rate, has_second: Bool, emit: fn(O
   claim @painter.shown == old @painter.shown or @painter.shown?.scenes_at == tick
   claim if result { @painter.shown?.scenes_at == tick }
 
-  next = Showing { reading: reading_at(tick, has_second), scenes_at: tick }
+  next = Showing { ..@shown(), reading: reading_at(tick, has_second), scenes_at: tick }
   max_rows = @affordable_rows(has_second)
   frame = @draw(tick, :animation(rate), next, max_rows, emit) else {
     // Counting it as a full redraw lowers the rate, so that the watch doesn't keep waking to try.
