@@ -5,7 +5,8 @@ import ./chime { Chime, Note }
 import ./cue { Cue, Loops }
 import ./energy { Account, Costs }
 import ./pace { Rate }
-import ./plain_face { Design, Script, face_of, is_start, loops_of, random_design }
+import ./plain_face { Design, Script, face_of, is_start, loops_of, random_design, random_script }
+import ./plain_shows { has_clash, prices_from }
 import ./rehearsal { Raise }
 import ./scene { Showtime }
 import ./watch { Frame, Output, Power, Watch }
@@ -41,6 +42,34 @@ pub fn random_outing(seed: Int, ticks: Int) -> Outing {
   raises = random_raises(edit rng, from, ticks)
   account = if rng.chance(0.3) { some(random_account(edit rng, design, power, from)) } else { none }
   Outing { design, power, from, until: from + ticks, raises, account }
+}
+
+// It has up to three featured scenes among the others. It often carries an account that leaves only
+// about enough for their shows, or too little.
+pub fn outing_with_shows(seed: Int, ticks: Int) -> Outing {
+  var outing = random_outing(seed, ticks), rng = random.new(seed + 2_000_000)
+  for _ in 0..3 {
+    var design = copy outing.design
+    script = random_featured(edit rng, outing.from / 960, ticks / 960)
+    design.scripts.insert(rng.between(0, design.scripts.size), script)
+    if not has_clash(design) { outing.design = design }
+  }
+
+  if rng.chance(0.4) { return outing }
+  (design, costs, from) = (outing.design, outing.power.costs, outing.from)
+  left = timekeeping_from(design, costs, from)
+    + chimes_from(design, costs, from)
+    + rng.between(0, 2 * prices_from(design, costs, from)) / (1 << rng.below(4))
+  shows = max(outing.power.allowance - left, 0)
+  Outing { ..outing, account: Account { day: from / day, allowance: 0, shows } }
+}
+
+pub fn random_featured(edit rng: Rng, minute: Int, minutes: Int) -> Script {
+  first = (minute - 1 + rng.below(minutes + 2)) % 1440
+  last = (first + rng.below(minutes + 3)) % 1440
+  interval = rng.between(1, 4) * (1 + minutes / 60)
+  cue = Cue { first, last, interval, loops: random_loops(edit rng) }
+  Script { ..random_script(edit rng, 66, 6), showtime: :featured(cue) }
 }
 
 fn random_loops(edit rng: Rng) -> Loops {

@@ -38,7 +38,7 @@ fn random_sprite(edit rng: Rng, width: Extent, height: Extent) -> Sprite {
   Sprite.drawn(width, height, (_, _) => Ink.all[rng.below(3)])
 }
 
-fn random_script(edit rng: Rng, width: Extent, height: Extent) -> Script {
+pub fn random_script(edit rng: Rng, width: Extent, height: Extent) -> Script {
   sprites = List.filled_by(2, _ => random_sprite(edit rng, 1 + rng.below(70), 1 + rng.below(6)))
   poses = List.filled_by(1 + rng.below(5), _ => Pose {
     sprite: rng.below(2),
@@ -99,6 +99,10 @@ pub fn pose_at(script: Script, tick: Int) -> Pose? {
 
 // The pose at this tick, if no performance is cut.
 pub fn scripted_pose(script: Script, tick: Int) -> Pose? {
+  script.poses[try pose_index(script, tick)]
+}
+
+pub fn pose_index(script: Script, tick: Int) -> Int? {
   length = script.poses.sum(pose => Int(pose.ticks))
   (start, end) = match script.showtime {
     :all_day => (0, tick + 1)
@@ -114,8 +118,8 @@ pub fn scripted_pose(script: Script, tick: Int) -> Pose? {
 
   if tick >= end { return none }
   var left = (tick - start) % length
-  for pose in script.poses {
-    if left < pose.ticks { return pose }
+  for index, pose in script.poses {
+    if left < pose.ticks { return index }
     left -= pose.ticks
   }
 

@@ -6,8 +6,9 @@ import ./face { Face }
 import ./hands { Reading }
 import ./outing { Event, Outing, chimes_from, cost_of_notes, full_frame, notes_due }
 import ./pace { Rate }
-import ./painter { Painter, Showing }
-import ./plain_face { face_of, is_called, shows_ended_scene }
+import ./painter { Painter, Showing, Spotlight }
+import ./plain_face { face_of, is_called, pose_index, shows_ended_scene }
+import ./plain_shows { PlainShow, frame_price, prices_from, shows_from }
 import ./schedule { frame_tick }
 import ./watch { Frame, Purpose }
 
@@ -21,7 +22,11 @@ pub type PlainWatch {
   pub readonly account: Account,
   pub readonly scenes_at: Int,
   pub readonly has_second: Bool = false,
+  pub readonly show: PlainShow? = none,  // The one that's under way.
+  spotlight: Spotlight? = none,
+  todays_shows: List<PlainShow> = [],
   chimes_owed: Int = 0,
+  shows_owed: Int = 0,  // The prices of all of today's frames that are still to come.
   opened_at: Int = 0,
   spare_at_opening: Int = 0,
   rate: Rate? = none,  // The one that it chose when it last woke.
@@ -50,14 +55,17 @@ pub fn PlainWatch.run(edit self, tick: Int) -> Bool {
 
   is_up = @outing.is_up(tick)
   has_turned = is_up != @outing.is_up(tick - 1)
-  if not (is_first or has_turned or @is_due(tick)) { return false }
+  if not (is_first or has_turned or @is_due(tick)) { return @perform(tick) }
 
   if is_first or tick % 960 == 0 {
     // Yesterday's allowance paid for the second hand, so a new day takes it off.
     has_second = @has_second and is_up and tick % day != 0
     @account.hands += @draw(tick, :hands, has_second, @scenes_at, none) else 0
     @chime(tick)
+    @start_show(tick)
   }
+
+  _ = @perform(tick)
 
   limit = if is_up { some(@outing.power.watched) } else { @outing.power.unwatched }
   @rate = if limit is some(fastest) { @choose_rate(tick, is_up, fastest) } else { none }
@@ -91,6 +99,8 @@ fn PlainWatch.open_day(edit self, tick: Int) {
   }
 
   @chimes_owed = chimes_from(@outing.design, @outing.power.costs, tick)
+  @todays_shows = shows_from(@outing.design, tick)
+  @shows_owed = prices_from(@outing.design, @outing.power.costs, tick)
   @opened_at = tick
 
   // This tick's sleep and frame are still to be paid for.
@@ -113,7 +123,9 @@ fn PlainWatch.beyond_timekeeping(self, tick: Int) -> Int {
   @account.left() - ticks * @outing.power.costs.sleep_per_tick - ticks / 960 * @full_frame()
 }
 
-fn PlainWatch.spare(self, tick: Int) -> Int { @beyond_timekeeping(tick) - @chimes_owed }
+fn PlainWatch.spare(self, tick: Int) -> Int {
+  @beyond_timekeeping(tick) - @chimes_owed - @shows_owed
+}
 
 fn PlainWatch.chime(edit self, tick: Int) {
   notes = notes_due(@outing.design, tick)
@@ -127,6 +139,33 @@ fn PlainWatch.chime(edit self, tick: Int) {
 
   @account.chimes += cost
   for (at, note) in notes { @events.push(:note(at, note)) }
+}
+
+fn PlainWatch.start_show(edit self, tick: Int) {
+  show = @todays_shows.first_where(show => show.start == tick) else return
+  price = show.price(@outing.design, @outing.power.costs)
+  set_aside = @chimes_owed + Int(@has_second) * @full_frame()
+  if price > @beyond_timekeeping(tick) - set_aside or @events.has(:chime_cut(tick)) {
+    @shows_owed -= price
+    @events.push(:show_cut(tick, show.scene))
+  } else {
+    @show = show
+  }
+}
+
+// Returns whether the show came on, changed its pose or went off.
+fn PlainWatch.perform(edit self, tick: Int) -> Bool {
+  show = @show else return false
+  script = @outing.design.scripts[show.scene]
+  if pose_index(script, tick - 1) == pose_index(script, tick) { return false }
+
+  @spotlight = Spotlight { scene: show.scene, played: tick - show.start }
+  if tick == show.exit { (@show, @spotlight) = (none, none) }
+  shown = @painter.shown else panic("the hands come first")
+  next = Showing { ..shown, spotlight: @spotlight }
+  @account.shows += @paint(tick, :show, next, @outing.design.backdrop.height()) else 0
+  @shows_owed -= frame_price(@outing.power.costs, show.rows_at(@outing.design, tick))
+  true
 }
 
 fn PlainWatch.has_boost(self, tick: Int) -> Bool {
@@ -189,9 +228,19 @@ fn PlainWatch.draw(
   }
 
   second = if has_second { some(tick / 16 % 60) } else { none }
-  next = Showing { reading: Reading { minute: tick / 960 % 1440, second }, scenes_at }
+  next = Showing {
+    reading: Reading { minute: tick / 960 % 1440, second },
+    scenes_at,
+    spotlight: @spotlight,
+  }
+
+  @paint(tick, purpose, next, max_rows)
+}
+
+fn PlainWatch.paint(edit self, tick: Int, purpose: Purpose, next: Showing, max_rows: Int) -> Int? {
+  costs = @outing.power.costs
   work = try @painter.paint(@face, next, max_rows, (y, words) => @events.push(:row(y, copy words)))
-  (@has_second, @scenes_at) = (has_second, scenes_at)
+  (@has_second, @scenes_at) = (next.reading.second is not none, next.scenes_at)
   (rows_drawn, rows_sent) = (work.rows_drawn, work.rows_sent)
   if rows_drawn == 0 { return 0 }
   energy = costs.frame + rows_drawn * costs.draw_row + rows_sent * costs.send_row

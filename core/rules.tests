@@ -4,7 +4,9 @@ import ./chime { Chime, Note }
 import ./cue { Cue }
 import ./energy { Account, Costs }
 import ./hands { Hand }
-import ./outing { Event, Outing, expect_same_events, random_outing, record_until }
+import ./outing {
+  Event, Outing, expect_same_events, outing_with_shows, random_outing, record_until,
+}
 import ./pace { Rate }
 import ./plain_face { Design, face_of, full_redraw, is_start, loops_of, random_design }
 import ./plain_watch { PlainWatch }
@@ -140,7 +142,8 @@ fn expect_plain(outing: Outing, stride: Int) {
     }
 
     if is_awake and wakes % stride == 0 {
-      expect screen == full_redraw(outing.design, tick, plain.has_second, plain.scenes_at)
+      star = plain.show?.scene
+      expect screen == full_redraw(outing.design, tick, plain.has_second, plain.scenes_at, star)
     }
 
     wakes += Int(is_awake)
@@ -187,4 +190,19 @@ test "a watch agrees with the plain one when the wrist is stuck up before an emp
 test "a watch agrees with the plain one for a day and a night" {
   set_time_limit(120s)
   expect_plain(random_outing(each(0..8), 30 * 60 * 960), stride: 1009)
+}
+
+test "a watch with shows does all that the plain one does, and nothing else" (seed: u32) {
+  set_time_limit(120s)
+  expect_plain(outing_with_shows(seed, 6000), stride: 7)
+}
+
+test "a watch with shows agrees with the plain one on many short outings" {
+  set_time_limit(120s)
+  for seed in 0..500 { expect_plain(outing_with_shows(seed, 3000), stride: 31) }
+}
+
+test "a watch with shows agrees with the plain one for a day and a night" {
+  set_time_limit(120s)
+  expect_plain(outing_with_shows(each(0..4), 30 * 60 * 960), stride: 1009)
 }

@@ -1,6 +1,8 @@
 // Checks that every row, frame, note, cut and account is the same however a run is split up.
 import random
-import ./outing { Event, Outing, expect_same_events, random_outing, record_until }
+import ./outing {
+  Event, Outing, expect_same_events, outing_with_shows, random_outing, record_until,
+}
 import ./pace { Rate }
 import ./plain_face { face_of }
 import ./rehearsal { Plan, Rehearsal, ShowCut, Sound, Transfer, rehearse }
@@ -74,8 +76,7 @@ fn rehearsal_of(events: [Event]) -> Rehearsal {
   done
 }
 
-fn expect_same_however_split(seed: Int, ticks: Int) {
-  outing = random_outing(seed, ticks)
+fn expect_same_however_split(outing: Outing, seed: Int) {
   events = outing.events()
   expect_same_events(when_polling(outing), events)
   expect_same_events(when_sleeping(outing), events)
@@ -93,12 +94,15 @@ fn expect_same_however_split(seed: Int, ticks: Int) {
 
 test "all of the output is the same however the glances and the run are split up" (seed: u32) {
   set_time_limit(120s)
-  expect_same_however_split(seed, 6000)
+  expect_same_however_split(random_outing(seed, 6000), seed)
+  expect_same_however_split(outing_with_shows(seed, 6000), seed)
 }
 
 test "all of the output is the same however two hours are split up" {
   set_time_limit(120s)
-  expect_same_however_split(each(0..8), 120 * 960)
+  seed = each(0..8)
+  expect_same_however_split(random_outing(seed, 120 * 960), seed)
+  expect_same_however_split(outing_with_shows(seed, 120 * 960), seed)
 }
 
 test "the outings have every kind of output, and frames at every rate" {
