@@ -57,7 +57,7 @@ fn bird() -> Scene {
   Scene(
     [doorway, leaning_out(quiet, doorway), leaning_out(calling, doorway)],
     placed,
-    :cued(each_hour),
+    :featured(each_hour),
   )
 }
 

@@ -41,16 +41,19 @@ fn glances() -> List<Raise> {
   })
 }
 
-fn main() -> u8 {
-  options = cli.read<Options>("demo") catch e { return cli.report(e) }
-  start = time(options.hour, options.minute)
-  plan = Plan {
+fn plan_with_look(start: Tick) -> Plan {
+  Plan {
     raises: glances() + [Raise { at: start, ticks: look }],
     previews: List.filled_by(look, tick => Tick(start + tick)),
   }
+}
 
+fn main() -> u8 {
+  options = cli.read<Options>("demo") catch e { return cli.report(e) }
+  plan = plan_with_look(time(options.hour, options.minute))
+  face = chalet.face()
   power = Power { allowance: Int(options.allowance) * 1_000_000, costs }
-  day = cuckoo.rehearse(chalet.face(), power, plan) catch cuckoo.AllowanceTooSmall(short) {
+  day = cuckoo.rehearse(face, power, plan) catch cuckoo.AllowanceTooSmall(short) {
     return io.report(1, "demo: keeping time needs at least {short.needed.ceil_div(1_000_000)} mJ")
   }
 
@@ -61,6 +64,8 @@ fn main() -> u8 {
     "{day.transfers.size.with_commas()} transfers sent {rows / day.transfers.size} of the 168 rows on average"
   )
   Console.print("{day.chimes_cut.size} chimes were cut")
+  Console.print("{day.shows_cut.size} shows were cut")
+  Console.print("the sure allowance is {Int(face.sure_allowance(costs)).with_commas()} nJ")
   if options.film is some(file) {
     io.save(file.path(), day.previews.flat_map(preview => preview.picture.to_pbm()))
   }
@@ -87,6 +92,7 @@ fn print_account(account: Account) {
   print_energy("sleep", account.sleep)
   print_energy("hands", account.hands)
   print_energy("chimes", account.chimes)
+  print_energy("shows", account.shows)
   print_energy("animation", account.animation)
   print_energy("left", account.left())
 }
