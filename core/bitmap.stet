@@ -18,6 +18,9 @@ pub fn Span.clipped(self, extent: Extent) -> Span {
 
 // How many of the first `extent` rows or columns are in either span.
 pub fn count_in_either(first: Span, second: Span, extent: Size) -> Size {
+  claim never panics
+  claim result <= extent
+
   both = Span { start: max(first.start, second.start), end: min(first.end, second.end) }
   first.count_below(extent) - both.count_below(extent) + second.count_below(extent)
 }

@@ -93,6 +93,8 @@ pub type Ledger {
       + @account.shows
       + (@minutes_owed + Int(@has_deposit)) * @full_frame
     <= @account.allowance
+  // A show under way can be finished, without touching what the hands and the chimes need.
+  claim @show_reserve == 0 or @covers_chimes_and(@show_reserve)
 
 // Opens the ledger for the rest of the day that `from` is in.
 pub fn Ledger.new(
@@ -134,13 +136,19 @@ pub fn Ledger.spare(self, has_second_hand: Bool) -> i128 {
 }
 
 // Whether the rest of today's chimes can be paid for, whatever the hands turn out to cost.
-spec fn Ledger.covers_chimes(self) -> Bool {
+spec fn Ledger.covers_chimes(self) -> Bool { @covers_chimes_and(0) }
+
+// Whether the rest of today's shows can be too.
+pub spec fn Ledger.covers_shows(self) -> Bool { @covers_chimes_and(@show_reserve + @shows_owed) }
+
+spec fn Ledger.covers_chimes_and(self, more: Int) -> Bool {
   @account.sleep
       + @account.hands
       + @account.chimes
       + @account.animation
       + @account.shows
       + @chimes_owed
+      + more
       + (@minutes_owed + Int(@has_deposit)) * @full_frame
     <= @account.allowance
 }
@@ -151,6 +159,7 @@ internal fn Ledger.pay_for_minute(edit self, cost: Energy) {
 
   claim @account == Account { ..old @account, hands: old @account.hands + cost }
   claim if (old self).covers_chimes() { @covers_chimes() }
+  claim if (old self).covers_shows() { @covers_shows() }
 
   @minutes_owed -= 1
   @account.hands += cost
@@ -164,6 +173,7 @@ internal fn Ledger.pay_for_chime(edit self, cost: Energy) -> Bool {
   claim result == (cost <= (old self).unreserved(@has_deposit))
   claim @account == Account { ..old @account, chimes: old @account.chimes + cost * Int(result) }
   claim if (old self).covers_chimes() { result and @covers_chimes() }
+  claim if (old self).covers_shows() { result and @covers_shows() }
 
   @chimes_owed -= cost
   if cost > @unreserved(@has_deposit) { return false }
@@ -176,6 +186,10 @@ internal fn Ledger.pay_for_chime(edit self, cost: Energy) -> Bool {
 internal fn Ledger.reserve_show(edit self, price: Price, is_chime_cut: Bool) -> Bool {
   proved require price <= @shows_owed, @show_reserve == 0
 
+  claim result == (not is_chime_cut and (old self).covers_chimes_and(price))
+  claim @account == old @account and @show_reserve == price * Int(result)
+  claim if (old self).covers_shows() { result == not is_chime_cut and @covers_shows() }
+
   @shows_owed -= price
   if is_chime_cut or price > @unreserved(@has_deposit) - @chimes_owed { return false }
   @show_reserve = Int(price)
@@ -185,6 +199,10 @@ internal fn Ledger.reserve_show(edit self, price: Price, is_chime_cut: Bool) -> 
 // Pays for a frame of the show under way, which frees the rest of that frame's price.
 internal fn Ledger.pay_for_show_frame(edit self, cost: Energy, price: Energy) {
   proved require cost <= price <= @show_reserve
+
+  claim @account == Account { ..old @account, shows: old @account.shows + cost }
+  claim if cost > 0 or (old self).covers_chimes() { @covers_chimes() }
+  claim if (old self).covers_shows() { @covers_shows() }
 
   @show_reserve -= price
   @account.shows += cost
@@ -196,6 +214,7 @@ internal fn Ledger.pay_for_animation(edit self, cost: Energy, has_second_hand: B
 
   claim @account == Account { ..old @account, animation: old @account.animation + cost }
   claim @covers_chimes() and @chimes_owed == old @chimes_owed
+  claim @covers_shows() and @shows_owed == old @shows_owed and @show_reserve == old @show_reserve
 
   @account.animation += cost
   @has_deposit = has_second_hand
@@ -207,6 +226,7 @@ internal fn Ledger.spend_deposit(edit self, cost: Energy) {
 
   claim @account == Account { ..old @account, animation: old @account.animation + cost }
   claim if (old self).covers_chimes() { @covers_chimes() }
+  claim if (old self).covers_shows() { @covers_shows() }
 
   @account.animation += cost
   @has_deposit = false

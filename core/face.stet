@@ -4,7 +4,7 @@ import ./clock { MinuteOfDay, ticks_per_day }
 import ./energy { Costs, Price, least_allowance }
 import ./hands { Hands }
 import ./scene { Scene }
-import ./show { Show, program }
+import ./show { Show, is_program, program, show_length }
 import ./sprite { Sprite }
 
 // The backdrop is the size of the screen, and is white where it's clear. The scenes are drawn over
@@ -19,6 +19,7 @@ pub type Face {
 }
   claim is_timetable(@strikes, @chimes)
   claim @strikes.sum(strike => Int(strike.sounding)) <= 2 * ticks_per_day
+  claim is_program(@shows, @scenes, @backdrop.height()) and @shows.size <= 1440
 
 pub type FaceProblem =
   | pivot_off_screen  // The hands would be out of sight for part of each hour.
@@ -112,18 +113,53 @@ spec fn sounding_if_from(strike: Strike, minute: Int) -> Int {
 
 // The show that starts in this minute of the day, if there is one.
 pub fn show_at(face: Face, minute: MinuteOfDay) -> Show? {
+  claim never panics
+  claim if result is some(show) {
+    show.minute == minute
+      and face.shows.has(show)
+      and show.is_whole(face.scenes, face.backdrop.height())
+      and has_no_entrance(face, minute * 960, show.exit())
+  }
+
+  claim every index in 0..face.scenes.size {
+    (show_length(face.scenes[index], minute) > 0) == (result?.scene == index)
+  }
+
+  claim every costs: Costs {
+    price_of_shows_from(face, costs, minute)
+      == (result?.load.price(costs) else 0) + price_of_shows_from(face, costs, minute + 1)
+  }
+
+  prove every j in 0..face.shows.size {
+    every i in 0..j { face.shows[i].minute < face.shows[j].minute }
+  }
+
   show = try face.shows.get(face.shows.partition_point(show => show.minute < minute))
   if show.minute == minute { show } else { none }
 }
 
+// No show starts after one tick of the day, up to and including another.
+pub spec fn has_no_entrance(face: Face, after: Int, last: Int) -> Bool {
+  every show in face.shows { not after < show.minute * 960 <= last }
+}
+
 // The prices of the shows that start in this minute of the day or later.
 pub fn price_of_shows_from(face: Face, costs: Costs, minute: Int) -> Price {
+  claim never panics
+  claim result == face.shows.sum(show => price_if_from(show, costs, minute))
+
   var total: Price = 0
-  for show in face.shows {
+  for i, show in face.shows {
+    invariant total <= i * (1 << 90)
+
     if show.minute >= minute { total += show.load.price(costs) }
   }
 
   total
+}
+
+spec fn price_if_from(show: Show, costs: Costs, minute: Int) -> Int {
+  if show.minute >= minute { show.load.price(costs) } else { 0 }
 }
 
 // On this allowance, a day that carries no spending cuts no chime and no show, whatever the wrist

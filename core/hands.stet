@@ -213,6 +213,10 @@ pub fn Dial.differences(self, other: Dial) -> [Span; 6] {
     }
   }
 
+  claim if self == other {
+    every rows in result { rows.start == rows.end }
+  }
+
   var spans = [Span { start: 0, end: 0 }; 6]
   for i in 0..3 {
     invariant every done in 0..i {

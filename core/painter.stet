@@ -2,7 +2,7 @@
 //
 // Only the rows that a moving hand or figure leaves or enters are drawn. Each is drawn in the spare
 // row, compared with the frame buffer a word at a time, and sent if it's different.
-import ./bitmap { Bitmap, Extent, Span, bit_at, ends_at, fill_span, words_for }
+import ./bitmap { Bitmap, Extent, Span, bit_at, count_in_either, ends_at, fill_span, words_for }
 import ./clock { Tick }
 import ./face { Face }
 import ./hands { Dial, Reading }
@@ -15,6 +15,29 @@ pub data Showing { reading: Reading, scenes_at: Tick, spotlight: Spotlight? = no
 
 // The one featured scene that's on the stage, and how many ticks into its show it was drawn.
 pub data Spotlight { scene: Size, played: Size }
+
+// The rows that the scene in the spotlight covers.
+pub spec fn rows_lit(face: Face, spotlight: Spotlight?) -> Span {
+  if spotlight is some(lit) and face.scenes.get(lit.scene) is some(scene) {
+    rows_of_pose(scene, scene.pose_after(lit.played).0)
+  } else {
+    Span { start: 0, end: 0 }
+  }
+}
+
+// The two pictures differ in nothing but the spotlight.
+pub spec fn Showing.has_same_setting(self, other: Showing) -> Bool {
+  @reading == other.reading and @scenes_at == other.scenes_at
+}
+
+// How many of the screen's rows are level with the spotlight's sprite in either picture.
+pub spec fn count_lit(face: Face, before: Showing, after: Showing) -> Int {
+  count_in_either(
+    rows_lit(face, before.spotlight),
+    rows_lit(face, after.spotlight),
+    face.backdrop.height(),
+  )
+}
 
 const end_of_time = 1 << 56
 
@@ -54,7 +77,11 @@ type Placed { beat: Beat, rows: Span = Span { start: 0, end: 0 } }
 
 spec fn is_placed(placed: Placed, scene: Scene, index: Size, showing: Showing) -> Bool {
   placed.beat == showing.beat_of(scene, index)
-    and if placed.beat.pose is some(pose) { placed.rows == rows_of_pose(scene, pose) }
+    and if placed.beat.pose is some(pose) {
+      placed.rows == rows_of_pose(scene, pose)
+    } else {
+      placed.rows == Span { start: 0, end: 0 }
+    }
 }
 
 spec fn are_placed(placed: [Placed], face: Face, showing: Showing) -> Bool {
@@ -184,6 +211,11 @@ internal fn Painter.paint(
     max_rows < face.backdrop.height() and @screen.rows == old @screen.rows
   }
 
+  // So a show's frame never costs more than its price.
+  claim if result is some(work) and old @shown is some(before) and before.has_same_setting(next) {
+    work.rows_drawn <= count_lit(face, before, next)
+  }
+
   dial = Dial(face.hands, next.reading)
   place_scenes(edit @next_placed, face, next)
   @mark_stale_rows(face, dial, next)
@@ -205,6 +237,10 @@ fn Painter.mark_stale_rows(edit self, face: Face, dial: Dial, next: Showing) {
     bit_at(@stale_rows, y) or (@shown is not none and is_redrawn(@frame.row(y), face, next, y))
   }
 
+  claim if @shown is some(before) and before.has_same_setting(next) {
+    ones(@stale_rows) <= count_lit(face, before, next)
+  }
+
   height = @frame.height
   @stale_rows.fill(0)
   shown = @shown else {
@@ -214,6 +250,16 @@ fn Painter.mark_stale_rows(edit self, face: Face, dial: Dial, next: Showing) {
 
   mark_hands(edit @stale_rows, Dial(face.hands, shown.reading), dial, height)
   mark_scenes(edit @stale_rows, @placed, @next_placed, height)
+  prove if shown.has_same_setting(next) { ones(@stale_rows) <= count_lit(face, shown, next) } by {
+    ones_fit_in_either(
+      @stale_rows,
+      rows_lit(face, shown.spotlight),
+      rows_lit(face, next.spotlight),
+      height,
+      @stale_rows.size,
+    )
+  }
+
   prove every y in 0..height {
     if not bit_at(@stale_rows, y) { is_redrawn(@frame.row(y), face, next, y) }
   } by {
@@ -231,6 +277,9 @@ fn mark_hands(edit marks: [u64], before: Dial, after: Dial, height: Extent) {
 
   claim ends_at(marks, height)
   claim every y in 0..height { bit_at(marks, y) or before.looks_the_same(after, y) }
+  claim if before == after {
+    every y in 0..height { bit_at(marks, y) == bit_at(old marks, y) }
+  }
 
   spans = before.differences(after)
   for i, rows in spans {
@@ -255,6 +304,12 @@ fn mark_scenes(edit marks: [u64], before: [Placed], after: [Placed], height: Ext
     bit_at(marks, y)
       or (not bit_at(old marks, y)
         and every i in 0..before.size { leaves_row(before[i], after[i], y) })
+  }
+
+  claim every y in 0..height {
+    if bit_at(marks, y) {
+      bit_at(old marks, y) or any i in 0..before.size { not leaves_row(before[i], after[i], y) }
+    }
   }
 
   for i in 0..before.size {
@@ -314,6 +369,48 @@ proof fn ones_fit_below(word: u64, limit: Int) {
   require 0 <= limit <= 64, every bit in 0..64 { bit < limit or not has_bit(word, bit) }
 
   claim word.count_ones() <= limit
+}
+
+// If only the rows of two spans are marked, the first `count` words have no more marks than that.
+proof fn ones_fit_in_either(marks: [u64], first: Span, second: Span, height: Extent, count: Int) {
+  require 0 <= count <= marks.size, marks.size == words_for(height)
+  require every y in 0..marks.size * 64 {
+    if bit_at(marks, y) { y < height and (first.has(y) or second.has(y)) }
+  }
+
+  claim ones(marks[..count]) <= count_in_either(first, second, min(count * 64, height))
+
+  if count > 0 {
+    ones_fit_in_either(marks, first, second, height, count - 1)
+    prove every bit in 0..64 {
+      has_bit(marks[count - 1], bit) == bit_at(marks, count * 64 - 64 + bit)
+    }
+
+    word_fits_in_either(marks[count - 1], first, second, count * 64 - 64, min(count * 64, height))
+  }
+}
+
+// The word's lowest bit is for the row `from`.
+proof fn word_fits_in_either(word: u64, first: Span, second: Span, from: Size, until: Size) {
+  require from <= until
+  require every bit in 0..64 {
+    if has_bit(word, bit) {
+      from + bit < until and (first.has(from + bit) or second.has(from + bit))
+    }
+  }
+
+  decreases until - from
+
+  claim word.count_ones()
+    <= count_in_either(first, second, until) - count_in_either(first, second, from)
+
+  if from < until {
+    prove every bit in 0..64 { has_bit(word >> 1, bit) == has_bit(word, bit + 1) }
+    prove word.count_ones() == (word >> 1).count_ones() + Int(has_bit(word, 0))
+    word_fits_in_either(word >> 1, first, second, from + 1, until)
+  } else {
+    ones_fit_below(word, 0)
+  }
 }
 
 // Returns how many of them were sent.

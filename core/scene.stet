@@ -111,9 +111,23 @@ internal fn Scene.beat_at(self, tick: Tick) -> Beat {
 
 // The pose that it has reached this many ticks into a performance, and how much longer that's held.
 internal fn Scene.pose_after(self, played: Size) -> (Size, Int) {
+  spec into_loop = played % @loop_length()
+
+  claim never panics
+  claim terminates
+  claim result.0 < @pose_count() and result.1 > 0
+  claim start_of(@poses, result.0) <= into_loop
+  claim into_loop + result.1 == start_of(@poses, result.0 + 1)
+
   phase = played % @loop_length()
   pose = @ends.partition_point(end => end <= phase)
   (pose, @ends[pose] - phase)
+}
+
+pub proof fn pose_is_held(scene: Scene, played: Size, later: Size) {
+  require played <= later < played + scene.pose_after(played).1
+
+  claim scene.pose_after(later).0 == scene.pose_after(played).0
 }
 
 // So a watch that sleeps until a beat's end misses no pose.
@@ -186,7 +200,7 @@ fn ticks_on_stage(showtime: Showtime, length: Int, tick: Tick) -> Int? {
     :cued(cue) | :featured(cue) => tick / 960 - cue.minutes_since_start(minute_of_day(tick))
   }
 
-  prove began_in(showtime, tick, began)
+  prove began_in(showtime, tick, began) by { cases showtime }
 
   minute = minute_of_day(tick)
   into_minute = tick % ticks_per_minute

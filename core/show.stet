@@ -1,8 +1,8 @@
 // Shows, which are the performances of featured scenes, and the day's program of them.
 import ./bitmap { Extent, Span, count_in_either }
 import ./clock { MinuteOfDay, minutes_per_day, ticks_per_day, ticks_per_minute }
-import ./energy { Costs, Price }
-import ./scene { Scene, rows_of_pose }
+import ./energy { Costs, Energy, Price, frame_cost }
+import ./scene { Scene, pose_is_held, rows_of_pose }
 
 // A show exits on the day that it starts.
 type Length = Int where 0 < it < ticks_per_day
@@ -27,6 +27,19 @@ pub data Step { ticks: Length, previous: Int = -1, at: Int = 0 } where -1 <= pre
 
 // The step after this one, or none if this is the exit.
 pub fn Step.next(self, scene: Scene) -> Step? {
+  // It skips no change of pose, and doesn't stop short of the exit.
+  claim never panics
+  claim (result is none) == (@at == @ticks)
+  claim if result is some(next) {
+    next.ticks == @ticks and next.previous == @at and next.skips_no_pose(scene)
+  }
+
+  prove every later in @at..min(@ticks, @at + scene.pose_after(@at).1) {
+    scene.pose_after(later).0 == scene.pose_after(@at).0
+  } by {
+    pose_is_held(scene, @at, later)
+  }
+
   left = @ticks - @at
   if left == 0 { return none }
 
@@ -35,8 +48,17 @@ pub fn Step.next(self, scene: Scene) -> Step? {
   Step { ticks: @ticks, previous: @at, at: @at + held }
 }
 
+pub spec fn Step.skips_no_pose(self, scene: Scene) -> Bool {
+  @previous >= 0 and every played in @previous..@at {
+    scene.pose_after(played).0 == scene.pose_after(@previous).0
+  }
+}
+
 // How many of the screen's rows are level with the old sprite or the new one.
 pub fn Step.rows(self, scene: Scene, height: Extent) -> Size {
+  claim never panics
+  claim result <= height
+
   count_in_either(rows_after(scene, @ticks, @previous), rows_after(scene, @ticks, @at), height)
 }
 
@@ -45,17 +67,41 @@ fn rows_after(scene: Scene, ticks: Length, played: Int) -> Span {
   rows_of_pose(scene, scene.pose_after(played).0)
 }
 
+// The price of a frame that may draw and send this many rows.
+internal fn price_of_rows(costs: Costs, rows: Size) -> Energy {
+  proved require rows <= 65_535
+
+  frame_cost(costs, rows, rows)
+}
+
+// The prices of this step's frame and of all the later ones.
+pub spec fn price_from(step: Step, scene: Scene, height: Extent, costs: Costs) -> Int {
+  decreases step.ticks - step.at
+
+  claim result >= 0
+
+  price_of_rows(costs, step.rows(scene, height))
+    + if step.next(scene) is some(next) { price_from(next, scene, height, costs) } else { 0 }
+}
+
 fn load_of(scene: Scene, ticks: Length, height: Extent) -> Load {
-  var load = Load {}, next = some(Step { ticks })
-  while next is some(step) {
-    decreases if next is some(due) { due.ticks - due.previous } else { 0 }
+  claim every costs: Costs {
+    result.price(costs) == price_from(Step { ticks }, scene, height, costs)
+  }
+
+  var load = Load {}, step = Step { ticks }
+  loop {
+    decreases step.ticks - step.at
+    invariant load.frames <= step.at and load.rows <= step.at * 65_535
+    invariant every costs: Costs {
+      load.price(costs) + price_from(step, scene, height, costs)
+        == price_from(Step { ticks }, scene, height, costs)
+    }
 
     rows = step.rows(scene, height)
     load = Load { frames: load.frames + Int(rows > 0), rows: load.rows + rows }
-    next = step.next(scene)
+    step = step.next(scene) else return load
   }
-
-  load
 }
 
 // Why the show of this scene can't start in this minute.
@@ -63,11 +109,58 @@ pub type Clash =
   | stage_in_use(scene: Size, minute: MinuteOfDay)
   | reaches_midnight(scene: Size, minute: MinuteOfDay)
 
+// How long the show is that a scene starts in this minute, or 0 if it starts none.
+pub spec fn show_length(scene: Scene, minute: Int) -> Int {
+  cue = scene.featured_cue() else return 0
+  if cue.is_start(minute) { cue.loops_from(minute) * scene.loop_length() } else { 0 }
+}
+
+// Whether it has all the loops that its cue gives it, and the price of all its frames.
+pub spec fn Show.is_whole(self, scenes: [Scene], height: Extent) -> Bool {
+  scene = scenes.get(@scene) else return false
+  @ticks == show_length(scene, @minute) and @exit() < ticks_per_day and every costs: Costs {
+    @load.price(costs) == price_from(Step { ticks: @ticks }, scene, height, costs)
+  }
+}
+
+// Each show is whole, and exits before the next starts. None is left out.
+pub spec fn is_program(shows: [Show], scenes: [Scene], height: Extent) -> Bool {
+  are_in_turn(shows, scenes, height)
+    and every minute in 0..1440 { has_minute(shows, scenes, minute, scenes.size) }
+}
+
+spec fn are_in_turn(shows: [Show], scenes: [Scene], height: Extent) -> Bool {
+  (every show in shows { show.is_whole(scenes, height) }) and every j in 0..shows.size {
+    every i in 0..j { shows[i].exit() < shows[j].minute * 960 }
+  }
+}
+
+// Those of the first `count` scenes that start a show in this minute have it.
+spec fn has_minute(shows: [Show], scenes: [Scene], minute: Int, count: Int) -> Bool {
+  every index in 0..min(count, scenes.size) {
+    if show_length(scenes[index], minute) > 0 {
+      any show in shows { show.minute == minute and show.scene == index }
+    }
+  }
+}
+
 // Every show in a day, in order of time.
 pub fn program(scenes: [Scene], height: Extent) -> List<Show> fails Clash {
+  claim if succeeds {
+    is_program(result, scenes, height) and result.size <= minutes_per_day
+  }
+
   var shows = List<Show>()
   for minute in 0..minutes_per_day {
+    invariant are_in_turn(shows, scenes, height) and shows.size <= (shows.last()?.minute else 0) + 1
+    invariant every earlier in 0..minute { has_minute(shows, scenes, earlier, scenes.size) }
+
     for index, scene in scenes {
+      invariant are_in_turn(shows, scenes, height)
+        and shows.size <= (shows.last()?.minute else 0) + 1
+      invariant every earlier in 0..minute { has_minute(shows, scenes, earlier, scenes.size) }
+      invariant has_minute(shows, scenes, minute, index)
+
       cue = scene.featured_cue() else continue
       if not cue.starts_at(minute) or cue.loops_at(minute) == 0 { continue }
       if shows.last() is some(last) and minute * ticks_per_minute <= last.exit() {

@@ -10,12 +10,12 @@ import ./clock {
 import ./energy {
   Account, Costs, Energy, Ledger, allowance_needed, frame_cost, least_allowance, rows_within,
 }
-import ./face { Face, price_of_shows_from, show_at, sounding_from, strike_at }
+import ./face { Face, has_no_entrance, price_of_shows_from, show_at, sounding_from, strike_at }
 import ./hands { Reading }
 import ./pace { Rate, TicksLeft, budget, choose_rate, has_boost }
-import ./painter { Painter, Showing, Spotlight, Work }
+import ./painter { Painter, Showing, Spotlight, Work, count_lit }
 import ./schedule { first_frame_from, frame_tick }
-import ./show { Step }
+import ./show { Step, price_from, price_of_rows, show_length }
 
 pub data Power {
   allowance: Energy,  // For each day, from midnight to midnight.
@@ -62,7 +62,7 @@ pub type Watch {
   // show's frames bring no others.
   next_due: Size,
 } where now <= next_wake <= next_due
-  claim @is_on_time() and @works.is_ready_for(@now)
+  claim @is_on_time() and @works.is_ready_for(@now) and @wakes_for_show()
 
 // The hands are right for the last tick that was run, and the watch will wake before they're wrong.
 spec fn Watch.is_on_time(self) -> Bool {
@@ -79,6 +79,13 @@ spec fn Watch.follows_wrist_from(self, tick: Int) -> Bool {
   } else {
     shown.reading.second is none
   }
+}
+
+// The watch will wake for the show's next frame, and that's the only reason for any extra wake.
+spec fn Watch.wakes_for_show(self) -> Bool {
+  due = @works.playing?.due() else @next_due
+  @next_wake <= due
+    and (@next_wake == due or @next_wake == @next_due or @next_wake == @works.raised.until)
 }
 
 // A watch that will draw its first frame at the tick `start`. To change the time, the face or the
@@ -121,13 +128,15 @@ pub fn Watch.run_until(edit self, until: Tick, emit: fn(Output)) {
     @works.is_right_from(until - 1, @next_due) and @follows_wrist_from(until - 1)
   }
 
+  claim @works.carries_on(old @works.playing, until - 1)
   claim @works.raised == old @works.raised
   claim @works.power == old @works.power and identical(@works.face, old @works.face)
 
   while @next_wake < until {
     decreases until - @next_wake
     invariant @now <= min(until, @next_wake)
-    invariant @is_on_time() and @works.is_ready_for(@now)
+    invariant @is_on_time() and @works.is_ready_for(@now) and @wakes_for_show()
+    invariant @works.carries_on(old @works.playing, until - 1)
 
     tick = @next_wake
     if tick == @next_due or tick == @works.raised.until {
@@ -137,7 +146,7 @@ pub fn Watch.run_until(edit self, until: Tick, emit: fn(Output)) {
       @works.perform(tick, emit)
     }
 
-    @next_wake = @works.first_wake(@next_due, @works.is_watched(tick))
+    @next_wake = @works.first_wake(tick + 1, @next_due)
     @now = tick + 1
   }
 
@@ -157,13 +166,16 @@ pub fn Watch.raise_wrist(edit self, ticks: u32) {
   }
 
   @works.raised.until = max(@works.raised.until, @now + ticks)
-  @next_wake = @works.first_wake(@next_due, is_watched: true)
+  @next_wake = @works.first_wake(@now, @next_due)
 }
 
-// That's the tick `due`, unless the glance ends or the show has a frame before it.
-fn Works.first_wake(self, due: Size, is_watched: Bool) -> Size {
-  wake = if is_watched { min(due, @raised.until) } else { due }
-  if @playing is some(playing) { min(wake, playing.due()) } else { wake }
+// The first wake from this tick on. That's `due`, unless a glance ends or a show has a frame
+// sooner.
+fn Works.first_wake(self, from: Size, due: Size) -> Size {
+  claim min(from, due) <= result <= due
+
+  wake = if from <= @raised.until { min(due, @raised.until) } else { due }
+  if @playing is some(playing) and from <= playing.due() { min(wake, playing.due()) } else { wake }
 }
 
 // The account of the latest day that has been started, up to `now`.
@@ -182,5 +194,8 @@ pub fn Watch.account(self) -> Account {
 
   paid = @works.today.ledger.account
   unslept = (paid.day + 1) * ticks_per_day - @now
+  spec ledger = @works.today.ledger
+  prove 0 <= unslept and unslept / 960 <= ledger.minutes_owed
+  prove unslept / 960 * ledger.full_frame <= paid.left()
   Account { ..paid, sleep: paid.sleep - unslept * Int(@works.power.costs.sleep_per_tick) }
 }

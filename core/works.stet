@@ -53,8 +53,11 @@ spec fn Works.is_right_from(self, tick: Int, due: Int) -> Bool {
 
 // The ledger is in step with the clock, if this is the next tick to be run.
 spec fn Works.is_ready_for(self, tick: Int) -> Bool {
-  if @painter.shown is none { return @today.is_opened_at(@face, @power, tick) }
-  tick > 0 and @is_paid_to(tick - 1)
+  if @painter.shown is none {
+    return @today.is_opened_at(@face, @power, tick) and @playing is none
+  }
+
+  tick > 0 and @is_paid_to(tick - 1) and @has_performed(tick - 1)
 }
 
 // The ledger owes the frames and the chimes of just the minutes after this tick's.
@@ -102,6 +105,9 @@ spec fn Day.is_opened_at(self, face: Face, power: Power, tick: Int) -> Bool {
     and @has_reached(tick)
     and @ledger.minutes_owed == 1440 - tick / 960 % 1440
     and @ledger.chimes_owed == chimes_cost(face, power, (tick % 1_382_400).ceil_div(960))
+    and @ledger.shows_owed
+      == price_of_shows_from(face, power.costs, (tick % 1_382_400).ceil_div(960))
+    and @ledger.show_reserve == 0
     and not @ledger.has_deposit
 }
 
@@ -110,6 +116,9 @@ fn Day.new(face: Face, power: Power, from: Tick, previous: Account? = none) -> D
     >= allowance_needed(power.costs, face.backdrop.height(), from, previous)
 
   claim result.is_for(face, power) and result.is_opened_at(face, power, from)
+  claim if previous is none and power.allowance >= face.sure_allowance(power.costs) {
+    result.ledger.covers_shows()
+  }
 
   minute = (from % ticks_per_day).ceil_div(ticks_per_minute)
   chimes_owed = sounding_from(face, minute) * Int(power.costs.sound_per_tick)
@@ -134,8 +143,10 @@ fn Works.wake(edit self, tick: Tick, emit: fn(Output)) -> Size {
 
   claim result > tick
   claim @is_right_from(tick, result) and @is_paid_to(tick)
+  claim @has_performed(tick) and @carries_on(old @playing, tick)
   claim @is_watched(tick) or @painter.shown?.reading.second is none
   claim Works.chime.calls.size == Int(tick % 960 == 0)
+  claim Works.start_show.calls.size == Int(tick % 960 == 0)
 
   if tick / ticks_per_day != @today.ledger.account.day {
     emit(:day_ended(@today.ledger.account))
@@ -189,6 +200,7 @@ fn Works.keep_time(edit self, tick: Tick, emit: fn(Output)) {
 
   claim @has_kept_time(tick) and @today.ledger.chimes_owed == old @today.ledger.chimes_owed
   claim if old @painter.shown is some(before) { @painter.shown?.scenes_at == before.scenes_at }
+  claim @leaves_show_as_in(old self)
 
   // If the wrist has just fallen, this frame takes the second hand off, which frees its deposit.
   if @today.ledger.has_deposit and not @is_watched(tick) { @today.ledger.spend_deposit(0) }
@@ -211,7 +223,8 @@ fn Works.chime(edit self, tick: Tick, emit: fn(Output)) -> Bool {
   proved require @has_kept_time(tick),
     @today.ledger.chimes_owed == chimes_cost(@face, @power, minute)
 
-  claim @is_paid_to(tick)
+  claim @is_paid_to(tick) and @leaves_show_as_in(old self)
+  claim result == cut_chime called
 
   // A chime that's due is cut, or else all of its notes sound, as many times over as its cue says.
   claim every chime in @face.chimes {
@@ -277,7 +290,7 @@ spec fn is_nth_note(notes: [Note], count: Int, ticks: Int, note: Note) -> Bool {
 fn Works.animate_if_due(edit self, tick: Tick, rate: Rate, has_second: Bool, emit: fn(Output)) {
   proved require @is_paid_to(tick), @today.ledger.spare(has_second) >= 0
 
-  claim @is_paid_to(tick)
+  claim @is_paid_to(tick) and @leaves_show_as_in(old self)
 
   scheduled = frame_tick(rate, tick)
   if @needs_punctual_frame(tick, has_second) {
@@ -312,7 +325,7 @@ fn Works.must_clear_stage(self, tick: Tick) -> Bool {
 fn Works.animate(edit self, tick: Tick, rate: Rate, has_second: Bool, emit: fn(Output)) -> Bool {
   proved require @is_paid_to(tick), @today.ledger.spare(has_second) >= 0
 
-  claim @is_paid_to(tick)
+  claim @is_paid_to(tick) and @leaves_show_as_in(old self)
 
   // Unless the frame is refused, the figures are at this tick, however long they were paused.
   claim @painter.shown == old @painter.shown or @painter.shown?.scenes_at == tick
@@ -378,7 +391,7 @@ fn Works.is_glance_spent(self, tick: Tick) -> Bool {
 fn Works.hide_second_hand(edit self, tick: Tick, emit: fn(Output)) {
   proved require @is_paid_to(tick), @today.ledger.has_deposit
 
-  claim @is_paid_to(tick) and not @today.ledger.has_deposit
+  claim @is_paid_to(tick) and not @today.ledger.has_deposit and @leaves_show_as_in(old self)
 
   next = Showing { ..@shown(), reading: reading_at(tick, false) }
   cost = @draw_reserved(tick, :hide_second_hand, next, emit)
@@ -394,6 +407,9 @@ fn Works.draw_reserved(
   emit: fn(Output),
 ) -> Energy {
   claim @painter.shown == next and result <= @today.ledger.full_frame
+  claim if old @painter.shown is some(before) and before.has_same_setting(next) {
+    result <= price_of_rows(@power.costs, count_lit(@face, before, next))
+  }
 
   cost_of_drawn(@draw(tick, purpose, next, @face.backdrop.height(), emit))
 }
@@ -421,6 +437,12 @@ fn Works.draw(
       and frame.energy == frame_cost(@power.costs, frame.rows_drawn, frame.rows_sent)
   } else {
     max_rows < @face.backdrop.height()
+  }
+
+  claim if result is some(frame)
+      and old @painter.shown is some(before)
+      and before.has_same_setting(next) {
+    frame.rows_drawn <= count_lit(@face, before, next)
   }
 
   work = try @painter.paint(@face, next, max_rows, (y, words) => emit(:row(y, words)))
