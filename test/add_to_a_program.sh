@@ -16,10 +16,11 @@ example() {
     "$package/README.md"
 }
 
-# The second example carries on inside the first one's main, and then the others drive its watch.
+# The second and fifth examples carry on inside the first one's main, and the others drive its watch.
 {
   example 1 | sed '$d'
   example 2
+  example 5
   cat <<'END'
   wear(edit watch)
 
@@ -54,3 +55,4 @@ stet release > released.txt 2>&1 || { cat released.txt; exit 1; }
 out/main > printed.txt
 grep -q 'transfers' printed.txt
 grep -q 'play 659 Hz' printed.txt
+grep -q '^0 shows are cut on 1089315120$' printed.txt
