@@ -382,10 +382,6 @@ proof fn ones_fit_in_either(marks: [u64], first: Span, second: Span, height: Ext
 
   if count > 0 {
     ones_fit_in_either(marks, first, second, height, count - 1)
-    prove every bit in 0..64 {
-      has_bit(marks[count - 1], bit) == bit_at(marks, count * 64 - 64 + bit)
-    }
-
     word_fits_in_either(marks[count - 1], first, second, count * 64 - 64, min(count * 64, height))
   }
 }
@@ -405,11 +401,8 @@ proof fn word_fits_in_either(word: u64, first: Span, second: Span, from: Size, u
     <= count_in_either(first, second, until) - count_in_either(first, second, from)
 
   if from < until {
-    prove every bit in 0..64 { has_bit(word >> 1, bit) == has_bit(word, bit + 1) }
     prove word.count_ones() == (word >> 1).count_ones() + Int(has_bit(word, 0))
     word_fits_in_either(word >> 1, first, second, from + 1, until)
-  } else {
-    ones_fit_below(word, 0)
   }
 }
 

@@ -124,12 +124,6 @@ internal fn Scene.pose_after(self, played: Size) -> (Size, Int) {
   (pose, @ends[pose] - phase)
 }
 
-pub proof fn pose_is_held(scene: Scene, played: Size, later: Size) {
-  require played <= later < played + scene.pose_after(played).1
-
-  claim scene.pose_after(later).0 == scene.pose_after(played).0
-}
-
 // So a watch that sleeps until a beat's end misses no pose.
 pub proof fn pose_holds_until_beat_ends(scene: Scene, tick: Tick, later: Tick) {
   require tick <= later < scene.beat_at(tick).until

@@ -2,7 +2,7 @@
 import ./bitmap { Extent, Span, count_in_either }
 import ./clock { MinuteOfDay, minutes_per_day, ticks_per_day, ticks_per_minute }
 import ./energy { Costs, Energy, Price, frame_cost }
-import ./scene { Scene, pose_is_held, rows_of_pose }
+import ./scene { Scene, rows_of_pose }
 
 // A show exits on the day that it starts.
 type Length = Int where 0 < it < ticks_per_day
@@ -32,12 +32,6 @@ pub fn Step.next(self, scene: Scene) -> Step? {
   claim (result is none) == (@at == @ticks)
   claim if result is some(next) {
     next.ticks == @ticks and next.previous == @at and next.skips_no_pose(scene)
-  }
-
-  prove every later in @at..min(@ticks, @at + scene.pose_after(@at).1) {
-    scene.pose_after(later).0 == scene.pose_after(@at).0
-  } by {
-    pose_is_held(scene, @at, later)
   }
 
   left = @ticks - @at
@@ -152,9 +146,6 @@ pub fn program(scenes: [Scene], height: Extent) -> List<Show> fails Clash {
 
   var shows = List<Show>()
   for minute in 0..minutes_per_day {
-    invariant are_in_turn(shows, scenes, height) and shows.size <= (shows.last()?.minute else 0) + 1
-    invariant every earlier in 0..minute { has_minute(shows, scenes, earlier, scenes.size) }
-
     for index, scene in scenes {
       invariant are_in_turn(shows, scenes, height)
         and shows.size <= (shows.last()?.minute else 0) + 1

@@ -136,7 +136,6 @@ pub fn Watch.run_until(edit self, until: Tick, emit: fn(Output)) {
     decreases until - @next_wake
     invariant @now <= min(until, @next_wake)
     invariant @is_on_time() and @works.is_ready_for(@now) and @wakes_for_show()
-    invariant @works.carries_on(old @works.playing, until - 1)
 
     tick = @next_wake
     if tick == @next_due or tick == @works.raised.until {
@@ -195,7 +194,6 @@ pub fn Watch.account(self) -> Account {
   paid = @works.today.ledger.account
   unslept = (paid.day + 1) * ticks_per_day - @now
   spec ledger = @works.today.ledger
-  prove 0 <= unslept and unslept / 960 <= ledger.minutes_owed
   prove unslept / 960 * ledger.full_frame <= paid.left()
   Account { ..paid, sleep: paid.sleep - unslept * Int(@works.power.costs.sleep_per_tick) }
 }
