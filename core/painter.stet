@@ -44,6 +44,15 @@ const end_of_time = 1 << 56
 // What the scene at this index is doing in a picture. A featured one never falls out of date, since
 // no frame of animation would move it.
 fn Showing.beat_of(self, scene: Scene, index: Size) -> Beat {
+  // The claims about the picture rest on this, so it has its own.
+  spec is_featured = scene.featured_cue() is not none
+
+  claim is_featured or result == scene.beat_at(@scenes_at)
+  claim if is_featured { (result.pose is not none) == (@spotlight?.scene == index) }
+  claim if is_featured and result.pose is some(pose) and @spotlight is some(lit) {
+    pose == scene.pose_after(lit.played).0
+  }
+
   if scene.featured_cue() is none { return scene.beat_at(@scenes_at) }
   if @spotlight is some(lit) and lit.scene == index {
     Beat { pose: scene.pose_after(lit.played).0, until: end_of_time }
