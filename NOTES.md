@@ -1,8 +1,9 @@
 # Notes
 
 ## Open questions about the spec
-- **Is it a change of pose if the next pose looks the same?** Here each pose in a featured scene's list gets its frame and its price, even if it has the last one's sprite and place. A scene of just one pose doesn't change as it loops, so its show has only an entrance and an exit.
-- **Should a show be cut for the sake of a later chime that's then cut anyway?** Here it is, as the ticket says: while the day's remaining chimes aren't all covered, every show is cut, even one with no price. So one chime that the day can never afford cuts all the shows before it.
+- **Should a request play while another chime is playing?** The ticket says that it starts on its tick, but there's one buzzer, so neither would be heard whole (rule 6). Here the request is cut, even on the tick on which a cued chime starts.
+- **Which gives way if a request would run into a cued chime?** Here the request plays, since the ticket puts it before later chimes. The cued one is cut, with its show, however much energy there is. So with README's call, a request at 14:59:59 strikes 2, and 15:00 isn't struck.
+- **May a request take the energy of a show that's under way?** The ticket says that only timekeeping comes first, but the show couldn't then finish (rule 13). Here the request is cut. It may still take the later chimes' energy, and the show keeps what it was given as it started.
 
 ## Rules that must always hold
 1. The time that I see is right, and no figure hides the hands.
@@ -13,12 +14,14 @@
 6. A chime plays whole or not at all, so it never strikes the wrong hour.
 7. A running watch works in one frame buffer and one spare row, and allocates nothing.
 8. The second hand is never on the screen with the wrist down.
-9. The same face, power, account and raises always give the same output, however the run is split up.
+9. The same face, power, account, raises and requests always give the same output, however the run is split up.
 10. While there's energy for frames, my figures move, even if their loops are round lengths. README.md gives the promise, of more than one pose in any 60 periods, and its limits.
 11. Every figure is drawn at its proper moment: a frame of animation shows the poses of its own tick.
 12. A wrist that's stuck up doesn't starve the evening.
 13. A show plays whole, with every pose and its exit on their own ticks, or not at all. Only replacing the watch ends one early.
 14. No show takes energy that the hands or the chimes need, and no other figure or second hand takes a show's.
+15. A request never takes energy that the hands need before midnight.
+16. Nothing is set aside for requests, so without any, they have no effect on any output.
 
 ## Other rules
 - An allowance that can't keep time is refused when the watch is made, with the least that would do: a day of sleep and a full redraw each minute. What the minutes don't use of that goes to the decorations.
@@ -27,7 +30,12 @@
 - A chime is paid for as it starts, even if it ends after midnight. One that had begun before the watch started isn't played.
 - If the chimes can't all be paid for, each plays if there's enough when it's due, and the figures pause until the remaining ones are covered.
 - Chimes that would overlap are refused when the face is made, since there's one buzzer.
-- Cutting a chime cuts a show that's due on its tick. It doesn't cancel any other scene that shares its cue, but the figures are usually paused then, until the later chimes are covered.
+- A chime that plays holds the buzzer until its last note or rest ends, even after midnight. One that was cut, or that began before the watch started, doesn't hold it.
+- A request leaves the full redraw that's set aside to take the second hand off, as a cued chime does.
+- If the hour chime has no notes, a request does nothing, even if a later chime also counts the hour.
+- Cutting a cued chime cuts a show that's due on its tick. It doesn't cancel any other scene that shares its cue, but the figures are usually paused then, until the later chimes are covered.
+- Each pose in a featured scene's list gets its frame and its price, even if it has the last one's sprite and place. A scene of just one pose doesn't change as it loops, so its show has only an entrance and an exit.
+- While the day's remaining chimes aren't all covered, every show that's due is cut, even one with no price. So one chime that the day can never afford cuts all the shows before it.
 - If the shows can't all be paid for, each plays if its own price is covered when it's due, whatever that leaves for later shows. The other figures and the second hand pause until the remaining ones are covered.
 - A show's frames don't go by any rate. In the rules below, figures, scenes, entrances and exits are those that aren't featured, and a show's frames don't count as frames. Energy that a show frees changes the rate only when the watch next wakes for something else.
 - Within a tick, the second hand counts as other animation, so a frame that only moves it or takes it off comes after the show's.
@@ -49,4 +57,4 @@
 - Deciding that there's nothing to draw costs nothing beyond sleep.
 - A side of a screen or a sprite is 1 to 65,535 pixels. The hands may run off the screen, but their pivot has to be on it.
 - The clock has no time zones.
-- A new watch takes only the account from the old one. Its wrist is down, and it learns afresh what a frame costs.
+- A new watch takes only the account from the old one. Its wrist is down, it has no request waiting, it takes the buzzer to be free, and it learns afresh what a frame costs.
