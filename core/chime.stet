@@ -26,8 +26,9 @@ pub spec fn Chime.is_due(self, minute: Int) -> Bool {
   @cue.is_start(minute) and @cue.loops_from(minute) * length_of(@notes) > 0
 }
 
-// A performance lasts a day at most, or it would run into tomorrow's.
-type Length = Int where 0 <= it <= ticks_per_day
+// A cued performance lasts a day at most, or it would run into tomorrow's. A request can have
+// twelve times as many loops.
+type Length = Int where 0 <= it <= 12 * ticks_per_day
 
 // One performance of the chime at some index.
 pub data Strike { minute: MinuteOfDay, chime: Size, loops: u16, ticks: Length, sounding: Length }
@@ -122,7 +123,7 @@ fn strike_of(chime: Chime, index: Size, minute: MinuteOfDay) -> Strike fails Ove
       and result.loops == chime.cue.loops_from(minute)
       and result.ticks == result.loops * length_of(chime.notes)
       and result.sounding == result.loops * sounding_of(chime.notes)
-      and result.sounding <= result.ticks
+      and result.sounding <= result.ticks <= ticks_per_day
   }
 
   loops = chime.cue.loops_at(minute)

@@ -60,9 +60,9 @@ pub fn Cue.loops_at(self, minute: MinuteOfDay) -> u16 {
 
   match @loops {
     :times(count) => count
-    :hour_count => {
-      start = minutes_from(@minutes_since_start(minute), minute)
-      u16((start / 60 + 11) % 12 + 1)
-    }
+    :hour_count => hour_shown(minutes_from(@minutes_since_start(minute), minute))
   }
 }
+
+// The hour on a clock's dial, from 1 to 12.
+pub fn hour_shown(minute: MinuteOfDay) -> u16 { u16((minute / 60 + 11) % 12 + 1) }

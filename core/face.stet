@@ -1,6 +1,7 @@
 // All that a designer makes for one watch.
 import ./chime { Chime, Strike, is_timetable, timetable }
 import ./clock { MinuteOfDay, ticks_per_day }
+import ./cue { hour_shown }
 import ./energy { Costs, Price, least_allowance }
 import ./hands { Hands }
 import ./scene { Scene }
@@ -89,6 +90,19 @@ pub fn strike_at(face: Face, minute: MinuteOfDay) -> Strike? {
 
   strike = try face.strikes.get(face.strikes.partition_point(strike => strike.minute < minute))
   if strike.minute == minute { strike } else { none }
+}
+
+// What a request plays in this minute of the day. That's none if there's no hour chime, or if it
+// has no notes.
+pub fn hour_strike(face: Face, minute: MinuteOfDay) -> Strike? {
+  chime = try face.chimes.find_where(each => each.cue.loops is :hour_count)
+
+  // The timetable has already added up its notes. If it has none, another may have its minute.
+  cued = try strike_at(face, face.chimes[chime].cue.first)
+  if cued.chime != chime { return none }
+  (ticks, sounding) = (cued.ticks / cued.loops, cued.sounding / cued.loops)
+  loops = hour_shown(minute)
+  Strike { minute, chime, loops, ticks: loops * ticks, sounding: loops * sounding }
 }
 
 // For how many ticks the buzzer sounds in the chimes that start in this minute of the day or later.

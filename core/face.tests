@@ -23,6 +23,29 @@ test "a face whose chimes overlap is refused" {
   expect face_with([beep(60, 961), beep(61, 1)]) fails :chimes_overlap(1, 61)
 }
 
+fn counting(minute: MinuteOfDay, take notes: List<Note>) -> Chime {
+  Chime { notes, cue: Cue { first: minute, last: minute, loops: :hour_count } }
+}
+
+test "the hour chime is the first that counts the hour, and has the clock's loops at any time" {
+  call = counting(300, [Note { hertz: 660, ticks: 3 }, Note { hertz: 0, ticks: 5 }])
+  face = face_with([beep(0, 1), call, counting(120, [Note { hertz: 440, ticks: 1 }])])
+  (minute, loops) = each((0, 12), (59, 12), (60, 1), (719, 11), (720, 12), (780, 1), (1439, 11))
+  expect hour_strike(face, minute)
+    == Strike { minute, chime: 1, loops: u16(loops), ticks: 8 * loops, sounding: 3 * loops }
+}
+
+test "there's nothing to strike without an hour chime, or if it has no notes" {
+  expect hour_strike(face_with([]), 0) is none and hour_strike(face_with([beep(0, 1)]), 0) is none
+  silent = face_with([counting(60, []), counting(60, [Note { hertz: 440, ticks: 1 }])])
+  expect hour_strike(silent, 60) is none
+}
+
+test "the longest hour chime takes twelve days to strike twelve" {
+  face = face_with([counting(60, [Note { hertz: 440, ticks: ticks_per_day }])])
+  expect hour_strike(face, 0)?.sounding == 12 * ticks_per_day
+}
+
 const noon = Cue { first: 720, last: 720 }
 const noon_and_next = Cue { first: 720, last: 721, interval: 1 }
 const after_noon = Cue { first: 721, last: 721 }
