@@ -1,5 +1,6 @@
 // One day's energy. What the hands may need before midnight is set aside first, then what the
-// chimes will, then the shows' prices, and animation gets only what's left after them all.
+// chimes will, then the shows' prices, and animation gets only what's left after them all. Nothing
+// is set aside for requests, which may take what later chimes and shows were to have.
 import ./bitmap { Extent }
 import ./clock { Tick, minutes_per_day, ticks_per_day, ticks_per_minute }
 
@@ -84,6 +85,8 @@ pub type Ledger {
   pub readonly show_reserve: Energy = 0,  // The prices of the frames left in the show under way.
   // While the second hand is showing, a frame is set aside for taking it off again.
   pub readonly has_deposit: Bool = false,
+  // What requests have spent since the latest show started.
+  requested_in_show: ProofOnly<Int> = proof_only(0),
 }
   // The day's spending is within its allowance, and leaves the hands all that they could need.
   claim @account.sleep
@@ -93,8 +96,11 @@ pub type Ledger {
       + @account.shows
       + (@minutes_owed + Int(@has_deposit)) * @full_frame
     <= @account.allowance
-  // A show under way can be finished, without touching what the hands and the chimes need.
-  claim @show_reserve == 0 or @covers_chimes_and(@show_reserve)
+  // A show under way can be finished, without touching what the hands need. The chimes are then
+  // short by no more than requests have taken meanwhile.
+  claim @show_reserve <= @account.left() - (@minutes_owed + Int(@has_deposit)) * @full_frame
+  claim @show_reserve == 0 or @covers_chimes_and(@show_reserve - @requested_in_show)
+  claim 0 <= @requested_in_show <= @account.chimes
 
 // Opens the ledger for the rest of the day that `from` is in.
 pub fn Ledger.new(
@@ -169,16 +175,35 @@ internal fn Ledger.pay_for_minute(edit self, cost: Energy) {
 internal fn Ledger.pay_for_chime(edit self, cost: Energy) -> Bool {
   proved require cost <= @chimes_owed
 
-  // It's cut only if timekeeping might need the energy, and then it costs nothing.
-  claim result == (cost <= (old self).unreserved(@has_deposit))
+  // It's cut only if timekeeping or the show under way might need the energy, and then it costs
+  // nothing. The show makes no difference unless a request was paid for during it.
+  claim result == (cost <= (old self).unreserved(@has_deposit) - @show_reserve)
+  claim if @requested_in_show == 0 { result == (cost <= (old self).unreserved(@has_deposit)) }
   claim @account == Account { ..old @account, chimes: old @account.chimes + cost * Int(result) }
   claim if (old self).covers_chimes() { result and @covers_chimes() }
   claim if (old self).covers_shows() { result and @covers_shows() }
 
   @chimes_owed -= cost
-  if cost > @unreserved(@has_deposit) { return false }
+  if not @can_afford_chime(cost) { return false }
   @account.chimes += cost
   true
+}
+
+// Pays for the whole of a chime that the wearer asked for, or returns false if it has to be cut.
+internal fn Ledger.pay_for_request(edit self, cost: Energy) -> Bool {
+  claim result == (cost <= (old self).unreserved(@has_deposit) - @show_reserve)
+  claim @account == Account { ..old @account, chimes: old @account.chimes + cost * Int(result) }
+
+  if not @can_afford_chime(cost) { return false }
+  @account.chimes += cost
+  @requested_in_show = proof_only(@requested_in_show + cost)
+  true
+}
+
+// A show that has started has to finish, so it keeps its price even if a request has left the
+// chimes short.
+fn Ledger.can_afford_chime(self, cost: Energy) -> Bool {
+  cost <= @unreserved(@has_deposit) - @show_reserve
 }
 
 // Holds the price of one of today's shows for its frames, or returns false if it has to be cut. It
@@ -193,6 +218,7 @@ internal fn Ledger.reserve_show(edit self, price: Price, is_chime_cut: Bool) -> 
   @shows_owed -= price
   if is_chime_cut or price > @unreserved(@has_deposit) - @chimes_owed { return false }
   @show_reserve = Int(price)
+  @requested_in_show = proof_only(0)
   true
 }
 

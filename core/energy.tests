@@ -47,3 +47,23 @@ test "a show comes after the chimes, but before later shows, and frees what it d
   ledger.pay_for_show_frame(cost: 11, price: 20)
   expect ledger.account.shows == 26 and ledger.spare(false) == 4
 }
+
+test "a request may take what later chimes and shows were to have, but not what the hands need" {
+  var ledger = Ledger(least + 100, costs, 10, 0, chimes_owed: 60, shows_owed: 40)
+  expect not ledger.pay_for_request(101) and ledger.account.chimes == 0
+  expect ledger.pay_for_request(100) and ledger.account.chimes == 100
+  expect ledger.spare(false) == -100 and not ledger.pay_for_chime(60)
+}
+
+test "a request leaves enough to take the second hand off" {
+  var ledger = Ledger(least + 100, costs, 10, 0, chimes_owed: 0)
+  ledger.pay_for_animation(10, true)
+  expect not ledger.pay_for_request(51) and ledger.pay_for_request(50)
+}
+
+test "a show under way keeps its price from a request, and from a chime that one has left short" {
+  var ledger = Ledger(least + 100, costs, 10, 0, chimes_owed: 40, shows_owed: 60)
+  expect ledger.reserve_show(60, is_chime_cut: false)
+  expect not ledger.pay_for_request(41) and ledger.pay_for_request(each(1, 40))
+  expect not ledger.pay_for_chime(40) and ledger.show_reserve == 60
+}
