@@ -14,7 +14,7 @@ import ./watch { Frame, Power }
 const each_hour = Cue { first: 8 * 60, last: 21 * 60, loops: :hour_count }
 
 // Each pose is a y and a length, and they take turns with the bird's two sprites.
-fn featured(cue: Cue, poses: [(Int, Int)]) -> Script {
+pub fn featured(cue: Cue, poses: [(Int, Int)]) -> Script {
   Script {
     ..bird([]),
     poses: List.filled_by(poses.size, i => Pose {
@@ -27,12 +27,12 @@ fn featured(cue: Cue, poses: [(Int, Int)]) -> Script {
   }
 }
 
-fn readme_design() -> Design {
+pub fn readme_design() -> Design {
   notes = [(659, 3), (523, 5), (0, 8)].map(((hertz, ticks)) => Note { hertz: u16(hertz), ticks })
   Design { ..design_with([bird([5, 4])]), chimes: [Chime { notes, cue: each_hour }] }
 }
 
-fn with_cuckoo() -> Design {
+pub fn with_cuckoo() -> Design {
   var design = readme_design()
   design.scripts.push(featured(each_hour, [(10, 6), (12, 10)]))
   design
@@ -147,7 +147,7 @@ test "on the sure allowance, a wrist that's up all day cuts nothing" {
   expect done.accounts[0].animation > 0 and done.accounts[0].left() >= 0
 }
 
-const slept = Account { day: 0, allowance: 0, sleep: 900 * millijoule }
+pub const slept = Account { day: 0, allowance: 0, sleep: 900 * millijoule }
 
 test "a show is cut if it's a nanojoule short, or if its call is, and then it's never seen" {
   (allowance, has_call, has_show) =

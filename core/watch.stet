@@ -10,7 +10,9 @@ import ./clock {
 import ./energy {
   Account, Costs, Energy, Ledger, allowance_needed, frame_cost, least_allowance, rows_within,
 }
-import ./face { Face, has_no_entrance, price_of_shows_from, show_at, sounding_from, strike_at }
+import ./face {
+  Face, has_no_entrance, hour_strike, price_of_shows_from, show_at, sounding_from, strike_at,
+}
 import ./hands { Reading }
 import ./pace { Rate, TicksLeft, budget, choose_rate, has_boost }
 import ./painter { Painter, Showing, Spotlight, Work, count_lit }
@@ -56,13 +58,15 @@ pub type Output =
 pub type Watch {
   works: Works,
   pub readonly now: Tick,        // Every tick before this one has been run.
-  pub readonly next_wake: Size,  // Nothing happens before this tick, unless the wrist is raised.
+  pub readonly next_wake: Size,  // Nothing happens before this tick, but for a raise or a request.
   // When the hands or the figures are next due, if the wrist stays as it is. It's kept apart from
   // next_wake so that a glance that's made longer leaves no wake at its old end, and so that a
-  // show's frames bring no others.
+  // show's frames and a request bring no other frames.
   next_due: Size,
+  has_request: Bool = false,  // For the tick `now`.
 } where now <= next_wake <= next_due
   claim @is_on_time() and @works.is_ready_for(@now) and @wakes_for_show()
+  claim if @has_request { @next_wake == @now }
 
 // The hands are right for the last tick that was run, and the watch will wake before they're wrong.
 spec fn Watch.is_on_time(self) -> Bool {
@@ -81,11 +85,14 @@ spec fn Watch.follows_wrist_from(self, tick: Int) -> Bool {
   }
 }
 
-// The watch will wake for the show's next frame, and that's the only reason for any extra wake.
+// The watch will wake for the show's next frame. Only that or a request brings an extra wake.
 spec fn Watch.wakes_for_show(self) -> Bool {
   due = @works.playing?.due() else @next_due
   @next_wake <= due
-    and (@next_wake == due or @next_wake == @next_due or @next_wake == @works.raised.until)
+    and (@next_wake == due
+      or @next_wake == @next_due
+      or @next_wake == @works.raised.until
+      or @has_request)
 }
 
 // A watch that will draw its first frame at the tick `start`. To change the time, the face or the
@@ -141,8 +148,14 @@ pub fn Watch.run_until(edit self, until: Tick, emit: fn(Output)) {
     if tick == @next_due or tick == @works.raised.until {
       @next_due = @works.wake(tick, emit)
     } else {
-      // It has woken just for a show. Choosing a rate now could change the other figures' frames.
+      // It has woken just for a show or a request. Choosing a rate now could change the other
+      // figures' frames.
       @works.perform(tick, emit)
+    }
+
+    if @has_request {
+      @works.answer_request(tick, emit)
+      @has_request = false
     }
 
     @next_wake = @works.first_wake(tick + 1, @next_due)
@@ -165,7 +178,14 @@ pub fn Watch.raise_wrist(edit self, ticks: u32) {
   }
 
   @works.raised.until = max(@works.raised.until, @now + ticks)
-  @next_wake = @works.first_wake(@now, @next_due)
+  if not @has_request { @next_wake = @works.first_wake(@now, @next_due) }
+}
+
+// Asks for the hour to be struck at `now`, the next tick to be run. Several requests for one tick
+// count as one.
+pub fn Watch.request_hour(edit self) {
+  @has_request = true
+  @next_wake = @now
 }
 
 // The first wake from this tick on. That's `due`, unless a glance ends or a show has a frame

@@ -254,8 +254,18 @@ fn Works.chime(edit self, tick: Tick, emit: fn(Output)) -> Bool {
   }
 }
 
+// Strikes the hour for a wearer who has asked for it.
+fn Works.answer_request(edit self, tick: Tick, emit: fn(Output)) {
+  strike = hour_strike(@face, minute_of_day(tick)) else return
+  if @today.ledger.pay_for_request(strike.sounding * Int(@power.costs.sound_per_tick)) {
+    play(strike.notes(@face.chimes), strike.loops, tick, emit)
+  } else {
+    cut_chime(tick, emit)
+  }
+}
+
 fn play(notes: [Note], loops: u16, from: Tick, emit: fn(Output)) {
-  proved require loops * length_of(notes) <= ticks_per_day
+  proved require loops * length_of(notes) <= 12 * ticks_per_day
 
   claim sound.calls.size == loops * notes.size
   claim before sound(at, note, _) { is_nth_note(notes, sound.calls.size, at - from, note) }
