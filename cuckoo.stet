@@ -80,7 +80,8 @@ pub type Preview = rehearsal.Preview
 pub type Sound = rehearsal.Sound
 pub type ShowCut = rehearsal.ShowCut
 
-// Runs a face through a record of wrist raises, against a screen that remembers its pixels.
+// Runs a face through a record of wrist raises and requests, against a screen that remembers its
+// pixels.
 pub fn rehearse(design: Face, power: Power, plan: Plan) -> Rehearsal
     fails AllowanceTooSmall | PlanProblem {
   rehearsal.rehearse(design, power, plan)

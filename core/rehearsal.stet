@@ -1,5 +1,5 @@
-// Runs a watch through a record of wrist raises, against a simulated screen that remembers its
-// pixels, and collects all that it does.
+// Runs a watch through a record of wrist raises and requests, against a simulated screen that
+// remembers its pixels, and collects all that it does.
 import ./bitmap { Bitmap, words_for }
 import ./chime { Note }
 import ./clock { Tick, ticks_per_day }
@@ -17,6 +17,8 @@ pub data Plan {
   previews: List<Tick> = [],
   keeps_transfers: Bool = true,  // They take most of a long rehearsal's memory.
   account: Account? = none,      // That of the watch that this one replaces.
+  // When the wearer asks for the hour, in any order. Those outside the rehearsal are ignored.
+  requests: List<Tick> = [],
 }
 
 // The numbers of the rows that a frame sent, from the top down, and their words one after another.
@@ -74,31 +76,40 @@ pub fn rehearse(face: Face, power: Power, plan: Plan) -> Rehearsal
     keeps_transfers: plan.keeps_transfers,
   }
 
-  raises = plan.raises.sorted_by(raise => raise.at)
-  var waiting = raises[..]
+  inputs = plan.inputs().sorted_by(input => input.at)
+  var waiting = inputs[..]
   previews = plan.previews.sorted()
   for i, at in previews {
     invariant watch.now == if i == 0 { plan.from } else { previews[i - 1] + 1 }
 
-    waiting = run_with_raises(edit watch, edit recorder, waiting, at + 1)
+    waiting = run_with_inputs(edit watch, edit recorder, waiting, at + 1)
     recorder.record.previews.push(Preview { at, picture: recorder.screen })
   }
 
-  _ = run_with_raises(edit watch, edit recorder, waiting, plan.until)
+  _ = run_with_inputs(edit watch, edit recorder, waiting, plan.until)
   recorder.record.accounts.push(watch.account())
   take recorder.record
 }
 
-// Runs the watch through the sorted raises that start before `until`, and returns the others.
-fn run_with_raises(
+// Something that the wearer does.
+type Input { at: Tick, action: Action }
+type Action = raise(ticks: u32) | request
+
+fn Plan.inputs(self) -> List<Input> {
+  @raises.map(raise => Input { at: raise.at, action: :raise(raise.ticks) })
+    + @requests.filter(at => at >= @from).map(at => Input { at, action: :request })
+}
+
+// Runs the watch through the sorted inputs that come before `until`, and returns the others.
+fn run_with_inputs(
   edit watch: Watch,
   edit recorder: Recorder,
-  raises: [Raise],
+  inputs: [Input],
   until: Tick,
-) -> [Raise] {
+) -> [Input] {
   proved require watch.now <= until
-  proved require every j in 0..raises.size {
-    every i in 0..j { raises[i].at <= raises[j].at }
+  proved require every j in 0..inputs.size {
+    every i in 0..j { inputs[i].at <= inputs[j].at }
   }
 
   claim watch.now == until
@@ -106,17 +117,19 @@ fn run_with_raises(
     every i in 0..j { result[i].at <= result[j].at }
   }
 
-  due = raises.partition_point(raise => raise.at < until)
-  for raise in raises[..due] {
+  due = inputs.partition_point(input => input.at < until)
+  for input in inputs[..due] {
     // A raise may have begun, or even ended, before the rehearsal did.
-    start = max(raise.at, watch.now)
-    ticks = u32.of(raise.at + raise.ticks - start) else continue
+    start = max(input.at, watch.now)
     watch.run_until(start, output => recorder.receive(output))
-    watch.raise_wrist(ticks)
+    match input.action {
+      :raise(ticks) => if u32.of(input.at + ticks - start) is some(left) { watch.raise_wrist(left) }
+      :request => watch.request_hour()
+    }
   }
 
   watch.run_until(until, output => recorder.receive(output))
-  raises[due..]
+  inputs[due..]
 }
 
 // The screen is only ever changed by the rows that it's sent, as a real one is.

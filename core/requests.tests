@@ -1,9 +1,12 @@
 // Checks requests for the hour on README's face.
 import ./bird_face { ample, millijoule }
-import ./clock { ticks_per_day, time }
-import ./featured { readme_design, slept }
+import ./chime { Chime, Note }
+import ./clock { Tick, ticks_per_day, time }
+import ./cue { Cue }
+import ./featured { readme_design, slept, with_cuckoo }
 import ./outing { Event, record_until }
-import ./plain_face { face_of }
+import ./plain_face { Design, face_of }
+import ./rehearsal { Plan, Rehearsal, Sound, rehearse }
 import ./watch { Power, Watch }
 
 const usual = Power { ..ample, allowance: 3000 * millijoule }
@@ -70,4 +73,65 @@ test "a request plays even if a later chime is then cut" {
   events = events_until(edit watch, ticks_per_day)
   expect notes_in(events).size == 8 * 3 and notes_in(events)[0] == from
   expect cuts_in(events) == [time(21, 0)] and watch.account().chimes == 19_200_000
+}
+
+fn rehearsed(plan: Plan, design: Design = readme_design(), power: Power = usual) -> Rehearsal {
+  rehearse(face_of(design), power, plan)
+}
+
+fn calls_from(start: Int, count: Int) -> List<Sound> {
+  notes = readme_design().chimes[0].notes
+  List.filled_by(3 * count, i => Sound {
+    at: start + i / 3 * 16 + [0, 3, 8][i % 3],
+    note: notes[i % 3],
+  })
+}
+
+test "a plan's requests may be in any order, repeated, or outside the rehearsal" {
+  done =
+    rehearsed(Plan { requests: [time(23, 10), time(0, 30), time(23, 10), time(9, 30, day: 1)] })
+  expect done.sounds
+    == calls_from(time(0, 30), 12) + rehearsed(Plan {}).sounds + calls_from(time(23, 10), 11)
+  expect done.chimes_cut.is_empty() and done.accounts[0].chimes == 283_200_000
+}
+
+test "a rehearsal takes requests from its first tick to its last, even beside previews" {
+  (from, until) = (time(1, 0), time(1, 1))
+  plan = Plan { from, until, previews: [from, until - 1] }
+  expect rehearsed(Plan { ..plan, requests: [from - 1, until] }) == rehearsed(plan)
+  expect rehearsed(Plan { ..plan, requests: [until - 1, from] }).sounds
+    == calls_from(from, 1) + calls_from(until - 1, 1)
+}
+
+test "a request on a day's last tick strikes 11, and that day pays for it" {
+  done = rehearsed(Plan { until: time(1, 0, day: 1), requests: [ticks_per_day - 1] })
+  expect done.sounds[95 * 3..] == calls_from(ticks_per_day - 1, 11)
+  expect done.accounts.map(account => Int(account.chimes)) == [254_400_000, 0]
+}
+
+test "a request at midnight strikes 12, and the new day pays for it" {
+  done = rehearsed(Plan { from: time(23, 0), until: time(1, 0, day: 1), requests: [ticks_per_day] })
+  expect done.sounds == calls_from(ticks_per_day, 12)
+  expect done.accounts.map(account => Int(account.chimes)) == [0, 28_800_000]
+}
+
+test "a request draws no frame, and starts no show" {
+  set_time_limit(120s)
+  (at, power) = (time(15, 20) + 5, Power { ..usual, allowance: 10_000 * millijoule })
+  done = rehearsed(Plan { requests: [at] }, with_cuckoo(), power)
+  without = rehearsed(Plan {}, with_cuckoo(), power)
+  expect done.sounds == (without.sounds + calls_from(at, 3)).sorted_by(sound => sound.at)
+  expect done.transfers == without.transfers and done.accounts[0].shows == 2_374_120
+}
+
+test "a request plays only the hour chime, and does nothing on a face without one" {
+  cue = Cue { first: 8 * 60 + 30, last: 20 * 60 + 30 }
+  ping = Chime { notes: [Note { hertz: 880, ticks: 2 }], cue }
+  at = time(15, 40)
+  both = Design { ..readme_design(), chimes: [ping, readme_design().chimes[0]] }
+  expect rehearsed(Plan { requests: [at] }, both).sounds
+    == (rehearsed(Plan {}, both).sounds + calls_from(at, 3)).sorted_by(sound => sound.at)
+
+  no_call = Design { ..both, chimes: List.filled(each(0, 1), ping) }
+  expect rehearsed(Plan { requests: [at] }, no_call) == rehearsed(Plan {}, no_call)
 }
