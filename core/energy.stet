@@ -172,19 +172,21 @@ internal fn Ledger.pay_for_minute(edit self, cost: Energy) {
 }
 
 // Pays for the whole of one of today's chimes, or returns false if it has to be cut.
-internal fn Ledger.pay_for_chime(edit self, cost: Energy) -> Bool {
+internal fn Ledger.pay_for_chime(edit self, cost: Energy, is_buzzer_busy: Bool = false) -> Bool {
+  spec unreserved = (old self).unreserved(old @has_deposit)
+
   proved require cost <= @chimes_owed
 
-  // It's cut only if timekeeping or the show under way might need the energy, and then it costs
-  // nothing. The show makes no difference unless a request was paid for during it.
-  claim result == (cost <= (old self).unreserved(@has_deposit) - @show_reserve)
-  claim if @requested_in_show == 0 { result == (cost <= (old self).unreserved(@has_deposit)) }
+  // With the buzzer free, it's cut only if timekeeping or the show under way might need the energy.
+  // The show makes no difference unless a request was paid for during it. A cut costs nothing.
+  claim result == (not is_buzzer_busy and cost <= unreserved - @show_reserve)
+  claim if @requested_in_show == 0 { result == (not is_buzzer_busy and cost <= unreserved) }
   claim @account == Account { ..old @account, chimes: old @account.chimes + cost * Int(result) }
-  claim if (old self).covers_chimes() { result and @covers_chimes() }
-  claim if (old self).covers_shows() { result and @covers_shows() }
+  claim if (old self).covers_chimes() { result == not is_buzzer_busy and @covers_chimes() }
+  claim if (old self).covers_shows() { result == not is_buzzer_busy and @covers_shows() }
 
   @chimes_owed -= cost
-  if not @can_afford_chime(cost) { return false }
+  if is_buzzer_busy or not @can_afford_chime(cost) { return false }
   @account.chimes += cost
   true
 }

@@ -14,7 +14,7 @@ import ./watch { Frame, Power }
 const each_hour = Cue { first: 8 * 60, last: 21 * 60, loops: :hour_count }
 
 // Each pose is a y and a length, and they take turns with the bird's two sprites.
-pub fn featured(cue: Cue, poses: [(Int, Int)]) -> Script {
+fn featured(cue: Cue, poses: [(Int, Int)]) -> Script {
   Script {
     ..bird([]),
     poses: List.filled_by(poses.size, i => Pose {
@@ -91,7 +91,7 @@ fn show_in(done: Rehearsal, hour: Int) -> List<(Int, Int)> {
     .map(frame => (frame.at - time(hour, 0), Int(frame.energy)))
 }
 
-fn is_whole(done: Rehearsal, hour: Int) -> Bool {
+pub fn is_whole(done: Rehearsal, hour: Int) -> Bool {
   loops = (hour - 1) % 12 + 1
   show_in(done, hour).map(frame => frame.0)
     == List.filled_by(2 * loops + 1, i => i / 2 * 16 + i % 2 * 6)

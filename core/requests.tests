@@ -3,10 +3,10 @@ import ./bird_face { ample, millijoule }
 import ./chime { Chime, Note }
 import ./clock { Tick, ticks_per_day, time }
 import ./cue { Cue }
-import ./featured { readme_design, slept, with_cuckoo }
+import ./featured { is_whole, readme_design, slept, with_cuckoo }
 import ./outing { Event, record_until }
 import ./plain_face { Design, face_of }
-import ./rehearsal { Plan, Rehearsal, Sound, rehearse }
+import ./rehearsal { Plan, Rehearsal, ShowCut, Sound, rehearse }
 import ./watch { Power, Watch }
 
 const usual = Power { ..ample, allowance: 3000 * millijoule }
@@ -134,4 +134,51 @@ test "a request plays only the hour chime, and does nothing on a face without on
 
   no_call = Design { ..both, chimes: List.filled(each(0, 1), ping) }
   expect rehearsed(Plan { requests: [at] }, no_call) == rehearsed(Plan {}, no_call)
+}
+
+test "a request is cut while a cued chime has the buzzer, and that cuts nothing else" {
+  plan = Plan { from: time(14, 59), until: time(15, 1) }
+  without = rehearsed(plan, with_cuckoo())
+  at = time(15, 0) + each(0, 1, 47)
+  expect rehearsed(Plan { ..plan, requests: [at] }, with_cuckoo())
+    == Rehearsal { ..without, chimes_cut: [at] }
+  expect rehearsed(Plan { ..plan, requests: [at, time(15, 0) + 48] }, with_cuckoo()).sounds
+    == calls_from(time(15, 0), 3) + calls_from(time(15, 0) + 48, 3)
+}
+
+test "a request is cut while another has the buzzer, even after midnight" {
+  from = ticks_per_day - 1
+  done = rehearsed(Plan { from, until: from + 960, requests: [from, from + 175, from + 176] })
+  expect done.sounds == calls_from(from, 11) + calls_from(from + 176, 12)
+  expect done.chimes_cut == [from + 175]
+}
+
+test "a cued chime is cut, with its show, only while a request has the buzzer" {
+  three = time(15, 0)
+  plan = Plan { from: time(14, 59), until: time(16, 1) }
+  done = rehearsed(Plan { ..plan, requests: [three - 31] }, with_cuckoo())
+  expect done.sounds == calls_from(three - 31, 2) + calls_from(time(16, 0), 4)
+  expect done.chimes_cut == [three] and done.shows_cut == [ShowCut { at: three, scene: 1 }]
+  expect done.accounts[0].chimes == 6 * 2_400_000
+
+  in_time = rehearsed(Plan { ..plan, requests: [three - 32] }, with_cuckoo())
+  expect in_time.sounds.size == 9 * 3 and in_time.chimes_cut.is_empty() and is_whole(in_time, 15)
+}
+
+test "a chime that began before the watch did doesn't have the buzzer" {
+  from = time(15, 0) + 1
+  expect rehearsed(Plan { from, until: from + 1, requests: [from] }).sounds == calls_from(from, 3)
+}
+
+// The show of nine loops lasts twice as long as its call. As the call ends, the allowance leaves
+// just enough for nine more calls and the rest of the show, or a nanojoule less.
+test "a request doesn't take what a show needs to finish" {
+  var design = with_cuckoo()
+  for edit pose in design.scripts[1].poses { pose.ticks *= 2 }
+  (allowance, calls) = each((1_050_789_380, 18), (1_050_789_379, 9))
+  plan = Plan { from: time(21, 0), requests: [time(21, 0) + 144], account: slept }
+  done = rehearsed(plan, design, Power { ..usual, allowance, unwatched: none })
+  expect done.sounds.size == 3 * calls and done.chimes_cut.size == Int(calls == 9)
+  expect done.transfers.count(transfer => transfer.frame.purpose is :show) == 19
+  expect done.accounts[0].left() >= 0
 }

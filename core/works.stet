@@ -16,6 +16,9 @@ type Works {
   last_frame: LastFrame = LastFrame { at: 0, cost: 0 },
   second_hand_since: Tick? = none,  // When the second hand last came on, or was about to.
   playing: Playing? = none,
+  // When the last cued chime that played leaves the buzzer, and when the last request does.
+  chime_ends: Size = 0,
+  request_ends: Size = 0,
 }
   // The rows that have been sent add up to a full redraw of what's shown.
   claim @painter.is_painting(@face)
@@ -245,8 +248,10 @@ fn Works.chime(edit self, tick: Tick, emit: fn(Output)) -> Bool {
   claim before cut_chime(_, _) { Ledger.pay_for_chime returned false }
 
   strike = strike_at(@face, minute_of_day(tick)) else return false
-  if @today.ledger.pay_for_chime(strike.sounding * Int(@power.costs.sound_per_tick)) {
+  cost = strike.sounding * Int(@power.costs.sound_per_tick)
+  if @today.ledger.pay_for_chime(cost, is_buzzer_busy: tick < @request_ends) {
     play(strike.notes(@face.chimes), strike.loops, tick, emit)
+    @chime_ends = tick + strike.ticks
     false
   } else {
     cut_chime(tick, emit)
@@ -257,12 +262,17 @@ fn Works.chime(edit self, tick: Tick, emit: fn(Output)) -> Bool {
 // Strikes the hour for a wearer who has asked for it.
 fn Works.answer_request(edit self, tick: Tick, emit: fn(Output)) {
   strike = hour_strike(@face, minute_of_day(tick)) else return
-  if @today.ledger.pay_for_request(strike.sounding * Int(@power.costs.sound_per_tick)) {
+  cost = strike.sounding * Int(@power.costs.sound_per_tick)
+  if @is_buzzer_free(tick) and @today.ledger.pay_for_request(cost) {
     play(strike.notes(@face.chimes), strike.loops, tick, emit)
+    @request_ends = tick + strike.ticks
   } else {
     cut_chime(tick, emit)
   }
 }
+
+// There's one buzzer, so two chimes at once would strike the wrong hour.
+fn Works.is_buzzer_free(self, tick: Tick) -> Bool { tick >= max(@chime_ends, @request_ends) }
 
 fn play(notes: [Note], loops: u16, from: Tick, emit: fn(Output)) {
   proved require loops * length_of(notes) <= 12 * ticks_per_day
