@@ -2,6 +2,7 @@
 // start at any time of day, and range from ample energy to too little for the chimes.
 import random { Rng }
 import ./chime { Chime, Note }
+import ./clock { Tick }
 import ./cue { Cue, Loops }
 import ./energy { Account, Costs }
 import ./pace { Rate }
@@ -13,7 +14,7 @@ import ./watch { Frame, Output, Power, Watch }
 
 const day = 1_382_400
 
-// The raises are in order of time, and may touch or overlap.
+// The raises and the requests are in order of time. Raises may touch or overlap.
 pub data Outing {
   design: Design,
   power: Power,
@@ -21,6 +22,7 @@ pub data Outing {
   until: Int,
   raises: List<Raise>,
   account: Account?,
+  requests: List<Tick> = [],
 }
 
 pub fn random_outing(seed: Int, ticks: Int) -> Outing {
@@ -62,6 +64,28 @@ pub fn outing_with_shows(seed: Int, ticks: Int) -> Outing {
     + rng.between(0, 2 * prices_from(design, costs, from)) / (1 << rng.below(4))
   shows = max(outing.power.allowance - left, 0)
   Outing { ..outing, account: Account { day: from / day, allowance: 0, shows } }
+}
+
+// It has shows too. Many of its requests come near a minute's start, with a raise or just after
+// another. Its account often leaves enough for only some of them.
+pub fn outing_with_requests(seed: Int, ticks: Int) -> Outing {
+  var outing = outing_with_shows(seed, ticks), rng = random.new(seed + 3_000_000)
+  var at = outing.from
+  for _ in 0..rng.below(16 + ticks / 5000) {
+    minute = (outing.from + rng.below(ticks)).round_up(960)
+    at = match rng.below(6) {
+      0 => minute + rng.between(-1, 1)
+      1 => minute + rng.between(-200, 200)
+      2 => at + rng.below(1 << rng.below(9))
+      3 if rng.choice(outing.raises) is some(raise) => raise.at + rng.below(2) * raise.ticks
+      else => outing.from + rng.below(ticks)
+    }
+
+    if outing.from <= at < outing.until { outing.requests.push(at) }
+  }
+
+  outing.requests.sort()
+  outing
 }
 
 pub fn random_featured(edit rng: Rng, minute: Int, minutes: Int) -> Script {
@@ -167,15 +191,23 @@ fn timekeeping_from(design: Design, costs: Costs, tick: Int) -> Int {
 
 // The notes of whichever chime starts at this tick, each with its own tick.
 pub fn notes_due(design: Design, tick: Int) -> List<(Int, Note)> {
+  if tick % 960 != 0 { return [] }
+  design.chimes.flat_map(chime => {
+    if is_start(chime.cue, tick / 960 % 1440) { notes_of(chime, tick) } else { [] }
+  })
+}
+
+pub fn notes_requested(design: Design, tick: Int) -> List<(Int, Note)> {
+  chime = design.chimes.first_where(each => each.cue.loops is :hour_count) else return []
+  notes_of(chime, tick)
+}
+
+fn notes_of(chime: Chime, tick: Int) -> List<(Int, Note)> {
   var notes = List<(Int, Note)>(), at = tick
-  minute = tick / 960 % 1440
-  for chime in design.chimes {
-    if tick % 960 != 0 or not is_start(chime.cue, minute) { continue }
-    for _ in 0..loops_of(chime.cue, minute) {
-      for note in chime.notes {
-        notes.push((at, note))
-        at += note.ticks
-      }
+  for _ in 0..loops_of(chime.cue, tick / 960 % 1440) {
+    for note in chime.notes {
+      notes.push((at, note))
+      at += note.ticks
     }
   }
 
@@ -229,9 +261,14 @@ fn event_of(output: Output) -> Event {
 // All of an outing's output. Its last account is given as if that day had ended.
 pub fn Outing.events(self) -> List<Event> {
   var watch = @watch(), events = List<Event>()
-  for raise in @raises {
-    record_until(edit watch, raise.at, edit events)
-    watch.raise_wrist(raise.ticks)
+  var stops = (@raises.map(raise => raise.at) + @requests).sorted()
+  stops.dedup()
+  for stop in stops {
+    record_until(edit watch, stop, edit events)
+    if @requests.has(stop) { watch.request_hour() }
+    for raise in @raises {
+      if raise.at == stop { watch.raise_wrist(raise.ticks) }
+    }
   }
 
   record_until(edit watch, @until, edit events)

@@ -1,10 +1,13 @@
 // A plain version of the watch. It goes through every tick, and works out what it can afford from
 // its account each time. It shares only the painter and the pattern of frames with the real one,
 // and those have tests of their own.
+import ./chime { Note }
 import ./energy { Account }
 import ./face { Face }
 import ./hands { Reading }
-import ./outing { Event, Outing, chimes_from, cost_of_notes, full_frame, notes_due }
+import ./outing {
+  Event, Outing, chimes_from, cost_of_notes, full_frame, notes_due, notes_requested,
+}
 import ./pace { Rate }
 import ./painter { Painter, Showing, Spotlight }
 import ./plain_face { face_of, is_called, pose_index, shows_ended_scene }
@@ -26,7 +29,9 @@ pub type PlainWatch {
   spotlight: Spotlight? = none,
   todays_shows: List<PlainShow> = [],
   chimes_owed: Int = 0,
-  shows_owed: Int = 0,  // The prices of all of today's frames that are still to come.
+  buzzer_ticks: Int = 0,  // How many are left of the chime that's playing.
+  shows_owed: Int = 0,    // The prices of all of today's frames that are still to come.
+  rest_of_show: Int = 0,  // Those of just the show under way.
   opened_at: Int = 0,
   spare_at_opening: Int = 0,
   rate: Rate? = none,  // The one that it chose when it last woke.
@@ -47,6 +52,14 @@ pub fn PlainWatch.new(outing: Outing) -> PlainWatch {
 
 // Runs the next tick, and returns whether the watch had to wake for it.
 pub fn PlainWatch.run(edit self, tick: Int) -> Bool {
+  if @buzzer_ticks > 0 { @buzzer_ticks -= 1 }
+  is_awake = @run_unasked(tick)
+  if not @outing.requests.has(tick) { return is_awake }
+  @play_or_cut(tick, notes_requested(@outing.design, tick))
+  true
+}
+
+fn PlainWatch.run_unasked(edit self, tick: Int) -> Bool {
   is_first = tick == @outing.from
   if is_first or tick % day == 0 { @open_day(tick) }
   @account.sleep += @outing.power.costs.sleep_per_tick
@@ -129,16 +142,24 @@ fn PlainWatch.spare(self, tick: Int) -> Int {
 
 fn PlainWatch.chime(edit self, tick: Int) {
   notes = notes_due(@outing.design, tick)
+  @chimes_owed -= cost_of_notes(notes, @outing.power.costs)
+  @play_or_cut(tick, notes)
+}
+
+fn PlainWatch.play_or_cut(edit self, tick: Int, notes: [(Int, Note)]) {
   if notes.is_empty() { return }
   cost = cost_of_notes(notes, @outing.power.costs)
-  @chimes_owed -= cost
-  if cost + Int(@has_second) * @full_frame() > @beyond_timekeeping(tick) {
+  set_aside = Int(@has_second) * @full_frame() + @rest_of_show
+  if @buzzer_ticks > 0 or cost + set_aside > @beyond_timekeeping(tick) {
     @events.push(:chime_cut(tick))
     return
   }
 
   @account.chimes += cost
-  for (at, note) in notes { @events.push(:note(at, note)) }
+  for (at, note) in notes {
+    @events.push(:note(at, note))
+    @buzzer_ticks += note.ticks
+  }
 }
 
 fn PlainWatch.start_show(edit self, tick: Int) {
@@ -149,7 +170,7 @@ fn PlainWatch.start_show(edit self, tick: Int) {
     @shows_owed -= price
     @events.push(:show_cut(tick, show.scene))
   } else {
-    @show = show
+    (@show, @rest_of_show) = (show, price)
   }
 }
 
@@ -164,7 +185,9 @@ fn PlainWatch.perform(edit self, tick: Int) -> Bool {
   shown = @painter.shown else panic("the hands come first")
   next = Showing { ..shown, spotlight: @spotlight }
   @account.shows += @paint(tick, :show, next, @outing.design.backdrop.height()) else 0
-  @shows_owed -= frame_price(@outing.power.costs, show.rows_at(@outing.design, tick))
+  price = frame_price(@outing.power.costs, show.rows_at(@outing.design, tick))
+  @shows_owed -= price
+  @rest_of_show -= price
   true
 }
 

@@ -5,7 +5,8 @@ import ./cue { Cue }
 import ./energy { Account, Costs }
 import ./hands { Hand }
 import ./outing {
-  Event, Outing, expect_same_events, outing_with_shows, random_outing, record_until,
+  Event, Outing, expect_same_events, outing_with_requests, outing_with_shows, random_outing,
+  record_until,
 }
 import ./pace { Rate }
 import ./plain_face { Design, face_of, full_redraw, is_start, loops_of, random_design }
@@ -130,6 +131,7 @@ fn expect_plain(outing: Outing, stride: Int) {
       waiting = waiting[1..]
     }
 
+    if outing.requests.has(tick) { watch.request_hour() }
     is_awake = plain.run(tick)
     expect (watch.next_wake == tick) == is_awake
 
@@ -205,4 +207,19 @@ test "a watch with shows agrees with the plain one on many short outings" {
 test "a watch with shows agrees with the plain one for a day and a night" {
   set_time_limit(120s)
   expect_plain(outing_with_shows(each(0..4), 30 * 60 * 960), stride: 1009)
+}
+
+test "a watch with requests does all that the plain one does, and nothing else" (seed: u32) {
+  set_time_limit(120s)
+  expect_plain(outing_with_requests(seed, 6000), stride: 7)
+}
+
+test "a watch with requests agrees with the plain one on many short outings" {
+  set_time_limit(120s)
+  for seed in 0..1000 { expect_plain(outing_with_requests(seed, 3000), stride: 101) }
+}
+
+test "a watch with requests agrees with the plain one for a day and a night" {
+  set_time_limit(120s)
+  expect_plain(outing_with_requests(each(0..4), 30 * 60 * 960), stride: 1009)
 }

@@ -1,7 +1,8 @@
 // Checks that every row, frame, note, cut and account is the same however a run is split up.
 import random
 import ./outing {
-  Event, Outing, expect_same_events, outing_with_shows, random_outing, record_until,
+  Event, Outing, expect_same_events, outing_with_requests, outing_with_shows, random_outing,
+  record_until,
 }
 import ./pace { Rate }
 import ./plain_face { face_of }
@@ -12,13 +13,15 @@ fn when_polling(outing: Outing) -> List<Event> {
   var watch = outing.watch(), events = List<Event>()
   for tick in outing.from..outing.until {
     if outing.is_up(tick) { watch.raise_wrist(1) }
+    if outing.requests.has(tick) { watch.request_hour() }
     record_until(edit watch, tick + 1, edit events)
   }
 
   events + [:day_ended(watch.account())]
 }
 
-// Runs only when the watch asks to be woken or the wrist comes up, and reports each glance whole.
+// Runs only when the watch asks to be woken or the wearer does something, and reports each glance
+// whole.
 fn when_sleeping(outing: Outing) -> List<Event> {
   var watch = outing.watch(), events = List<Event>()
   for tick in outing.from..outing.until {
@@ -27,6 +30,11 @@ fn when_sleeping(outing: Outing) -> List<Event> {
       while outing.is_up(tick + ticks) { ticks += 1 }
       watch.run_until(tick, _ => panic("nothing was due"))
       watch.raise_wrist(ticks)
+    }
+
+    if outing.requests.has(tick) {
+      watch.run_until(tick, _ => panic("nothing was due"))
+      watch.request_hour()
     }
 
     if tick == watch.next_wake { record_until(edit watch, tick + 1, edit events) }
@@ -41,7 +49,10 @@ fn in_pieces(outing: Outing, seed: Int) -> List<Event> {
   var watch = outing.watch(), events = List<Event>(), rng = random.new(seed)
   var waiting = outing.raises[..], raised_until = 0
   while watch.now < outing.until {
-    stop = min(watch.now + rng.below(1 << rng.below(12)), waiting.first()?.at else outing.until)
+    if outing.requests.has(watch.now) { watch.request_hour() }
+    next_request = outing.requests.first_where(at => at > watch.now) else outing.until
+    next_raise = waiting.first()?.at else outing.until
+    stop = min(watch.now + rng.below(1 << rng.below(12)), min(next_raise, next_request))
     record_until(edit watch, stop, edit events)
     watch.raise_wrist(u32(rng.between(0, max(raised_until - stop, 0))))
     if waiting.first() is some(raise) and raise.at == stop {
@@ -87,6 +98,7 @@ fn expect_same_however_split(outing: Outing, seed: Int) {
     until: outing.until,
     raises: outing.raises.reversed(),
     account: outing.account,
+    requests: outing.requests.reversed(),
   }
 
   expect rehearse(face_of(outing.design), outing.power, plan) == rehearsal_of(events)
@@ -96,6 +108,7 @@ test "all of the output is the same however the glances and the run are split up
   set_time_limit(120s)
   expect_same_however_split(random_outing(seed, 6000), seed)
   expect_same_however_split(outing_with_shows(seed, 6000), seed)
+  expect_same_however_split(outing_with_requests(seed, 6000), seed)
 }
 
 test "all of the output is the same however two hours are split up" {
@@ -103,6 +116,7 @@ test "all of the output is the same however two hours are split up" {
   seed = each(0..8)
   expect_same_however_split(random_outing(seed, 120 * 960), seed)
   expect_same_however_split(outing_with_shows(seed, 120 * 960), seed)
+  expect_same_however_split(outing_with_requests(seed, 120 * 960), seed)
 }
 
 test "the outings have every kind of output, and frames at every rate" {
