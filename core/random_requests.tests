@@ -1,0 +1,58 @@
+// Checks that requests do no harm on random faces, without the plain watch.
+import ./outing { Outing, expect_same_events, full_frame, outing_with_requests }
+
+const day = 1_382_400
+
+test "no two notes ever overlap, and many requests go each way" {
+  set_time_limit(120s)
+  var played = 0, cut_while_busy = 0, cut_while_free = 0, cued_and_cut_while_busy = 0
+  for seed in 0..500 {
+    outing = outing_with_requests(seed, 6000)
+    var busy_until = 0
+    for event in outing.events() {
+      match event {
+        :note(at, note) => {
+          expect at >= busy_until
+          played += Int(at > busy_until and at % 960 != 0)
+          busy_until = at + note.ticks
+        }
+        :chime_cut(at) if outing.requests.has(at) => {
+          if at < busy_until { cut_while_busy += 1 } else { cut_while_free += 1 }
+        }
+        :chime_cut(at) => cued_and_cut_while_busy += Int(at < busy_until)
+        else => {}
+      }
+    }
+  }
+
+  expect played > 500 and cut_while_busy > 200 and cut_while_free > 20
+  expect cued_and_cut_while_busy > 50
+}
+
+// There are no shows, since a request that ran into a cued chime would cut one.
+test "requests that take no energy change no frame and no account" (seed: u32) {
+  set_time_limit(120s)
+  var outing = outing_with_requests(seed, 6000)
+  outing.power.costs.sound_per_tick = 0
+  outing.design.scripts.retain(script => script.showtime is not :featured(_))
+  without = Outing { ..outing, requests: [] }
+  expect_same_events(
+    outing.events().filter(event => event is not :note(_, _) | :chime_cut(_)),
+    without.events().filter(event => event is not :note(_, _)),
+  )
+}
+
+test "a button that's stuck down leaves the hands enough to reach midnight" (seed: u32) {
+  set_time_limit(120s)
+  outing = outing_with_requests(seed, 6000)
+  var watch = outing.watch()
+  midnight = (outing.from / day + 1) * day
+  for tick in outing.from..min(outing.from + 20_000, midnight) {
+    watch.request_hour()
+    watch.run_until(tick + 1, _ => {})
+  }
+
+  (costs, ticks) = (outing.power.costs, midnight - watch.now)
+  expect watch.account().left()
+    >= ticks * costs.sleep_per_tick + ticks / 960 * full_frame(outing.design, costs)
+}
