@@ -3,7 +3,7 @@
 ## Open questions about the spec
 - **Should a request play while another chime is playing?** The ticket says that it starts on its tick, but there's one buzzer, so neither would be heard whole (rule 6). Here the request is cut, even on the tick on which a cued chime starts.
 - **Which gives way if a request would run into a cued chime?** Here the request plays, since the ticket puts it before later chimes. The cued one is cut, with its show, however much energy there is. So with README's call, a request at 14:59:59 strikes 2, and 15:00 isn't struck.
-- **May a request take the energy of a show that's under way?** The ticket says that only timekeeping comes first, but the show couldn't then finish (rule 13). Here the request is cut. It may still take the later chimes' energy, and the show keeps what it was given as it started.
+- **May a request take the energy of a show that's under way?** The ticket says that only timekeeping comes first, but the show has to finish (rule 13), and not on energy that the chimes need (rule 14). So while a show has frames left to pay for, a request is cut unless it leaves enough for those and for the day's remaining chimes.
 
 ## Rules that must always hold
 1. The time that I see is right, and no figure hides the hands.
@@ -21,7 +21,7 @@
 13. A show plays whole, with every pose and its exit on their own ticks, or not at all. Only replacing the watch ends one early.
 14. No show takes energy that the hands or the chimes need, and no other figure or second hand takes a show's.
 15. A request never takes energy that the hands need before midnight.
-16. Nothing is set aside for requests, so without any, they have no effect on any output.
+16. Without requests, every output is that of a watch with no button. Nothing is set aside for them.
 
 ## Other rules
 - An allowance that can't keep time is refused when the watch is made, with the least that would do: a day of sleep and a full redraw each minute. What the minutes don't use of that goes to the decorations.

@@ -85,8 +85,6 @@ pub type Ledger {
   pub readonly show_reserve: Energy = 0,  // The prices of the frames left in the show under way.
   // While the second hand is showing, a frame is set aside for taking it off again.
   pub readonly has_deposit: Bool = false,
-  // What requests have spent since the latest show started.
-  requested_in_show: ProofOnly<Int> = proof_only(0),
 }
   // The day's spending is within its allowance, and leaves the hands all that they could need.
   claim @account.sleep
@@ -96,11 +94,8 @@ pub type Ledger {
       + @account.shows
       + (@minutes_owed + Int(@has_deposit)) * @full_frame
     <= @account.allowance
-  // A show under way can be finished, without touching what the hands need. The chimes are then
-  // short by no more than requests have taken meanwhile.
-  claim @show_reserve <= @account.left() - (@minutes_owed + Int(@has_deposit)) * @full_frame
-  claim @show_reserve == 0 or @covers_chimes_and(@show_reserve - @requested_in_show)
-  claim 0 <= @requested_in_show <= @account.chimes
+  // A show under way can be finished, without touching what the hands and the chimes need.
+  claim @show_reserve == 0 or @covers_chimes_and(@show_reserve)
 
 // Opens the ledger for the rest of the day that `from` is in.
 pub fn Ledger.new(
@@ -173,39 +168,33 @@ internal fn Ledger.pay_for_minute(edit self, cost: Energy) {
 
 // Pays for the whole of one of today's chimes, or returns false if it has to be cut.
 internal fn Ledger.pay_for_chime(edit self, cost: Energy, is_buzzer_busy: Bool = false) -> Bool {
-  spec unreserved = (old self).unreserved(old @has_deposit)
-
   proved require cost <= @chimes_owed
 
-  // With the buzzer free, it's cut only if timekeeping or the show under way might need the energy.
-  // The show makes no difference unless a request was paid for during it. A cut costs nothing.
-  claim result == (not is_buzzer_busy and cost <= unreserved - @show_reserve)
-  claim if @requested_in_show == 0 { result == (not is_buzzer_busy and cost <= unreserved) }
+  // It's cut only if the buzzer is busy or timekeeping might need the energy, and then it's free.
+  claim result == (not is_buzzer_busy and cost <= (old self).unreserved(@has_deposit))
   claim @account == Account { ..old @account, chimes: old @account.chimes + cost * Int(result) }
   claim if (old self).covers_chimes() { result == not is_buzzer_busy and @covers_chimes() }
   claim if (old self).covers_shows() { result == not is_buzzer_busy and @covers_shows() }
 
   @chimes_owed -= cost
-  if is_buzzer_busy or not @can_afford_chime(cost) { return false }
+  if is_buzzer_busy or cost > @unreserved(@has_deposit) { return false }
   @account.chimes += cost
   true
 }
 
 // Pays for the whole of a chime that the wearer asked for, or returns false if it has to be cut.
 internal fn Ledger.pay_for_request(edit self, cost: Energy) -> Bool {
-  claim result == (cost <= (old self).unreserved(@has_deposit) - @show_reserve)
+  spec reserve = old @show_reserve
+  spec spares_show = reserve == 0 or (old self).covers_chimes_and(reserve + cost)
+
+  claim result == (cost <= (old self).unreserved(@has_deposit) and spares_show)
   claim @account == Account { ..old @account, chimes: old @account.chimes + cost * Int(result) }
 
-  if not @can_afford_chime(cost) { return false }
+  // A show that has started has to finish, and not with energy that the chimes need.
+  kept = if @show_reserve > 0 { @show_reserve + @chimes_owed } else { 0 }
+  if cost > @unreserved(@has_deposit) - kept { return false }
   @account.chimes += cost
-  @requested_in_show = proof_only(@requested_in_show + cost)
   true
-}
-
-// A show that has started has to finish, so it keeps its price even if a request has left the
-// chimes short.
-fn Ledger.can_afford_chime(self, cost: Energy) -> Bool {
-  cost <= @unreserved(@has_deposit) - @show_reserve
 }
 
 // Holds the price of one of today's shows for its frames, or returns false if it has to be cut. It
@@ -220,7 +209,6 @@ internal fn Ledger.reserve_show(edit self, price: Price, is_chime_cut: Bool) -> 
   @shows_owed -= price
   if is_chime_cut or price > @unreserved(@has_deposit) - @chimes_owed { return false }
   @show_reserve = Int(price)
-  @requested_in_show = proof_only(0)
   true
 }
 

@@ -61,9 +61,10 @@ test "a request leaves enough to take the second hand off" {
   expect not ledger.pay_for_request(51) and ledger.pay_for_request(50)
 }
 
-test "a show under way keeps its price from a request, and from a chime that one has left short" {
-  var ledger = Ledger(least + 100, costs, 10, 0, chimes_owed: 40, shows_owed: 60)
+test "during a show, a request leaves enough for the rest of it and for the chimes" {
+  var ledger = Ledger(least + 110, costs, 10, 0, chimes_owed: 40, shows_owed: 60 + 10)
   expect ledger.reserve_show(60, is_chime_cut: false)
-  expect not ledger.pay_for_request(41) and ledger.pay_for_request(each(1, 40))
-  expect not ledger.pay_for_chime(40) and ledger.show_reserve == 60
+  expect not ledger.pay_for_request(11) and ledger.pay_for_request(10)
+  ledger.pay_for_show_frame(cost: 60, price: 60)
+  expect not ledger.pay_for_request(41) and ledger.pay_for_request(40)
 }

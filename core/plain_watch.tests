@@ -55,7 +55,8 @@ pub fn PlainWatch.run(edit self, tick: Int) -> Bool {
   if @buzzer_ticks > 0 { @buzzer_ticks -= 1 }
   is_awake = @run_unasked(tick)
   if not @outing.requests.has(tick) { return is_awake }
-  @play_or_cut(tick, notes_requested(@outing.design, tick))
+  kept = if @rest_of_show == 0 { 0 } else { @rest_of_show + @chimes_owed }
+  @play_or_cut(tick, notes_requested(@outing.design, tick), kept)
   true
 }
 
@@ -143,13 +144,13 @@ fn PlainWatch.spare(self, tick: Int) -> Int {
 fn PlainWatch.chime(edit self, tick: Int) {
   notes = notes_due(@outing.design, tick)
   @chimes_owed -= cost_of_notes(notes, @outing.power.costs)
-  @play_or_cut(tick, notes)
+  @play_or_cut(tick, notes, kept: 0)
 }
 
-fn PlainWatch.play_or_cut(edit self, tick: Int, notes: [(Int, Note)]) {
+fn PlainWatch.play_or_cut(edit self, tick: Int, notes: [(Int, Note)], kept: Int) {
   if notes.is_empty() { return }
   cost = cost_of_notes(notes, @outing.power.costs)
-  set_aside = Int(@has_second) * @full_frame() + @rest_of_show
+  set_aside = Int(@has_second) * @full_frame() + kept
   if @buzzer_ticks > 0 or cost + set_aside > @beyond_timekeeping(tick) {
     @events.push(:chime_cut(tick))
     return

@@ -170,15 +170,31 @@ test "a chime that began before the watch did doesn't have the buzzer" {
   expect rehearsed(Plan { from, until: from + 1, requests: [from] }).sounds == calls_from(from, 3)
 }
 
-// The show of nine loops lasts twice as long as its call. As the call ends, the allowance leaves
-// just enough for nine more calls and the rest of the show, or a nanojoule less.
-test "a request doesn't take what a show needs to finish" {
+// Each show lasts twice as long as its call.
+fn with_slow_cuckoo() -> Design {
   var design = with_cuckoo()
   for edit pose in design.scripts[1].poses { pose.ticks *= 2 }
+  design
+}
+
+// As the call ends, the allowance leaves just enough for nine more calls and the rest of the show,
+// or a nanojoule less.
+test "a request doesn't take what a show needs to finish" {
   (allowance, calls) = each((1_050_789_380, 18), (1_050_789_379, 9))
   plan = Plan { from: time(21, 0), requests: [time(21, 0) + 144], account: slept }
-  done = rehearsed(plan, design, Power { ..usual, allowance, unwatched: none })
+  done = rehearsed(plan, with_slow_cuckoo(), Power { ..usual, allowance, unwatched: none })
   expect done.sounds.size == 3 * calls and done.chimes_cut.size == Int(calls == 9)
   expect done.transfers.count(transfer => transfer.frame.purpose is :show) == 19
   expect done.accounts[0].left() >= 0
+}
+
+// The allowance covers timekeeping, the 20:00 show, both calls and the request, or a nanojoule
+// less.
+test "a request doesn't leave a show to finish on a later chime's energy" {
+  (allowance, is_cut) = each((1_103_354_380, false), (1_103_354_379, true))
+  at = time(20, 0) + 128
+  plan = Plan { from: time(20, 0), requests: [at], account: slept }
+  done = rehearsed(plan, with_slow_cuckoo(), Power { ..usual, allowance, unwatched: none })
+  expect done.chimes_cut.has(at) == is_cut and done.chimes_cut.size == Int(is_cut)
+  expect done.sounds.last_items(27) == calls_from(time(21, 0), 9)
 }
