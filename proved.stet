@@ -3,7 +3,7 @@ import ./core/clock { Tick }
 import ./core/watch { Watch }
 
 // A running watch uses only the memory that it was made with, and never hangs or panics.
-pub fn run_without_heap(edit watch: Watch, until: Tick, raised_for: u32) -> Int {
+pub fn run_without_heap(edit watch: Watch, until: Tick, raised_for: u32, is_asked: Bool) -> Int {
   require until >= watch.now
 
   claim never allocates
@@ -13,6 +13,7 @@ pub fn run_without_heap(edit watch: Watch, until: Tick, raised_for: u32) -> Int 
 
   var outputs = 0
   watch.raise_wrist(raised_for)
+  if is_asked { watch.request_hour() }
   watch.run_until(until, _ => { outputs = outputs +% 1 })
   outputs
 }

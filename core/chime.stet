@@ -17,7 +17,7 @@ pub data Chime { notes: List<Note>, cue: Cue }
 
 pub spec fn length_of(notes: [Note]) -> Int { notes.sum(note => Int(note.ticks)) }
 
-spec fn sounding_of(notes: [Note]) -> Int {
+pub spec fn sounding_of(notes: [Note]) -> Int {
   notes.sum(note => if note.hertz > 0 { Int(note.ticks) } else { 0 })
 }
 
@@ -55,7 +55,9 @@ pub spec fn is_timetable(strikes: [Strike], chimes: [Chime]) -> Bool {
 
 spec fn are_in_turn(strikes: [Strike], chimes: [Chime]) -> Bool {
   (every strike in strikes {
-    strike.is_whole(chimes) and chimes[strike.chime].is_due(strike.minute)
+    strike.is_whole(chimes)
+      and chimes[strike.chime].is_due(strike.minute)
+      and strike.sounding <= strike.ticks <= ticks_per_day
   })
     and every j in 0..strikes.size {
       every i in 0..j {

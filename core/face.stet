@@ -1,5 +1,5 @@
 // All that a designer makes for one watch.
-import ./chime { Chime, Strike, is_timetable, timetable }
+import ./chime { Chime, Strike, is_timetable, length_of, sounding_of, timetable }
 import ./clock { MinuteOfDay, ticks_per_day }
 import ./cue { hour_shown }
 import ./energy { Costs, Price, least_allowance }
@@ -95,14 +95,31 @@ pub fn strike_at(face: Face, minute: MinuteOfDay) -> Strike? {
 // What a request plays in this minute of the day. That's none if there's no hour chime, or if it
 // has no notes.
 pub fn hour_strike(face: Face, minute: MinuteOfDay) -> Strike? {
+  claim never panics
+  claim if result is some(strike) { strike.minute == minute and strike.is_whole(face.chimes) }
+  claim every index in 0..face.chimes.size {
+    answers_requests(face, index) == (result?.chime == index)
+  }
+
   chime = try face.chimes.find_where(each => each.cue.loops is :hour_count)
 
   // The timetable has already added up its notes. If it has none, another may have its minute.
   cued = try strike_at(face, face.chimes[chime].cue.first)
   if cued.chime != chime { return none }
   (ticks, sounding) = (cued.ticks / cued.loops, cued.sounding / cued.loops)
+  prove ticks == length_of(face.chimes[chime].notes)
+  prove sounding == sounding_of(face.chimes[chime].notes)
+  prove sounding <= ticks <= ticks_per_day
   loops = hour_shown(minute)
   Strike { minute, chime, loops, ticks: loops * ticks, sounding: loops * sounding }
+}
+
+// The chime at this index is the first that counts the hour, and has something to play.
+pub spec fn answers_requests(face: Face, index: Int) -> Bool {
+  chime = face.chimes.get(index) else return false
+  chime.cue.loops is :hour_count
+    and length_of(chime.notes) > 0
+    and every earlier in 0..index { face.chimes[earlier].cue.loops is not :hour_count }
 }
 
 // For how many ticks the buzzer sounds in the chimes that start in this minute of the day or later.

@@ -11,7 +11,8 @@ import ./energy {
   Account, Costs, Energy, Ledger, allowance_needed, frame_cost, least_allowance, rows_within,
 }
 import ./face {
-  Face, has_no_entrance, hour_strike, price_of_shows_from, show_at, sounding_from, strike_at,
+  Face, answers_requests, has_no_entrance, hour_strike, price_of_shows_from, show_at, sounding_from,
+  strike_at,
 }
 import ./hands { Reading }
 import ./pace { Rate, TicksLeft, budget, choose_rate, has_boost }
@@ -51,7 +52,8 @@ pub type Output =
   | frame(Frame)
   // A note or a rest for the buzzer. All of a chime's come as it starts, each with its own tick.
   | note(at: Int, note: Note)
-  | chime_cut(at: Tick)  // There wasn't the energy for the whole chime, so none of it plays.
+  // None of a chime plays, since there wasn't the energy for all of it or the buzzer was busy.
+  | chime_cut(at: Tick)
   | show_cut(at: Tick, scene: Size)  // The scene at this index doesn't appear for this show.
   | day_ended(Account)
 
@@ -139,10 +141,19 @@ pub fn Watch.run_until(edit self, until: Tick, emit: fn(Output)) {
   claim @works.raised == old @works.raised
   claim @works.power == old @works.power and identical(@works.face, old @works.face)
 
+  // A request is answered once, on its own tick, and nothing else gives a request the buzzer.
+  claim Works.answer_request.calls.size == Int(old @has_request and until > old @now)
+  claim before Works.answer_request(_, at, _) { at == old @now }
+  claim @has_request == (old @has_request and until == old @now)
+  claim old @has_request or @works.request_ends == old @works.request_ends
+
   while @next_wake < until {
     decreases until - @next_wake
     invariant @now <= min(until, @next_wake)
     invariant @is_on_time() and @works.is_ready_for(@now) and @wakes_for_show()
+    invariant if @has_request { @next_wake == @now }
+    invariant @now >= old @now and @has_request == (old @has_request and @now == old @now)
+    invariant Works.answer_request.calls.size == Int(old @has_request and not @has_request)
 
     tick = @next_wake
     if tick == @next_due or tick == @works.raised.until {
@@ -170,6 +181,7 @@ pub fn Watch.run_until(edit self, until: Tick, emit: fn(Output)) {
 pub fn Watch.raise_wrist(edit self, ticks: u32) {
   claim @works.raised.until
     == if ticks == 0 { old @works.raised.until } else { max(old @works.raised.until, @now + ticks) }
+  claim @has_request == old @has_request
 
   if ticks == 0 { return }
   if @now > @works.raised.until {
@@ -184,6 +196,8 @@ pub fn Watch.raise_wrist(edit self, ticks: u32) {
 // Asks for the hour to be struck at `now`, the next tick to be run. Several requests for one tick
 // count as one.
 pub fn Watch.request_hour(edit self) {
+  claim @has_request and @next_due == old @next_due and identical(@works, old @works)
+
   @has_request = true
   @next_wake = @now
 }

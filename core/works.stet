@@ -243,7 +243,16 @@ fn Works.chime(edit self, tick: Tick, emit: fn(Output)) -> Bool {
     }
   }
 
+  // It never plays over a request, and has the buzzer until it ends.
+  claim before sound(_, _, _) { tick >= old @request_ends }
+  claim every chime in @face.chimes {
+    if chime.is_due(minute) and not result {
+      @chime_ends == tick + chime.cue.loops_from(minute) * length_of(chime.notes)
+    }
+  }
+
   // It's the ledger that decides which.
+  claim before Ledger.pay_for_chime(_, _, is_busy) { is_busy == (tick < old @request_ends) }
   claim before sound(_, _, _) { Ledger.pay_for_chime returned true }
   claim before cut_chime(_, _) { Ledger.pay_for_chime returned false }
 
@@ -261,6 +270,43 @@ fn Works.chime(edit self, tick: Tick, emit: fn(Output)) -> Bool {
 
 // Strikes the hour for a wearer who has asked for it.
 fn Works.answer_request(edit self, tick: Tick, emit: fn(Output)) {
+  spec minute = minute_of_day(tick)
+  spec is_busy = tick < old @chime_ends or tick < old @request_ends
+
+  proved require @is_paid_to(tick), @has_performed(tick)
+
+  claim @is_paid_to(tick) and @has_performed(tick) and @leaves_show_as_in(old self)
+  claim Works.draw never called
+
+  // It's cut, or else all of the hour chime sounds, once for each hour, and has the buzzer till
+  // then.
+  claim every index in 0..@face.chimes.size {
+    chime = @face.chimes[index]
+    if answers_requests(@face, index) and cut_chime never called {
+      sound.calls.size == chime.cue.loops_from(minute) * chime.notes.size
+        and @request_ends == tick + chime.cue.loops_from(minute) * length_of(chime.notes)
+    }
+  }
+
+  claim before sound(at, note, _) {
+    any index in 0..(old @face.chimes).size {
+      answers_requests(old @face, index)
+        and is_nth_note((old @face.chimes)[index].notes, sound.calls.size, at - tick, note)
+    }
+  }
+
+  // It never plays over another chime, and otherwise it's the ledger that decides. A cut is free.
+  claim before sound(_, _, _) { not is_busy and Ledger.pay_for_request returned true }
+  claim before cut_chime(at, _) {
+    at == tick and (is_busy or Ledger.pay_for_request returned false)
+  }
+
+  claim if cut_chime called {
+    sound never called
+      and @today.ledger.account == old @today.ledger.account
+      and @request_ends == old @request_ends
+  }
+
   strike = hour_strike(@face, minute_of_day(tick)) else return
   cost = strike.sounding * Int(@power.costs.sound_per_tick)
   if @is_buzzer_free(tick) and @today.ledger.pay_for_request(cost) {
