@@ -23,6 +23,7 @@ example() {
   example 5
   cat <<'END'
   wear(edit watch)
+  press(edit watch)
 
   before = watch.account()
   set_time(edit watch, face, power, time(14, 0))
@@ -46,13 +47,23 @@ fn wear(edit watch: cuckoo.Watch) {
   }
 }
 
+// The button is pressed just after the alarm for 15:01, so the hour is struck from the next tick.
+fn press(edit watch: cuckoo.Watch) {
+  on_alarm(edit watch, time(15, 1))
+  on_button(edit watch, time(15, 1))
+  on_alarm(edit watch, watch.next_wake)
+}
+
 END
   example 3
   echo
   example 4
+  echo
+  example 6
 } > src/main.stet
 stet release > released.txt 2>&1 || { cat released.txt; exit 1; }
 out/main > printed.txt
 grep -q 'transfers' printed.txt
 grep -q 'play 659 Hz' printed.txt
+grep -q '^play 659 Hz at tick 864961$' printed.txt
 grep -q '^0 shows are cut on 1089315120$' printed.txt
