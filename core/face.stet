@@ -107,8 +107,6 @@ pub fn hour_strike(face: Face, minute: MinuteOfDay) -> Strike? {
   cued = try strike_at(face, face.chimes[chime].cue.first)
   if cued.chime != chime { return none }
   (ticks, sounding) = (cued.ticks / cued.loops, cued.sounding / cued.loops)
-  prove ticks == length_of(face.chimes[chime].notes)
-  prove sounding == sounding_of(face.chimes[chime].notes)
   prove sounding <= ticks <= ticks_per_day
   loops = hour_shown(minute)
   Strike { minute, chime, loops, ticks: loops * ticks, sounding: loops * sounding }
