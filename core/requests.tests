@@ -9,19 +9,19 @@ import ./plain_face { Design, face_of }
 import ./rehearsal { Plan, Rehearsal, ShowCut, Sound, rehearse }
 import ./watch { Power, Watch }
 
-const usual = Power { ..ample, allowance: 3000 * millijoule }
+pub const usual = Power { ..ample, allowance: 3000 * millijoule }
 
-fn events_until(edit watch: Watch, until: Int) -> List<Event> {
+pub fn events_until(edit watch: Watch, until: Int) -> List<Event> {
   var events = List<Event>()
   record_until(edit watch, until, edit events)
   events
 }
 
-fn notes_in(events: [Event]) -> List<Int> {
+pub fn notes_in(events: [Event]) -> List<Int> {
   events.filter_map(event => if event is :note(at, _) { some(at) } else { none })
 }
 
-fn cuts_in(events: [Event]) -> List<Int> {
+pub fn cuts_in(events: [Event]) -> List<Int> {
   events.filter_map(event => if event is :chime_cut(at) { some(at) } else { none })
 }
 

@@ -1,12 +1,14 @@
-// Checks that a day stays within its allowance when the wearer changes the time or the face.
+// Checks what a new watch takes over from the old one when the wearer changes the time or the face.
 import random
 import ./bird_face { ample, animated_at, bird, design_with, millijoule }
 import ./clock { Tick, ticks_per_day, time }
 import ./energy { Account, Costs }
 import ./face { Face }
+import ./featured { with_cuckoo }
 import ./outing { random_outing }
 import ./plain_face { Design, face_of, full_redraw }
 import ./rehearsal { Plan, rehearse }
+import ./requests { cuts_in, events_until, notes_in, usual }
 import ./watch { AllowanceTooSmall, Power, Watch }
 
 fn readme_design() -> Design { design_with([bird([5, 4])]) }
@@ -146,4 +148,35 @@ test "however often the time and the face change, a day's spending is all in one
   }
 
   expect watch.account().spent() == spent
+}
+
+fn theater() -> Face { face_of(with_cuckoo()) }
+
+test "a call that's due again is cut, with its show, until the old watch's call is over" {
+  (back, is_cut) = each((8, true), (39, true), (40, false))
+  three = time(15, 0)
+  var watch = Watch(theater(), usual, time(14, 59))
+  expect notes_in(events_until(edit watch, three + 8)).size == 3 * 3
+  set_time(edit watch, theater(), usual, three - back)
+  events = events_until(edit watch, time(15, 1))
+  expect notes_in(events).size == if is_cut { 0 } else { 3 * 3 }
+  expect cuts_in(events) == List.filled(Int(is_cut), Int(three))
+  expect events.has(:show_cut(three, 1)) == is_cut
+  expect (Int(watch.account().chimes), Int(watch.account().shows))
+    == if is_cut { (7_200_000, 22_240) } else { (14_400_000, 101_720) }
+}
+
+test "a request is cut until the old watch's is over, however often and to whatever day it's set" {
+  (wait, is_cut) = each((0, true), (159, true), (160, false))
+  var watch = Watch(theater(), usual, time(11, 20))
+  watch.request_hour()
+  expect notes_in(events_until(edit watch, time(11, 20) + 16)).size == 11 * 3
+
+  start = time(11, 20, day: each(0, 1)) + 16
+  for _ in 0..each(1, 2) { set_time(edit watch, theater(), usual, start) }
+  _ = events_until(edit watch, start + wait)
+  watch.request_hour()
+  events = events_until(edit watch, start + wait + 1)
+  expect notes_in(events).size == if is_cut { 0 } else { 11 * 3 }
+  expect cuts_in(events) == List.filled(Int(is_cut), start + wait)
 }
