@@ -11,7 +11,7 @@
 3. Decorations are cut before timekeeping is: they never take energy that the hands need before midnight. No figure or second hand takes the chimes'.
 4. A scene that resumes after a pause is where it would have been without the pause.
 5. Sending only the changed rows leaves exactly the picture of a full redraw.
-6. A chime plays whole or not at all, so it never strikes the wrong hour.
+6. A chime plays whole or not at all, so it never strikes the wrong hour. Two chimes never sound at once, however I set the time or press the button.
 7. A running watch works in one frame buffer and one spare row, and allocates nothing.
 8. The second hand is never on the screen with the wrist down.
 9. The same face, power, account, raises and requests always give the same output, however the run is split up.
@@ -30,7 +30,8 @@
 - A chime is paid for as it starts, even if it ends after midnight. One that had begun before the watch started isn't played.
 - If the chimes can't all be paid for, each plays if there's enough when it's due, and the figures pause until the remaining ones are covered.
 - Chimes that would overlap are refused when the face is made, since there's one buzzer.
-- A chime that plays holds the buzzer until its last note or rest ends, even after midnight. One that was cut, or that began before the watch started, doesn't hold it.
+- A chime that plays holds the buzzer until its last note or rest ends, even after midnight. One that was cut doesn't hold it, and one that began before the watch started does only if an account hands it on.
+- The account in a day's report has the `buzzer_ticks` that were left at midnight.
 - A request leaves the full redraw that's set aside to take the second hand off, as a cued chime does.
 - If the hour chime has no notes, a request does nothing, even if a later chime also counts the hour.
 - Cutting a cued chime cuts a show that's due on its tick. It doesn't cancel any other scene that shares its cue, but the figures are usually paused then, until the later chimes are covered.
@@ -57,4 +58,4 @@
 - Deciding that there's nothing to draw costs nothing beyond sleep.
 - A side of a screen or a sprite is 1 to 65,535 pixels. The hands may run off the screen, but their pivot has to be on it.
 - The clock has no time zones.
-- A new watch takes only the account from the old one. Its wrist is down, it has no request waiting, it takes the buzzer to be free, and it learns afresh what a frame costs.
+- A new watch takes only the account from the old one. Its wrist is down, it has no request waiting, and it learns afresh what a frame costs.

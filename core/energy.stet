@@ -46,7 +46,7 @@ pub fn least_allowance(costs: Costs, height: Extent) -> Int {
   ticks_per_day * Int(costs.sleep_per_tick) + minutes_per_day * frame_cost(costs, height, height)
 }
 
-// Where a day's energy has gone so far.
+// Where a day's energy has gone so far. It's all that a watch hands on to the one that replaces it.
 pub data Account {
   day: Size,
   allowance: Energy,
@@ -55,16 +55,17 @@ pub data Account {
   chimes: Energy = 0,
   animation: Energy = 0,  // The figures that aren't featured, and the second hand.
   shows: Energy = 0,
+  buzzer_ticks: u32 = 0,  // How many are left of the chime that's playing, rests included.
 }
 
 pub fn Account.spent(self) -> Int { @sleep + @hands + @chimes + @animation + @shows }
 pub fn Account.left(self) -> Int { @allowance - @spent() }
 
-// The account that a watch carries on from the one that it replaces. An earlier day's is over and
+// The spending that a watch carries on from the one that it replaces. An earlier day's is over and
 // done with, but a later day's only means that the clock was set back.
 fn carried(previous: Account?, from: Tick) -> Account? {
   account = try previous
-  if account.day >= from / ticks_per_day { account } else { none }
+  if account.day >= from / ticks_per_day { Account { ..account, buzzer_ticks: 0 } } else { none }
 }
 
 // The least allowance that keeps time from this tick, for the rest of its day and on every other.

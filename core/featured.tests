@@ -183,7 +183,13 @@ test "a new watch carries on the shows' spending, but plays only those that it's
   expect late.shows_cut.is_empty() and not ever_shows_cuckoo(late)
 
   again = rehearse_on(allowance, Plan { from, until: time(15, 1), account })
-  expect show_in(again, 15) == three_calls and again.accounts[0].shows == 113_620
+  expect again.chimes_cut == [from] and again.shows_cut == [ShowCut { at: from, scene: 1 }]
+  expect not ever_shows_cuckoo(again) and again.accounts[0].shows == 34_140
+
+  // An account with only the spending leaves the buzzer free.
+  spending = Account { day: 0, allowance, chimes: account.chimes, shows: account.shows }
+  afresh = rehearse_on(allowance, Plan { from, until: time(15, 1), account: spending })
+  expect show_in(afresh, 15) == three_calls and afresh.accounts[0].shows == 113_620
 }
 
 test "a show whose price is beyond any allowance is cut" {

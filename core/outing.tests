@@ -145,7 +145,7 @@ fn random_power(edit rng: Rng, design: Design, from: Int) -> Power {
 }
 
 // It's of the day before, the same day or the next. It leaves enough to keep time, and often little
-// more.
+// more. It may have a chime still playing.
 fn random_account(edit rng: Rng, design: Design, power: Power, from: Int) -> Account {
   most = power.allowance - timekeeping_from(design, power.costs, from)
   spent = most - rng.between(0, min(most, 1 << rng.below(28)))
@@ -157,6 +157,7 @@ fn random_account(edit rng: Rng, design: Design, power: Power, from: Int) -> Acc
     hands: cuts[1] - cuts[0],
     chimes: cuts[2] - cuts[1],
     animation: spent - cuts[2],
+    buzzer_ticks: u32(rng.below(1 << rng.below(12))),
   }
 }
 

@@ -29,7 +29,6 @@ pub type PlainWatch {
   spotlight: Spotlight? = none,
   todays_shows: List<PlainShow> = [],
   chimes_owed: Int = 0,
-  buzzer_ticks: Int = 0,  // How many are left of the chime that's playing.
   shows_owed: Int = 0,    // The prices of all of today's frames that are still to come.
   rest_of_show: Int = 0,  // Those of just the show under way.
   opened_at: Int = 0,
@@ -46,18 +45,22 @@ pub type PlainWatch {
 
 pub fn PlainWatch.new(outing: Outing) -> PlainWatch {
   face = face_of(outing.design)
-  account = Account { day: outing.from / day, allowance: outing.power.allowance }
+  buzzer_ticks = outing.account?.buzzer_ticks else 0
+  account = Account { day: outing.from / day, allowance: outing.power.allowance, buzzer_ticks }
   PlainWatch { outing, face, painter: Painter(face), account, scenes_at: outing.from }
 }
 
 // Runs the next tick, and returns whether the watch had to wake for it.
 pub fn PlainWatch.run(edit self, tick: Int) -> Bool {
-  if @buzzer_ticks > 0 { @buzzer_ticks -= 1 }
-  is_awake = @run_unasked(tick)
-  if not @outing.requests.has(tick) { return is_awake }
+  (is_awake, is_asked) = (@run_unasked(tick), @outing.requests.has(tick))
+  if is_asked { @answer_request(tick) }
+  if @account.buzzer_ticks > 0 { @account.buzzer_ticks -= 1 }
+  is_awake or is_asked
+}
+
+fn PlainWatch.answer_request(edit self, tick: Int) {
   kept = if @rest_of_show == 0 { 0 } else { @rest_of_show + @chimes_owed }
   @play_or_cut(tick, notes_requested(@outing.design, tick), kept)
-  true
 }
 
 fn PlainWatch.run_unasked(edit self, tick: Int) -> Bool {
@@ -107,7 +110,8 @@ fn PlainWatch.run_unasked(edit self, tick: Int) -> Bool {
 
 fn PlainWatch.open_day(edit self, tick: Int) {
   if tick != @outing.from { @events.push(:day_ended(@account)) }
-  @account = Account { day: tick / day, allowance: @outing.power.allowance }
+  buzzer_ticks = @account.buzzer_ticks
+  @account = Account { day: tick / day, allowance: @outing.power.allowance, buzzer_ticks }
   if tick == @outing.from and @outing.account is some(given) and given.day >= tick / day {
     @account = Account { ..given, day: tick / day, allowance: @outing.power.allowance }
   }
@@ -151,7 +155,7 @@ fn PlainWatch.play_or_cut(edit self, tick: Int, notes: [(Int, Note)], kept: Int)
   if notes.is_empty() { return }
   cost = cost_of_notes(notes, @outing.power.costs)
   set_aside = Int(@has_second) * @full_frame() + kept
-  if @buzzer_ticks > 0 or cost + set_aside > @beyond_timekeeping(tick) {
+  if @account.buzzer_ticks > 0 or cost + set_aside > @beyond_timekeeping(tick) {
     @events.push(:chime_cut(tick))
     return
   }
@@ -159,7 +163,7 @@ fn PlainWatch.play_or_cut(edit self, tick: Int, notes: [(Int, Note)], kept: Int)
   @account.chimes += cost
   for (at, note) in notes {
     @events.push(:note(at, note))
-    @buzzer_ticks += note.ticks
+    @account.buzzer_ticks += u32(note.ticks)
   }
 }
 

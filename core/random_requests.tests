@@ -1,5 +1,6 @@
 // Checks that requests do no harm on random faces, without the plain watch.
-import ./outing { Outing, expect_same_events, full_frame, outing_with_requests }
+import ./energy { Account }
+import ./outing { Event, Outing, expect_same_events, full_frame, outing_with_requests }
 
 const day = 1_382_400
 
@@ -30,16 +31,27 @@ test "no two notes ever overlap, and many requests go each way" {
 }
 
 // There are no shows, since a request that ran into a cued chime would cut one.
-test "requests that take no energy change no frame and no account" (seed: u32) {
+test "requests that take no energy change no frame and no spending" (seed: u32) {
   set_time_limit(120s)
   var outing = outing_with_requests(seed, 6000)
   outing.power.costs.sound_per_tick = 0
   outing.design.scripts.retain(script => script.showtime is not :featured(_))
   without = Outing { ..outing, requests: [] }
+  busy_until = outing.from + (outing.account?.buzzer_ticks else 0)
   expect_same_events(
-    outing.events().filter(event => event is not :note(_, _) | :chime_cut(_)),
-    without.events().filter(event => event is not :note(_, _)),
+    without_sound(outing.events().filter(event => event is not :chime_cut(_))),
+    without_sound(
+      without.events().filter(event => not (event is :chime_cut(at) and at < busy_until))
+    ),
   )
+}
+
+fn without_sound(events: [Event]) -> List<Event> {
+  events.filter_map(event => match event {
+    :note(_, _) => none
+    :day_ended(account) => some(Event.day_ended(Account { ..account, buzzer_ticks: 0 }))
+    else => some(event)
+  })
 }
 
 test "a button that's stuck down leaves the hands enough to reach midnight" (seed: u32) {

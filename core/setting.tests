@@ -180,3 +180,10 @@ test "a request is cut until the old watch's is over, however often and to whate
   expect notes_in(events).size == if is_cut { 0 } else { 11 * 3 }
   expect cuts_in(events) == List.filled(Int(is_cut), start + wait)
 }
+
+test "the longest chime that can be handed on holds the buzzer up to the clock's last tick" {
+  (from, until) = ((1 << 48) - 100, 1 << 48)
+  account = Account { day: 0, allowance: 0, buzzer_ticks: u32.max_value() }
+  done = rehearse(theater(), usual, Plan { from, until, account, requests: [until - 1] })
+  expect done.chimes_cut == [until - 1] and done.accounts[0].buzzer_ticks == u32.max_value() - 100
+}

@@ -69,6 +69,7 @@ pub type Watch {
 } where now <= next_wake <= next_due
   claim @is_on_time() and @works.is_ready_for(@now) and @wakes_for_show()
   claim if @has_request { @next_wake == @now }
+  claim @works.buzzer_free_at <= @now + u32.max_value()
 
 // The hands are right for the last tick that was run, and the watch will wake before they're wrong.
 spec fn Watch.is_on_time(self) -> Bool {
@@ -98,7 +99,8 @@ spec fn Watch.wakes_for_show(self) -> Bool {
 }
 
 // A watch that will draw its first frame at the tick `start`. To change the time, the face or the
-// power, give it the old watch's `account()`. That's carried on unless it's of an earlier day.
+// power, give it the old watch's `account()`. Its spending is carried on unless it's of an earlier
+// day, and its chime keeps the buzzer whatever the day.
 pub fn Watch.new(take face: Face, power: Power, start: Tick = 0, account: Account? = none) -> Watch
     fails AllowanceTooSmall {
   spec day = start / 1_382_400
@@ -106,7 +108,7 @@ pub fn Watch.new(take face: Face, power: Power, start: Tick = 0, account: Accoun
   spec opening = if account is some(given) and given.day >= day {
     Account { ..given, day, allowance: power.allowance }
   } else {
-    Account { day, allowance: power.allowance }
+    Account { day, allowance: power.allowance, buzzer_ticks: account?.buzzer_ticks else 0 }
   }
 
   spec timekeeping = (1_382_400 - start % 1_382_400) * power.costs.sleep_per_tick
@@ -124,7 +126,8 @@ pub fn Watch.new(take face: Face, power: Power, start: Tick = 0, account: Accoun
 
   today = Day(face, power, start, account)
   painter = Painter(face)
-  works = Works { face, power, painter, today }
+  buzzer_free_at = start + (account?.buzzer_ticks else 0)
+  works = Works { face, power, painter, today, buzzer_free_at }
   Watch { works, now: start, next_wake: start, next_due: start }
 }
 
@@ -141,17 +144,20 @@ pub fn Watch.run_until(edit self, until: Tick, emit: fn(Output)) {
   claim @works.raised == old @works.raised
   claim @works.power == old @works.power and identical(@works.face, old @works.face)
 
-  // A request is answered once, on its own tick, and nothing else gives a request the buzzer.
+  // A request is answered once, on its own tick.
   claim Works.answer_request.calls.size == Int(old @has_request and until > old @now)
   claim before Works.answer_request(_, at, _) { at == old @now }
   claim @has_request == (old @has_request and until == old @now)
-  claim old @has_request or @works.request_ends == old @works.request_ends
+
+  // Only a chime that plays takes the buzzer.
+  claim play called or @works.buzzer_free_at == old @works.buzzer_free_at
 
   while @next_wake < until {
     decreases until - @next_wake
     invariant @now <= min(until, @next_wake)
     invariant @is_on_time() and @works.is_ready_for(@now) and @wakes_for_show()
     invariant if @has_request { @next_wake == @now }
+    invariant @works.buzzer_free_at <= @now + u32.max_value()
     invariant @now >= old @now and @has_request == (old @has_request and @now == old @now)
     invariant Works.answer_request.calls.size == Int(old @has_request and not @has_request)
 
@@ -218,6 +224,7 @@ pub fn Watch.account(self) -> Account {
   spec height = @works.face.backdrop.height()
 
   claim result.allowance == @works.power.allowance
+  claim result.buzzer_ticks == max(@works.buzzer_free_at - @now, 0)
   claim result.day * 1_382_400 <= @now <= (result.day + 1) * 1_382_400
   claim result.left()
     >= ((result.day + 1) * 1_382_400 - @now) * costs.sleep_per_tick
@@ -225,7 +232,7 @@ pub fn Watch.account(self) -> Account {
         costs.frame + height * (costs.draw_row + costs.send_row)
       )
 
-  paid = @works.today.ledger.account
+  paid = @works.account_at(@now)
   unslept = (paid.day + 1) * ticks_per_day - @now
   spec ledger = @works.today.ledger
   prove unslept / 960 * ledger.full_frame <= paid.left()

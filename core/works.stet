@@ -16,9 +16,7 @@ type Works {
   last_frame: LastFrame = LastFrame { at: 0, cost: 0 },
   second_hand_since: Tick? = none,  // When the second hand last came on, or was about to.
   playing: Playing? = none,
-  // When the last cued chime that played leaves the buzzer, and when the last request does.
-  chime_ends: Size = 0,
-  request_ends: Size = 0,
+  buzzer_free_at: Size,  // When the last chime that played ends, even if an old watch started it.
 }
   // The rows that have been sent add up to a full redraw of what's shown.
   claim @painter.is_painting(@face)
@@ -142,9 +140,9 @@ fn ticks_left(tick: Tick) -> TicksLeft { ticks_per_day - tick % ticks_per_day }
 
 // Does all that this tick needs, and returns when the hands or the figures are next due.
 fn Works.wake(edit self, tick: Tick, emit: fn(Output)) -> Size {
-  proved require @is_ready_for(tick)
+  proved require @is_ready_for(tick), @buzzer_free_at <= tick + u32.max_value()
 
-  claim result > tick
+  claim result > tick and @buzzer_free_at <= tick + u32.max_value()
   claim @is_right_from(tick, result) and @is_paid_to(tick)
   claim @has_performed(tick) and @carries_on(old @playing, tick)
   claim @is_watched(tick) or @painter.shown?.reading.second is none
@@ -152,7 +150,7 @@ fn Works.wake(edit self, tick: Tick, emit: fn(Output)) -> Size {
   claim Works.start_show.calls.size == Int(tick % 960 == 0)
 
   if tick / ticks_per_day != @today.ledger.account.day {
-    emit(:day_ended(@today.ledger.account))
+    emit(:day_ended(@account_at(tick)))
     @today = Day(@face, @power, tick)
   }
 
@@ -180,6 +178,13 @@ fn Works.wake(edit self, tick: Tick, emit: fn(Output)) -> Size {
   }
 
   @due_after(tick, rate, wants_second)
+}
+
+// The ledger's account, with what's left of the chime that's playing as this tick begins.
+fn Works.account_at(self, tick: Tick) -> Account {
+  proved require @buzzer_free_at <= tick + u32.max_value()
+
+  Account { ..@today.ledger.account, buzzer_ticks: u32(max(@buzzer_free_at - tick, 0)) }
 }
 
 fn Works.is_watched(self, tick: Tick) -> Bool { tick < @raised.until }
@@ -243,24 +248,26 @@ fn Works.chime(edit self, tick: Tick, emit: fn(Output)) -> Bool {
     }
   }
 
-  // It never plays over a request, and has the buzzer until it ends.
-  claim before sound(_, _, _) { tick >= old @request_ends }
+  // It never plays over another chime, and has the buzzer until it ends.
+  claim before sound(_, _, _) { tick >= old @buzzer_free_at }
   claim every chime in @face.chimes {
     if chime.is_due(minute) and not result {
-      @chime_ends == tick + chime.cue.loops_from(minute) * length_of(chime.notes)
+      @buzzer_free_at == tick + chime.cue.loops_from(minute) * length_of(chime.notes)
     }
   }
 
+  claim play called or @buzzer_free_at == old @buzzer_free_at
+
   // It's the ledger that decides which.
-  claim before Ledger.pay_for_chime(_, _, is_busy) { is_busy == (tick < old @request_ends) }
+  claim before Ledger.pay_for_chime(_, _, is_busy) { is_busy == (tick < old @buzzer_free_at) }
   claim before sound(_, _, _) { Ledger.pay_for_chime returned true }
   claim before cut_chime(_, _) { Ledger.pay_for_chime returned false }
 
   strike = strike_at(@face, minute_of_day(tick)) else return false
   cost = strike.sounding * Int(@power.costs.sound_per_tick)
-  if @today.ledger.pay_for_chime(cost, is_buzzer_busy: tick < @request_ends) {
+  if @today.ledger.pay_for_chime(cost, is_buzzer_busy: @is_buzzer_busy(tick)) {
     play(strike.notes(@face.chimes), strike.loops, tick, emit)
-    @chime_ends = tick + strike.ticks
+    @buzzer_free_at = tick + strike.ticks
     false
   } else {
     cut_chime(tick, emit)
@@ -271,7 +278,7 @@ fn Works.chime(edit self, tick: Tick, emit: fn(Output)) -> Bool {
 // Strikes the hour for a wearer who has asked for it.
 fn Works.answer_request(edit self, tick: Tick, emit: fn(Output)) {
   spec minute = minute_of_day(tick)
-  spec is_busy = tick < old @chime_ends or tick < old @request_ends
+  spec is_busy = tick < old @buzzer_free_at
 
   proved require @is_paid_to(tick), @has_performed(tick)
 
@@ -284,7 +291,7 @@ fn Works.answer_request(edit self, tick: Tick, emit: fn(Output)) {
     chime = @face.chimes[index]
     if answers_requests(@face, index) and cut_chime never called {
       sound.calls.size == chime.cue.loops_from(minute) * chime.notes.size
-        and @request_ends == tick + chime.cue.loops_from(minute) * length_of(chime.notes)
+        and @buzzer_free_at == tick + chime.cue.loops_from(minute) * length_of(chime.notes)
     }
   }
 
@@ -304,21 +311,21 @@ fn Works.answer_request(edit self, tick: Tick, emit: fn(Output)) {
   claim if cut_chime called {
     sound never called
       and @today.ledger.account == old @today.ledger.account
-      and @request_ends == old @request_ends
+      and @buzzer_free_at == old @buzzer_free_at
   }
 
   strike = hour_strike(@face, minute_of_day(tick)) else return
   cost = strike.sounding * Int(@power.costs.sound_per_tick)
-  if @is_buzzer_free(tick) and @today.ledger.pay_for_request(cost) {
+  if not @is_buzzer_busy(tick) and @today.ledger.pay_for_request(cost) {
     play(strike.notes(@face.chimes), strike.loops, tick, emit)
-    @request_ends = tick + strike.ticks
+    @buzzer_free_at = tick + strike.ticks
   } else {
     cut_chime(tick, emit)
   }
 }
 
 // There's one buzzer, so two chimes at once would strike the wrong hour.
-fn Works.is_buzzer_free(self, tick: Tick) -> Bool { tick >= max(@chime_ends, @request_ends) }
+fn Works.is_buzzer_busy(self, tick: Tick) -> Bool { tick < @buzzer_free_at }
 
 fn play(notes: [Note], loops: u16, from: Tick, emit: fn(Output)) {
   proved require loops * length_of(notes) <= 12 * ticks_per_day
