@@ -6,7 +6,7 @@ import ./cue { Cue }
 import ./featured { is_whole, readme_design, slept, with_cuckoo }
 import ./outing { Event, record_until }
 import ./plain_face { Design, face_of }
-import ./rehearsal { Plan, Rehearsal, ShowCut, Sound, rehearse }
+import ./rehearsal { Plan, Rehearsal, Sound, rehearse }
 import ./watch { Power, Watch }
 
 pub const usual = Power { ..ample, allowance: 3000 * millijoule }
@@ -153,16 +153,42 @@ test "a request is cut while another has the buzzer, even after midnight" {
   expect done.chimes_cut == [from + 175]
 }
 
-test "a cued chime is cut, with its show, only while a request has the buzzer" {
-  three = time(15, 0)
-  plan = Plan { from: time(14, 59), until: time(16, 1) }
-  done = rehearsed(Plan { ..plan, requests: [three - 31] }, with_cuckoo())
-  expect done.sounds == calls_from(three - 31, 2) + calls_from(time(16, 0), 4)
-  expect done.chimes_cut == [three] and done.shows_cut == [ShowCut { at: three, scene: 1 }]
-  expect done.accounts[0].chimes == 6 * 2_400_000
+test "a request is cut if it would still have the buzzer when the hour's call is due" {
+  at = time(15, 0) - each(31, 1)
+  done = rehearsed(Plan { requests: [at] }, with_cuckoo())
+  expect done.chimes_cut == [at] and done.sounds == rehearsed(Plan {}).sounds
+  expect done.accounts[0].chimes == 228_000_000 and done.accounts[0].shows == 2_374_120
+  for hour in 8..=21 { expect is_whole(done, hour) }
+}
 
-  in_time = rehearsed(Plan { ..plan, requests: [three - 32] }, with_cuckoo())
-  expect in_time.sounds.size == 9 * 3 and in_time.chimes_cut.is_empty() and is_whole(in_time, 15)
+test "a request that ends just as the hour's call is due plays" {
+  at = time(15, 0) - 32
+  done = rehearsed(Plan { requests: [at] }, with_cuckoo())
+  expect done.sounds == (rehearsed(Plan {}).sounds + calls_from(at, 2)).sorted_by(sound => sound.at)
+  expect done.chimes_cut.is_empty() and done.shows_cut.is_empty() and is_whole(done, 15)
+  expect done.accounts[0].chimes == 232_800_000
+}
+
+fn with_ping(minute: Int, ticks: Int) -> Design {
+  ping = Chime { notes: [Note { hertz: 880, ticks }], cue: Cue { first: minute, last: minute } }
+  Design { ..readme_design(), chimes: readme_design().chimes + [ping] }
+}
+
+test "a request gives way to the next day's first chime" {
+  (early, calls) = each((176, 11), (175, 0))
+  at = ticks_per_day - early
+  plan = Plan { from: time(23, 0), until: ticks_per_day + 1, requests: [at] }
+  done = rehearsed(plan, with_ping(0, 2))
+  expect done.sounds
+    == calls_from(at, calls) + [Sound { at: ticks_per_day, note: Note { hertz: 880, ticks: 2 } }]
+  expect done.chimes_cut == List.filled(Int(calls == 0), Tick(at))
+}
+
+test "a request gives way even to a chime that then can't be paid for" {
+  due = time(22, 0)
+  plan = Plan { from: due - 100, until: due + 1, requests: [due - 1] }
+  done = rehearsed(plan, with_ping(22 * 60, 20_000))
+  expect done.chimes_cut == [due - 1, due] and done.accounts[0].chimes == 0
 }
 
 test "a chime that began before the watch did doesn't have the buzzer" {
