@@ -30,20 +30,24 @@ test "no two notes ever overlap, and many requests go each way" {
   expect cued_and_cut_while_busy > 50
 }
 
-// There are no shows, since a request that ran into a cued chime would cut one.
-test "requests that take no energy change no frame and no spending" (seed: u32) {
-  set_time_limit(120s)
+fn expect_nothing_lost_to_requests(seed: Int) {
   var outing = outing_with_requests(seed, 6000)
   outing.power.costs.sound_per_tick = 0
-  outing.design.scripts.retain(script => script.showtime is not :featured(_))
-  without = Outing { ..outing, requests: [] }
+  (events, without) = (outing.events(), Outing { ..outing, requests: [] }.events())
+
+  // Each cued chime is heard just as it would have been.
+  expect without.all(event => event is not :note(_, _) or events.has(event))
+
   busy_until = outing.from + (outing.account?.buzzer_ticks else 0)
   expect_same_events(
-    without_sound(outing.events().filter(event => event is not :chime_cut(_))),
-    without_sound(
-      without.events().filter(event => not (event is :chime_cut(at) and at < busy_until))
-    ),
+    without_sound(events.filter(event => event is not :chime_cut(_))),
+    without_sound(without.filter(event => not (event is :chime_cut(at) and at < busy_until))),
   )
+}
+
+test "requests that take no energy change no cued chime, show, frame or spending" (seed: u32) {
+  set_time_limit(120s)
+  expect_nothing_lost_to_requests(seed)
 }
 
 fn without_sound(events: [Event]) -> List<Event> {
