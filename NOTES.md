@@ -1,9 +1,7 @@
 # Notes
 
 ## Open questions about the spec
-- **Should a request play while another chime is playing?** The ticket says that it starts on its tick, but there's one buzzer, so neither would be heard whole (rule 6). Here the request is cut, even on the tick on which a cued chime starts.
-- **Which gives way if a request would run into a cued chime?** Here the request plays, since the ticket puts it before later chimes. The cued one is cut, with its show, however much energy there is. So with README's call, a request at 14:59:59 strikes 2, and 15:00 isn't struck.
-- **May a request take the energy of a show that's under way?** The ticket says that only timekeeping comes first, but the show has to finish (rule 13), and not on energy that the chimes need (rule 14). So while a show has frames left to pay for, a request is cut unless it leaves enough for those and for the day's remaining chimes.
+- **Should a request play on the very tick of a cued chime that couldn't be paid for?** The ticket cuts one that would *still* hold the buzzer when a cued chime is due. A request comes last in its tick, and by then that chime has been cut, so here it plays if it can be paid for.
 
 ## Rules that must always hold
 1. The time that I see is right, and no figure hides the hands.
@@ -32,6 +30,8 @@
 - Chimes that would overlap are refused when the face is made, since there's one buzzer.
 - A chime that plays holds the buzzer until its last note or rest ends, even after midnight. One that was cut doesn't hold it, and one that began before the watch started does only if an account hands it on.
 - The account in a day's report has the `buzzer_ticks` that were left at midnight.
+- A request is cut while another chime is playing, even on the tick on which a cued chime starts (rule 6).
+- While a show has frames left to pay for, a request is cut unless it leaves enough for those and for the day's remaining chimes (rules 13 and 14).
 - A request leaves the full redraw that's set aside to take the second hand off, as a cued chime does.
 - If the hour chime has no notes, a request does nothing, even if a later chime also counts the hour.
 - Cutting a cued chime cuts a show that's due on its tick. It doesn't cancel any other scene that shares its cue, but the figures are usually paused then, until the later chimes are covered.

@@ -1,6 +1,6 @@
 // All that a designer makes for one watch.
 import ./chime { Chime, Strike, is_timetable, length_of, sounding_of, timetable }
-import ./clock { MinuteOfDay, ticks_per_day }
+import ./clock { MinuteOfDay, Tick, minute_of_day, ticks_per_day, ticks_per_minute }
 import ./cue { hour_shown }
 import ./energy { Costs, Price, least_allowance }
 import ./hands { Hands }
@@ -120,6 +120,33 @@ pub spec fn answers_requests(face: Face, index: Int) -> Bool {
     and every earlier in 0..index { face.chimes[earlier].cue.loops is not :hour_count }
 }
 
+// Whether a chime of this length, started at this tick, would still have the buzzer when a later
+// cued one is due, today or tomorrow.
+pub fn runs_into_cue(face: Face, tick: Tick, length: Int) -> Bool {
+  claim never panics
+  claim result == not is_over_in_time(face, tick, length)
+
+  passed = face.strikes.partition_point(strike => strike.minute <= minute_of_day(tick))
+  next = face.strikes.get(passed) else face.strikes.first() else return false
+  due = next.minute * ticks_per_minute + if passed < face.strikes.size { 0 } else { ticks_per_day }
+  length > due - tick % ticks_per_day
+}
+
+// Something that starts at this tick is over by the time that each cued chime is next due.
+pub spec fn is_over_in_time(face: Face, tick: Int, length: Int) -> Bool {
+  every minute in 0..1440 {
+    every chime in face.chimes {
+      if chime.is_due(minute) { length <= ticks_until(minute, tick) }
+    }
+  }
+}
+
+// How long after this tick a minute of the day next begins.
+spec fn ticks_until(minute: Int, tick: Int) -> Int {
+  today = minute * 960 - tick % 1_382_400
+  if today > 0 { today } else { today + 1_382_400 }
+}
+
 // For how many ticks the buzzer sounds in the chimes that start in this minute of the day or later.
 pub fn sounding_from(face: Face, minute: Int) -> Int {
   claim never panics
@@ -191,8 +218,8 @@ spec fn price_if_from(show: Show, costs: Costs, minute: Int) -> Int {
   if show.minute >= minute { show.load.price(costs) } else { 0 }
 }
 
-// On this allowance, a day that carries no spending cuts no chime and no show, whatever the wrist
-// does. It's an i128, since the dearest shows need more than any Energy.
+// On this allowance, a day that carries no spending cuts no chime and no show for want of energy,
+// whatever the wrist does. It's an i128, since the dearest shows need more than any Energy.
 pub fn Face.sure_allowance(self, costs: Costs) -> i128 {
   least_allowance(costs, @backdrop.height())
     + sounding_from(self, 0) * Int(costs.sound_per_tick)

@@ -46,6 +46,14 @@ test "the longest hour chime takes twelve days to strike twelve" {
   expect hour_strike(face, 0)?.sounding == 12 * ticks_per_day
 }
 
+test "a chime runs into the next cued one, which may be tomorrow's" {
+  face = face_with([beep(1439, 7), beep(1, 3)])
+  (tick, room) = each((0, 960), (959, 1), (960, 1438 * 960), (1439 * 960, 1920))
+  start = tick + each(0, 3) * ticks_per_day
+  expect not runs_into_cue(face, start, room) and runs_into_cue(face, start, room + 1)
+  expect not runs_into_cue(face_with([counting(60, [])]), start, 12 * ticks_per_day)
+}
+
 const noon = Cue { first: 720, last: 720 }
 const noon_and_next = Cue { first: 720, last: 721, interval: 1 }
 const after_noon = Cue { first: 721, last: 721 }

@@ -60,7 +60,15 @@ pub fn PlainWatch.run(edit self, tick: Int) -> Bool {
 
 fn PlainWatch.answer_request(edit self, tick: Int) {
   kept = if @rest_of_show == 0 { 0 } else { @rest_of_show + @chimes_owed }
-  @play_or_cut(tick, notes_requested(@outing.design, tick), kept)
+  notes = notes_requested(@outing.design, tick)
+  for at in tick + 1..tick + notes.sum(((_, note)) => Int(note.ticks)) {
+    if not notes_due(@outing.design, at).is_empty() {
+      @events.push(:chime_cut(tick))
+      return
+    }
+  }
+
+  @play_or_cut(tick, notes, kept)
 }
 
 fn PlainWatch.run_unasked(edit self, tick: Int) -> Bool {

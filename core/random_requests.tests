@@ -1,15 +1,24 @@
 // Checks that requests do no harm on random faces, without the plain watch.
 import ./energy { Account }
-import ./outing { Event, Outing, expect_same_events, full_frame, outing_with_requests }
+import ./outing {
+  Event, Outing, expect_same_events, full_frame, notes_due, notes_requested, outing_with_requests,
+}
 
 const day = 1_382_400
 
+fn would_meet_cue(outing: Outing, request: Int) -> Bool {
+  (last, note) = notes_requested(outing.design, request).last() else return false
+  due = (request + 1).round_up(960)
+  due < last + note.ticks and not notes_due(outing.design, due).is_empty()
+}
+
 test "no two notes ever overlap, and many requests go each way" {
   set_time_limit(120s)
-  var played = 0, cut_while_busy = 0, cut_while_free = 0, cued_and_cut_while_busy = 0
+  var played = 0, cut_while_busy = 0, cut_while_free = 0, gave_way = 0
   for seed in 0..500 {
     outing = outing_with_requests(seed, 6000)
-    var busy_until = 0
+    var busy_until = outing.from + (outing.account?.buzzer_ticks else 0)
+    handed_on = busy_until
     for event in outing.events() {
       match event {
         :note(at, note) => {
@@ -18,16 +27,21 @@ test "no two notes ever overlap, and many requests go each way" {
           busy_until = at + note.ticks
         }
         :chime_cut(at) if outing.requests.has(at) => {
-          if at < busy_until { cut_while_busy += 1 } else { cut_while_free += 1 }
+          if at < busy_until {
+            cut_while_busy += 1
+          } else if would_meet_cue(outing, at) {
+            gave_way += 1
+          } else {
+            cut_while_free += 1
+          }
         }
-        :chime_cut(at) => cued_and_cut_while_busy += Int(at < busy_until)
+        :chime_cut(at) => expect at >= busy_until or at < handed_on
         else => {}
       }
     }
   }
 
-  expect played > 500 and cut_while_busy > 200 and cut_while_free > 20
-  expect cued_and_cut_while_busy > 50
+  expect played > 500 and cut_while_busy > 200 and cut_while_free > 20 and gave_way > 50
 }
 
 fn expect_nothing_lost_to_requests(seed: Int) {

@@ -11,8 +11,8 @@ import ./energy {
   Account, Costs, Energy, Ledger, allowance_needed, frame_cost, least_allowance, rows_within,
 }
 import ./face {
-  Face, answers_requests, has_no_entrance, hour_strike, price_of_shows_from, show_at, sounding_from,
-  strike_at,
+  Face, answers_requests, has_no_entrance, hour_strike, is_over_in_time, price_of_shows_from,
+  runs_into_cue, show_at, sounding_from, strike_at,
 }
 import ./hands { Reading }
 import ./pace { Rate, TicksLeft, budget, choose_rate, has_boost }
@@ -52,7 +52,7 @@ pub type Output =
   | frame(Frame)
   // A note or a rest for the buzzer. All of a chime's come as it starts, each with its own tick.
   | note(at: Int, note: Note)
-  // None of a chime plays, since there wasn't the energy for all of it or the buzzer was busy.
+  // None of a chime plays, since there wasn't the energy for all of it or the buzzer wasn't free.
   | chime_cut(at: Tick)
   | show_cut(at: Tick, scene: Size)  // The scene at this index doesn't appear for this show.
   | day_ended(Account)

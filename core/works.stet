@@ -278,7 +278,8 @@ fn Works.chime(edit self, tick: Tick, emit: fn(Output)) -> Bool {
 // Strikes the hour for a wearer who has asked for it.
 fn Works.answer_request(edit self, tick: Tick, emit: fn(Output)) {
   spec minute = minute_of_day(tick)
-  spec is_busy = tick < old @buzzer_free_at
+  spec length = hour_strike(old @face, minute)?.ticks else 0
+  spec has_room = tick >= old @buzzer_free_at and is_over_in_time(old @face, tick, length)
 
   proved require @is_paid_to(tick), @has_performed(tick)
 
@@ -302,10 +303,11 @@ fn Works.answer_request(edit self, tick: Tick, emit: fn(Output)) {
     }
   }
 
-  // It never plays over another chime, and otherwise it's the ledger that decides. A cut is free.
-  claim before sound(_, _, _) { not is_busy and Ledger.pay_for_request returned true }
+  // It never plays over another chime or into a cued one, and otherwise it's the ledger that
+  // decides. A cut is free.
+  claim before sound(_, _, _) { has_room and Ledger.pay_for_request returned true }
   claim before cut_chime(at, _) {
-    at == tick and (is_busy or Ledger.pay_for_request returned false)
+    at == tick and (not has_room or Ledger.pay_for_request returned false)
   }
 
   claim if cut_chime called {
@@ -316,7 +318,8 @@ fn Works.answer_request(edit self, tick: Tick, emit: fn(Output)) {
 
   strike = hour_strike(@face, minute_of_day(tick)) else return
   cost = strike.sounding * Int(@power.costs.sound_per_tick)
-  if not @is_buzzer_busy(tick) and @today.ledger.pay_for_request(cost) {
+  is_blocked = @is_buzzer_busy(tick) or runs_into_cue(@face, tick, strike.ticks)
+  if not is_blocked and @today.ledger.pay_for_request(cost) {
     play(strike.notes(@face.chimes), strike.loops, tick, emit)
     @buzzer_free_at = tick + strike.ticks
   } else {
