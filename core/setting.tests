@@ -5,11 +5,11 @@ import ./clock { Tick, ticks_per_day, time }
 import ./energy { Account, Costs }
 import ./face { Face }
 import ./featured { with_cuckoo }
-import ./outing { random_outing }
+import ./outing { Event, random_outing }
 import ./plain_face { Design, face_of, full_redraw }
 import ./rehearsal { Plan, rehearse }
 import ./requests { cuts_in, events_until, notes_in, usual }
-import ./watch { AllowanceTooSmall, Power, Watch }
+import ./watch { AllowanceTooSmall, Frame, Power, Watch }
 
 fn readme_design() -> Design { design_with([bird([5, 4])]) }
 fn readme_face() -> Face { face_of(readme_design()) }
@@ -186,4 +186,51 @@ test "the longest chime that can be handed on holds the buzzer up to the clock's
   account = Account { day: 0, allowance: 0, buzzer_ticks: u32.max_value() }
   done = rehearse(theater(), usual, Plan { from, until, account, requests: [until - 1] })
   expect done.chimes_cut == [until - 1] and done.accounts[0].buzzer_ticks == u32.max_value() - 100
+}
+
+fn animation_in(events: [Event]) -> List<Frame> {
+  events.filter_map(event => {
+    if event is :frame(frame) and frame.purpose is :animation(_) { frame } else { none }
+  })
+}
+
+// The frames of animation from 18:00 to midnight, if the wrist is up until then, and the watch is
+// set to the same tick at each of these.
+pub fn evening_after(
+  face: Face,
+  power: Power,
+  settings: [Int],
+  raised_after: Int = 0,
+) -> List<Frame> {
+  evening = time(18, 0)
+  var watch = Watch(face, power)
+  watch.raise_wrist(u32(evening))
+  for tick in settings {
+    watch.run_until(tick, _ => {})
+    set_time(edit watch, face, power, tick)
+    watch.run_until(tick + raised_after, _ => {})
+    watch.raise_wrist(u32(evening - watch.now))
+  }
+
+  watch.run_until(evening, _ => {})
+  animation_in(events_until(edit watch, ticks_per_day))
+}
+
+test "a stuck wrist doesn't starve the evening if the watch is set each hour or each minute" {
+  hourly = List.filled_by(18, hour => Int(time(hour, 20)))
+  each_minute = List.filled_by(18 * 60, minute => minute * 960)
+  frames = evening_after(face_of(featured.readme_design()), usual, each(hourly, each_minute))
+  expect frames.count(frame => frame.at < time(22, 0)) >= 3000
+  expect frames.sum(frame => frame.energy) >= 90 * millijoule
+}
+
+test "a glance is still boosted after the watch is set in the evening" {
+  face = face_of(featured.readme_design())
+  var watch = Watch(face, usual)
+  watch.run_until(time(18, 20), _ => {})
+  set_time(edit watch, face, usual, watch.now)
+  watch.run_until(time(18, 21), _ => {})
+  watch.raise_wrist(80)
+  frames = animation_in(events_until(edit watch, time(18, 21) + 80))
+  expect frames.size >= 17 and frames.all(frame => frame.purpose == :animation(:fps_16))
 }
