@@ -6,6 +6,7 @@ import ./energy { Account, Costs }
 import ./face { Face }
 import ./featured { with_cuckoo }
 import ./outing { Event, random_outing }
+import ./hands { Hand }
 import ./plain_face { Design, face_of, full_redraw }
 import ./rehearsal { Plan, rehearse }
 import ./requests { cuts_in, events_until, notes_in, usual }
@@ -196,12 +197,7 @@ fn animation_in(events: [Event]) -> List<Frame> {
 
 // The frames of animation from 18:00 to midnight, if the wrist is up until then, and the watch is
 // set to the same tick at each of these.
-pub fn evening_after(
-  face: Face,
-  power: Power,
-  settings: [Int],
-  raised_after: Int = 0,
-) -> List<Frame> {
+fn evening_after(face: Face, power: Power, settings: [Int], raised_after: Int = 0) -> List<Frame> {
   evening = time(18, 0)
   var watch = Watch(face, power)
   watch.raise_wrist(u32(evening))
@@ -222,6 +218,23 @@ test "a stuck wrist doesn't starve the evening if the watch is set each hour or 
   frames = evening_after(face_of(featured.readme_design()), usual, each(hourly, each_minute))
   expect frames.count(frame => frame.at < time(22, 0)) >= 3000
   expect frames.sum(frame => frame.energy) >= 90 * millijoule
+}
+
+// A new watch's first frame is a full redraw, so the day has enough for one more in each minute.
+test "however often the watch is set, a stuck wrist leaves the evening most of what it had" {
+  set_time_limit(120s)
+  var rng = random.new(each(0..24)), design = with_cuckoo()
+  design.scripts[0] = bird(List.filled_by(rng.between(2, 4), _ => rng.between(1, 20)))
+  if rng.chance(0.5) { design.hands.second = Hand { length: 7, tail: 3 } }
+  face = face_of(design)
+  spare = rng.between(60, 120 << rng.below(5)) * millijoule
+  power = Power { ..ample, allowance: Int(face.sure_allowance(ample.costs)) + spare }
+
+  (minutes, offset) = ([1, 1, 2, 10, 60][rng.below(5)], rng.below(2) * rng.below(900))
+  settings = List.filled_by(18 * 60 / minutes, i => i * minutes * 960 + offset)
+  frames = evening_after(face, power, settings, raised_after: rng.below(2) * rng.below(60))
+  undisturbed = evening_after(face, power, [])
+  expect 10 * frames.sum(frame => frame.energy) >= 9 * undisturbed.sum(frame => frame.energy)
 }
 
 test "a glance is still boosted after the watch is set in the evening" {
