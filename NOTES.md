@@ -15,7 +15,7 @@
 9. The same face, power, account, raises and requests always give the same output, however the run is split up.
 10. While there's energy for frames, my figures move, even if their loops are round lengths. README.md gives the promise, of more than one pose in any 60 periods, and its limits.
 11. Every figure is drawn at its proper moment: a frame of animation shows the poses of its own tick.
-12. A wrist that's stuck up doesn't starve the evening.
+12. A wrist that's stuck up doesn't starve the evening, even if I replace the watch each minute.
 13. A show plays whole, with every pose and its exit on their own ticks, or not at all. Only replacing the watch ends one early.
 14. No show takes energy that the hands or the chimes need, and no other figure or second hand takes a show's.
 15. A request never takes energy that the hands need before midnight.
@@ -46,7 +46,7 @@
 - The screen shows a scene that has ended if any of its sprite's rectangle is on the screen. So one that was paused beyond an edge gets no frame to take it off, but one that's clear or hidden does, and the other figures move in that frame.
 - An entrance or exit that leaves nothing to draw doesn't use up its period's frame.
 - A period in which the rate changes may have a frame at each rate. An entrance or exit takes the place only of its own rate's frame. The frame that takes off a paused scene takes the place of none.
-- With the wrist down, the rate is one that half of the spare energy could keep up until midnight. With it up, the rate can be 32 times that, while what's spare is at least half of the even share. That share is what was spare as the day or the watch started, and falls evenly to nothing at midnight.
+- With the wrist down, the rate is one that half of the spare energy could keep up until midnight. With it up, the rate can be 32 times that, while what's spare is at least half of the even share. That share is what was spare as the day or the watch started, and falls evenly to nothing at midnight. A watch that carries on an account starts with the larger of what's spare and the share, at that tick, of a watch with its face and power that started at midnight with no account.
 - The rate is chosen as if every period had a frame, at the average cost of about the last eight. One that's refused for its cost counts as a full redraw, so that the watch doesn't keep waking to try. One with nothing to draw counts as free, but only after a whole minute without a frame. In a glance that has had the second hand and has no boost left, those stop counting once the rate is a frame every two seconds.
 - A face that's mostly still gets no faster rate when it does move, even if most of its spare energy goes unused.
 - Raising the wrist draws a frame at once, besides that period's own, if there's energy for any rate. Raises that touch or overlap are one glance, so only the first does.
@@ -59,3 +59,5 @@
 - A side of a screen or a sprite is 1 to 65,535 pixels. The hands may run off the screen, but their pivot has to be on it.
 - The clock has no time zones.
 - A new watch takes only the account from the old one. Its wrist is down, it has no request waiting, and it learns afresh what a frame costs.
+- If a watch starts with less than half of its even share, and its first glance begins with no boost, that glance starts as if every recent frame had been a full redraw, the last of them just then (rule 12).
+- Each new watch's first frame is a full redraw, so replacing it often takes energy from the figures, whatever the wrist does.

@@ -32,8 +32,9 @@ pub type PlainWatch {
   shows_owed: Int = 0,    // The prices of all of today's frames that are still to come.
   rest_of_show: Int = 0,  // Those of just the show under way.
   opened_at: Int = 0,
-  spare_at_opening: Int = 0,
-  rate: Rate? = none,  // The one that it chose when it last woke.
+  share_at_opening: Int = 0,
+  started_short: Bool = false,  // It had under half of that share, and no glance has come since.
+  rate: Rate? = none,           // The one that it chose when it last woke.
   wants_second: Bool = false,
   glance_had_second: Bool = false,
   second_ticks: Int = 0,  // For how many ticks in a row the second hand has been on the screen.
@@ -92,6 +93,10 @@ fn PlainWatch.run_unasked(edit self, tick: Int) -> Bool {
 
   _ = @perform(tick)
 
+  if is_up and replace(edit @started_short, false) and not @has_boost(tick) {
+    (@recent_costs, @last_cost, @minutes_waited) = (8 * @full_frame(), @full_frame(), 0)
+  }
+
   limit = if is_up { some(@outing.power.watched) } else { @outing.power.unwatched }
   @rate = if limit is some(fastest) { @choose_rate(tick, is_up, fastest) } else { none }
   is_held = @has_second and is_up and @second_ticks < 160 and @spare(tick) >= 2 * @full_frame()
@@ -131,7 +136,13 @@ fn PlainWatch.open_day(edit self, tick: Int) {
 
   // This tick's sleep and frame are still to be paid for.
   unpaid = @outing.power.costs.sleep_per_tick + @full_frame()
-  @spare_at_opening = max(@spare(tick) - unpaid, 0)
+  @share_at_opening = max(@spare(tick) - unpaid, 0)
+  if tick == @outing.from and @outing.account is some(given) and given.day >= tick / day {
+    var from_midnight = PlainWatch(Outing { ..@outing, from: tick - tick % day, account: none })
+    from_midnight.open_day(tick - tick % day)
+    @started_short = @share_at_opening < from_midnight.even_share(tick) / 2
+    @share_at_opening = max(@share_at_opening, from_midnight.even_share(tick))
+  }
 }
 
 fn PlainWatch.is_due(self, tick: Int) -> Bool {
@@ -204,9 +215,11 @@ fn PlainWatch.perform(edit self, tick: Int) -> Bool {
   true
 }
 
-fn PlainWatch.has_boost(self, tick: Int) -> Bool {
-  @spare(tick) >= i128(@spare_at_opening) * (day - tick % day) / (day - @opened_at % day) / 2
+fn PlainWatch.even_share(self, tick: Int) -> Int {
+  Int(i128(@share_at_opening) * (day - tick % day) / (day - @opened_at % day))
 }
+
+fn PlainWatch.has_boost(self, tick: Int) -> Bool { @spare(tick) >= @even_share(tick) / 2 }
 
 fn PlainWatch.choose_rate(self, tick: Int, is_up: Bool, limit: Rate) -> Rate? {
   (spare, ticks) = (@spare(tick), day - tick % day)

@@ -220,7 +220,18 @@ test "a stuck wrist doesn't starve the evening if the watch is set each hour or 
   expect frames.sum(frame => frame.energy) >= 90 * millijoule
 }
 
+// Left alone, this face gets 491 frames from 18:00 to 22:00.
+test "a stuck wrist doesn't get a hold of the second hand from each new watch" {
+  var design = featured.readme_design()
+  design.hands.second = Hand { length: 7, tail: 3 }
+  power = Power { ..ample, allowance: 1400 * millijoule }
+  frames = evening_after(face_of(design), power, List.filled_by(18 * 60, minute => minute * 960))
+  expect frames.count(frame => frame.at < time(22, 0)) >= 450
+}
+
 // A new watch's first frame is a full redraw, so the day has enough for one more in each minute.
+// The days are fixed, since a bird that seldom changes can keep more than the promised half of its
+// share when it's left alone.
 test "however often the watch is set, a stuck wrist leaves the evening most of what it had" {
   set_time_limit(120s)
   var rng = random.new(each(0..24)), design = with_cuckoo()

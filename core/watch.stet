@@ -127,7 +127,8 @@ pub fn Watch.new(take face: Face, power: Power, start: Tick = 0, account: Accoun
   today = Day(face, power, start, account)
   painter = Painter(face)
   buzzer_free_at = start + (account?.buzzer_ticks else 0)
-  works = Works { face, power, painter, today, buzzer_free_at }
+  is_wary = not has_boost(max(today.ledger.spare(false), 0), today.share_at_start)
+  works = Works { face, power, painter, today, is_wary, buzzer_free_at }
   Watch { works, now: start, next_wake: start, next_due: start }
 }
 

@@ -14,6 +14,7 @@ type Works {
   // guess brings more frames, and so is corrected sooner.
   recent_costs: RecentCosts = 0,
   last_frame: LastFrame = LastFrame { at: 0, cost: 0 },
+  is_wary: Bool,  // It started with less than half of its even share, and has yet to have a glance.
   second_hand_since: Tick? = none,  // When the second hand last came on, or was about to.
   playing: Playing? = none,
   buzzer_free_at: Size,  // When the last chime that played ends, even if an old watch started it.
@@ -85,8 +86,8 @@ spec fn chimes_cost(face: Face, power: Power, from_minute: Int) -> Int {
 
 type Glance { from: Tick, until: Size }
 
-// A day's ledger, with what was spare when it was opened and how long that had to last.
-type Day { ledger: Ledger, spare_at_start: Energy, ticks: TicksLeft }
+// A day's ledger, with its even share when it was opened and how long that had to last.
+type Day { ledger: Ledger, share_at_start: Energy, ticks: TicksLeft }
 
 spec fn Day.is_for(self, face: Face, power: Power) -> Bool {
   height = face.backdrop.height()
@@ -126,14 +127,19 @@ fn Day.new(face: Face, power: Power, from: Tick, previous: Account? = none) -> D
   shows_owed = price_of_shows_from(face, power.costs, minute)
   height = face.backdrop.height()
   ledger = Ledger(power.allowance, power.costs, height, from, chimes_owed, shows_owed, previous)
-  Day { ledger, spare_at_start: Int(max(ledger.spare(false), 0)), ticks: ticks_left(from) }
+
+  // If the share went by just what's spare now, each new watch would let a glance halve that again.
+  ticks = ticks_left(from)
+  at_midnight = max(power.allowance - face.sure_allowance(power.costs), 0)
+  share = max(ledger.spare(false), at_midnight * ticks / ticks_per_day)
+  Day { ledger, share_at_start: Int(share), ticks }
 }
 
 // What would be spare at this tick if the day's spending had been even.
 fn Day.even_share(self, tick: Tick) -> Energy {
   proved require @has_reached(tick)
 
-  Int(i128(@spare_at_start) * ticks_left(tick) / @ticks)
+  Int(i128(@share_at_start) * ticks_left(tick) / @ticks)
 }
 
 fn ticks_left(tick: Tick) -> TicksLeft { ticks_per_day - tick % ticks_per_day }
@@ -162,6 +168,7 @@ fn Works.wake(edit self, tick: Tick, emit: fn(Output)) -> Size {
 
   @perform(tick, emit)
 
+  if @is_wary and @is_watched(tick) { @begin_wary_glance(tick) }
   rate = @rate_at(tick)
   wants_second = @wants_second_hand(tick, rate)
   if wants_second and not @today.ledger.has_deposit { @second_hand_since = tick }
@@ -452,6 +459,17 @@ fn Works.note_free_frame(edit self, at: Tick, rate: Rate) {
   // left.
   if rate.period <= Rate.every_2s.period and @is_glance_spent(at) { return }
   @recent_costs -= @recent_costs / 8
+}
+
+// A low guess at a frame's cost buys a burst of frames and a hold of the second hand. A stuck wrist
+// would get those from each new watch until nothing was left, so with no boost this guesses high.
+fn Works.begin_wary_glance(edit self, tick: Tick) {
+  proved require @today.has_reached(tick)
+
+  @is_wary = false
+  if has_boost(@today.ledger.spare(false), @today.even_share(tick)) { return }
+  @recent_costs = 8 * @today.ledger.full_frame
+  @last_frame = LastFrame { at: tick, cost: @today.ledger.full_frame }
 }
 
 // Whether this glance has already had the second hand, and has no boost left.
