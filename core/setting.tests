@@ -118,7 +118,7 @@ test "the largest account is refused, even for the last tick of a day" {
   }
 }
 
-test "an earlier day's account changes nothing" {
+test "a rehearsal neither carries an earlier day's spending nor lists that day" {
   power = Power { ..ample, allowance: 1000 * millijoule }
   plan = Plan { from: time(18, 0, day: 1), until: time(0, 1, day: 2) }
   expect rehearse(readme_face(), power, Plan { ..plan, account: costly })
@@ -257,4 +257,36 @@ test "a glance is still boosted after the watch is set in the evening" {
   watch.raise_wrist(80)
   frames = animation_in(events_until(edit watch, time(18, 21) + 80))
   expect frames.size >= 17 and frames.all(frame => frame.purpose == :animation(:fps_16))
+}
+
+fn reports_in(events: [Event]) -> List<Account> {
+  events.filter_map(event => if event is :day_ended(account) { account } else { none })
+}
+
+test "a watch that's replaced at midnight, or set across it, still reports the day" {
+  (gap, sleep) = each((0, 829_440_000), (8, 829_435_200))
+  var watch = Watch(theater(), usual)
+  watch.run_until(ticks_per_day - gap, _ => {})
+  yesterday = watch.account()
+  expect yesterday.day == 0 and yesterday.sleep == sleep and yesterday.chimes == 228_000_000
+
+  set_time(edit watch, theater(), usual, ticks_per_day + gap)
+  expect watch.account() == Account { day: 1, allowance: usual.allowance }
+  events = events_until(edit watch, time(1, 0, day: 1))
+  expect events[0] == :day_ended(yesterday) and reports_in(events).size == 1
+}
+
+test "a day that the clock is set back into is reported again" {
+  var watch = Watch(theater(), usual)
+  expect reports_in(events_until(edit watch, ticks_per_day + 8)).map(each => Int(each.day)) == [0]
+  set_time(edit watch, theater(), usual, ticks_per_day - 8)
+  expect reports_in(events_until(edit watch, time(1, 0, day: 1)))
+    == [Account { day: 0, allowance: usual.allowance, sleep: 9600, hands: 34_960 }]
+}
+
+test "a watch that's replaced before it has run a tick reports nothing" {
+  var watch = Watch(theater(), usual, ticks_per_day, costly)
+  expect events_until(edit watch, ticks_per_day).is_empty()
+  set_time(edit watch, theater(), usual, ticks_per_day)
+  expect reports_in(events_until(edit watch, time(1, 0, day: 1))).is_empty()
 }
