@@ -21,14 +21,16 @@ fn set_time(edit watch: Watch, face: Face, power: Power, tick: Tick) {
 
 // Runs the watch, and returns what a meter on its battery would say that took.
 fn metered_run(edit watch: Watch, until: Tick, costs: Costs) -> Int {
-  var spent = (until - watch.now) * costs.sleep_per_tick
-  watch.run_until(until, output => match output {
-    :frame(frame) => spent += frame.energy
-    :note(_, note) if note.hertz > 0 => spent += note.ticks * costs.sound_per_tick
-    else => {}
-  })
+  ticks = until - watch.now
+  metered(events_until(edit watch, until), ticks, costs)
+}
 
-  spent
+fn metered(events: [Event], ticks: Int, costs: Costs) -> Int {
+  ticks * costs.sleep_per_tick + events.sum(event => match event {
+    :frame(frame) => Int(frame.energy)
+    :note(_, note) if note.hertz > 0 => note.ticks * costs.sound_per_tick
+    else => 0
+  })
 }
 
 test "a day in which the time is set at 18:00 stays within its allowance" {
@@ -289,4 +291,37 @@ test "a watch that's replaced before it has run a tick reports nothing" {
   expect events_until(edit watch, ticks_per_day).is_empty()
   set_time(edit watch, theater(), usual, ticks_per_day)
   expect reports_in(events_until(edit watch, time(1, 0, day: 1))).is_empty()
+}
+
+// The clock goes to any of the nearby days, often close to a midnight, and may run through one.
+test "however the time is set, all that's spent is reported once, as soon as its day is over" (
+  seed: u32,
+) {
+  set_time_limit(120s)
+  var rng = random.new(seed), worn = random_outing(seed, 6000)
+  (face, power) = (face_of(worn.design), Power { ..worn.power, allowance: 1 << 50 })
+  var watch = Watch(face, power, time(23, 59, day: 100)), spent = 0, reported = 0
+  for _ in 0..rng.between(1, 20) {
+    midnight = watch.now.round_up(ticks_per_day)
+    until = if midnight - watch.now < 2000 and rng.chance(0.5) {
+      midnight
+    } else {
+      watch.now + rng.below(2000)
+    }
+
+    ticks = max(until - watch.now, 1)
+    events = events_until(edit watch, watch.now + ticks)
+    spent += metered(events, ticks, power.costs)
+    reported += reports_in(events).sum(account => account.spent())
+    expect reported + watch.account().spent() == spent
+
+    near = (watch.now / ticks_per_day + rng.between(-1, 2)) * ticks_per_day
+    start = if rng.chance(0.3) {
+      Int(watch.now)
+    } else {
+      near + rng.between(-1, 1) * rng.below(1 << rng.below(20))
+    }
+
+    set_time(edit watch, face, power, start)
+  }
 }
