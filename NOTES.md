@@ -5,7 +5,7 @@
 
 ## Rules that must always hold
 1. The time that I see is right, and no figure hides the hands.
-2. A day never spends more than its allowance, however often I set the time and hand the account on.
+2. A day never spends more than its allowance, however often I set the time within it and hand the account on. Setting another day gives a fresh allowance: at once if it's a later day, and at its midnight if it's an earlier one.
 3. Decorations are cut before timekeeping is: they never take energy that the hands need before midnight. No figure or second hand takes the chimes'.
 4. A scene that resumes after a pause is where it would have been without the pause.
 5. Sending only the changed rows leaves exactly the picture of a full redraw.

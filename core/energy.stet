@@ -61,11 +61,13 @@ pub data Account {
 pub fn Account.spent(self) -> Int { @sleep + @hands + @chimes + @animation + @shows }
 pub fn Account.left(self) -> Int { @allowance - @spent() }
 
-// The spending that a watch carries on from the one that it replaces. An earlier day's is over and
-// done with, but a later day's only means that the clock was set back.
+// An earlier day's is over and done with, but a later day's only means that the clock was set back.
+internal fn Account.is_over_by(self, tick: Tick) -> Bool { @day < tick / ticks_per_day }
+
+// The spending that a watch carries on from the one that it replaces.
 fn carried(previous: Account?, from: Tick) -> Account? {
   account = try previous
-  if account.day >= from / ticks_per_day { Account { ..account, buzzer_ticks: 0 } } else { none }
+  if account.is_over_by(from) { none } else { Account { ..account, buzzer_ticks: 0 } }
 }
 
 // The least allowance that keeps time from this tick, for the rest of its day and on every other.

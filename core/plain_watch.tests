@@ -122,7 +122,12 @@ fn PlainWatch.run_unasked(edit self, tick: Int) -> Bool {
 }
 
 fn PlainWatch.open_day(edit self, tick: Int) {
-  if tick != @outing.from { @events.push(:day_ended(@account)) }
+  if tick != @outing.from {
+    @events.push(:day_ended(@account))
+  } else if @outing.account is some(given) and given.day < tick / day {
+    @events.push(:day_ended(given))
+  }
+
   buzzer_ticks = @account.buzzer_ticks
   @account = Account { day: tick / day, allowance: @outing.power.allowance, buzzer_ticks }
   if tick == @outing.from and @outing.account is some(given) and given.day >= tick / day {

@@ -49,7 +49,7 @@ pub data Rehearsal {
   sounds: List<Sound> = [],
   chimes_cut: List<Tick> = [],
   shows_cut: List<ShowCut> = [],
-  accounts: List<Account> = [],  // One for each day, though the first and last may be partial.
+  accounts: List<Account> = [],  // One for each day run, though the first and last may be partial.
 }
 
 pub type PlanProblem = ends_before_start | preview_outside(Tick)
@@ -88,6 +88,9 @@ pub fn rehearse(face: Face, power: Power, plan: Plan) -> Rehearsal
 
   _ = run_with_inputs(edit watch, edit recorder, waiting, plan.until)
   recorder.record.accounts.push(watch.account())
+
+  // The watch also reports an earlier day's account that it was given.
+  recorder.record.accounts.retain(account => not account.is_over_by(plan.from))
   take recorder.record
 }
 

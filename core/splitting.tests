@@ -65,7 +65,7 @@ fn in_pieces(outing: Outing, seed: Int) -> List<Event> {
   events + [:day_ended(watch.account())]
 }
 
-fn rehearsal_of(events: [Event]) -> Rehearsal {
+fn rehearsal_of(events: [Event], first_day: Int) -> Rehearsal {
   var done = Rehearsal {}, rows = List<u16>(), words = List<u64>()
   for event in events {
     match event {
@@ -80,7 +80,7 @@ fn rehearsal_of(events: [Event]) -> Rehearsal {
       :note(at, note) => done.sounds.push(Sound { at, note })
       :chime_cut(at) => done.chimes_cut.push(at)
       :show_cut(at, scene) => done.shows_cut.push(ShowCut { at, scene })
-      :day_ended(account) => done.accounts.push(account)
+      :day_ended(account) => if account.day >= first_day { done.accounts.push(account) }
     }
   }
 
@@ -101,7 +101,8 @@ fn expect_same_however_split(outing: Outing, seed: Int) {
     requests: outing.requests.reversed(),
   }
 
-  expect rehearse(face_of(outing.design), outing.power, plan) == rehearsal_of(events)
+  expect rehearse(face_of(outing.design), outing.power, plan)
+    == rehearsal_of(events, outing.from / 1_382_400)
 }
 
 test "all of the output is the same however the glances and the run are split up" (seed: u32) {

@@ -99,8 +99,8 @@ spec fn Watch.wakes_for_show(self) -> Bool {
 }
 
 // A watch that will draw its first frame at the tick `start`. To change the time, the face or the
-// power, give it the old watch's `account()`. Its spending is carried on unless it's of an earlier
-// day, and its chime keeps the buzzer whatever the day.
+// power, give it the old watch's `account()`. Its spending is carried on, unless it's of an earlier
+// day, which is reported as ended instead. Its chime keeps the buzzer whatever the day.
 pub fn Watch.new(take face: Face, power: Power, start: Tick = 0, account: Account? = none) -> Watch
     fails AllowanceTooSmall {
   spec day = start / 1_382_400
@@ -128,7 +128,8 @@ pub fn Watch.new(take face: Face, power: Power, start: Tick = 0, account: Accoun
   painter = Painter(face)
   buzzer_free_at = start + (account?.buzzer_ticks else 0)
   is_wary = not has_boost(max(today.ledger.spare(false), 0), today.share_at_start)
-  works = Works { face, power, painter, today, is_wary, buzzer_free_at }
+  unreported = if account is some(given) and given.is_over_by(start) { account } else { none }
+  works = Works { face, power, painter, today, unreported, is_wary, buzzer_free_at }
   Watch { works, now: start, next_wake: start, next_due: start }
 }
 

@@ -7,6 +7,7 @@ type Works {
   power: Power,
   painter: Painter,
   today: Day,
+  unreported: Account?,  // An earlier day's that the watch was given, until its first tick.
   raised: Glance = Glance { from: 0, until: 0 },
   // The scheduled frame that was last given up for a punctual one in the same period.
   displaced: (Rate, Int)? = none,
@@ -155,6 +156,7 @@ fn Works.wake(edit self, tick: Tick, emit: fn(Output)) -> Size {
   claim Works.chime.calls.size == Int(tick % 960 == 0)
   claim Works.start_show.calls.size == Int(tick % 960 == 0)
 
+  if @unreported.take() is some(account) { emit(:day_ended(account)) }
   if tick / ticks_per_day != @today.ledger.account.day {
     emit(:day_ended(@account_at(tick)))
     @today = Day(@face, @power, tick)
