@@ -1,7 +1,8 @@
 // Checks that a pose beyond the left or right edge counts as one beyond the bottom does.
+import random
 import ./clock { ticks_per_day }
 import ./featured { readme_design, with_cuckoo }
-import ./outing { Event, expect_same_events }
+import ./outing { Event, expect_same_events, outing_with_shows }
 import ./plain_face { Design, face_of }
 import ./requests { events_until, usual }
 import ./scene { Pose }
@@ -46,4 +47,32 @@ test "a show beyond the side has no price and no frames" {
   expect watch.account().shows == spent
   expect events.any(event => event is :frame(frame) and frame.purpose is :show) == (spent > 0)
   expect not events.any(event => event is :chime_cut(_) | :show_cut(_, _))
+}
+
+// Some poses are put just beyond a side, or with one column on the screen.
+test "wherever an unseen pose is, all of the output is the same" (seed: u32) {
+  set_time_limit(120s)
+  var outing = outing_with_shows(seed, 6000), rng = random.new(seed)
+  (width, height) = (outing.design.backdrop.width(), outing.design.backdrop.height())
+  var below = copy outing
+  for scene, edit script in outing.design.scripts {
+    for i, edit pose in script.poses {
+      sprite = script.sprites[pose.sprite]
+      if rng.chance(0.5) {
+        pose.x = i32([-sprite.width(), width - 1][rng.below(2)] + rng.below(2))
+      }
+
+      is_seen = max(Int(pose.x), 0) < min(pose.x + sprite.width(), width)
+        and max(Int(pose.y), 0) < min(pose.y + sprite.height(), height)
+      below.design.scripts[scene].poses[i] = if is_seen {
+        pose
+      } else {
+        Pose { ..pose, x: 0, y: i32(height) }
+      }
+    }
+  }
+
+  expect_same_events(outing.events(), below.events())
+  expect face_of(outing.design).sure_allowance(outing.power.costs)
+    == face_of(below.design).sure_allowance(outing.power.costs)
 }
