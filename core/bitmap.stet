@@ -6,6 +6,8 @@
 // A width or a height in pixels. Rows and columns are numbered in 16 bits.
 pub type Extent = Int where 1 <= it <= 65_535
 
+pub data Area { width: Extent, height: Extent }
+
 // The rows or columns from start up to, but not including, end. It's empty unless start < end.
 pub data Span { start: Int, end: Int }
 

@@ -20,7 +20,7 @@ pub type Face {
 }
   claim is_timetable(@strikes, @chimes)
   claim @strikes.sum(strike => Int(strike.sounding)) <= 2 * ticks_per_day
-  claim is_program(@shows, @scenes, @backdrop.height()) and @shows.size <= 1440
+  claim is_program(@shows, @scenes, @backdrop.area()) and @shows.size <= 1440
 
 pub type FaceProblem =
   | pivot_off_screen  // The hands would be out of sight for part of each hour.
@@ -65,7 +65,7 @@ pub fn Face.new(
 
   if hands.x >= backdrop.width() or hands.y >= backdrop.height() { fail :pivot_off_screen }
   strikes = timetable(chimes) catch overlap { fail :chimes_overlap(overlap.chime, overlap.minute) }
-  shows = program(scenes, backdrop.height()) catch clash {
+  shows = program(scenes, backdrop.area()) catch clash {
     match clash {
       :stage_in_use(scene, minute) => fail :shows_overlap(scene, minute)
       :reaches_midnight(scene, minute) => fail :show_reaches_midnight(scene, minute)
@@ -173,7 +173,7 @@ pub fn show_at(face: Face, minute: MinuteOfDay) -> Show? {
   claim if result is some(show) {
     show.minute == minute
       and face.shows.has(show)
-      and show.is_whole(face.scenes, face.backdrop.height())
+      and show.is_whole(face.scenes, face.backdrop.area())
       and has_no_entrance(face, minute * 960, show.exit())
   }
 

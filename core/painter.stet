@@ -19,7 +19,7 @@ pub data Spotlight { scene: Size, played: Size }
 // The rows that the scene in the spotlight covers.
 pub spec fn rows_lit(face: Face, spotlight: Spotlight?) -> Span {
   if spotlight is some(lit) and face.scenes.get(lit.scene) is some(scene) {
-    rows_of_pose(scene, scene.pose_after(lit.played).0)
+    rows_of_pose(scene, scene.pose_after(lit.played).0, face.backdrop.width())
   } else {
     Span { start: 0, end: 0 }
   }
@@ -30,7 +30,7 @@ pub spec fn Showing.has_same_setting(self, other: Showing) -> Bool {
   @reading == other.reading and @scenes_at == other.scenes_at
 }
 
-// How many of the screen's rows are level with the spotlight's sprite in either picture.
+// How many of the screen's rows the spotlight's sprite covers in either picture.
 pub spec fn count_lit(face: Face, before: Showing, after: Showing) -> Int {
   count_in_either(
     rows_lit(face, before.spotlight),
@@ -84,26 +84,33 @@ pub data Work { rows_drawn: Size, rows_sent: Size }
 // Every row that's drawn is tested against every scene, so a pose's rows are looked up just once.
 type Placed { beat: Beat, rows: Span = Span { start: 0, end: 0 } }
 
-spec fn is_placed(placed: Placed, scene: Scene, index: Size, showing: Showing) -> Bool {
+spec fn is_placed(
+  placed: Placed,
+  scene: Scene,
+  index: Size,
+  showing: Showing,
+  width: Extent,
+) -> Bool {
   placed.beat == showing.beat_of(scene, index)
     and if placed.beat.pose is some(pose) {
-      placed.rows == rows_of_pose(scene, pose)
+      placed.rows == rows_of_pose(scene, pose, width)
     } else {
       placed.rows == Span { start: 0, end: 0 }
     }
 }
 
 spec fn are_placed(placed: [Placed], face: Face, showing: Showing) -> Bool {
-  placed.size == face.scenes.size
-    and every i in 0..placed.size { is_placed(placed[i], face.scenes[i], i, showing) }
+  placed.size == face.scenes.size and every i in 0..placed.size {
+    is_placed(placed[i], face.scenes[i], i, showing, face.backdrop.width())
+  }
 }
 
-fn place(scene: Scene, index: Size, showing: Showing) -> Placed {
-  claim is_placed(result, scene, index, showing)
+fn place(scene: Scene, index: Size, showing: Showing, width: Extent) -> Placed {
+  claim is_placed(result, scene, index, showing, width)
 
   beat = showing.beat_of(scene, index)
   pose = beat.pose else return Placed { beat }
-  Placed { beat, rows: rows_of_pose(scene, pose) }
+  Placed { beat, rows: rows_of_pose(scene, pose, width) }
 }
 
 fn place_scenes(edit placed: [Placed], face: Face, showing: Showing) {
@@ -111,7 +118,7 @@ fn place_scenes(edit placed: [Placed], face: Face, showing: Showing) {
 
   claim are_placed(placed, face, showing)
 
-  for i, scene in face.scenes { placed[i] = place(scene, i, showing) }
+  for i, scene in face.scenes { placed[i] = place(scene, i, showing, face.backdrop.width()) }
 }
 
 // What a screen that remembers its pixels holds. It's only for proofs, and takes no memory. A row
@@ -341,7 +348,7 @@ proof fn scenery_is_kept(
   require are_placed(before, face, from),
     are_placed(after, face, to),
     0 <= count <= face.scenes.size
-  require 0 <= x < 65_536, 0 <= y < 65_536
+  require 0 <= x < face.backdrop.width(), 0 <= y < 65_536
   require every i in 0..before.size { leaves_row(before[i], after[i], y) }
 
   claim scenery(face, from, count, x, y) == scenery(face, to, count, x, y)

@@ -31,11 +31,15 @@ pub fn has_clash(design: Design) -> Bool {
   false
 }
 
-// The rows that are level with the old or the new sprite, if the pose changes at this tick.
+// The rows that are level with the old or the new sprite, if the pose changes at this tick. A
+// sprite with no column on the screen doesn't count.
 pub fn PlainShow.rows_at(self, design: Design, tick: Int) -> Int {
   script = design.scripts[@scene]
   if pose_index(script, tick - 1) == pose_index(script, tick) { return 0 }
-  poses = [tick - 1, tick].filter_map(at => scripted_pose(script, at))
+  poses = [tick - 1, tick].filter_map(at => scripted_pose(script, at)).filter(pose => {
+    pose.x < design.backdrop.width() and pose.x + script.sprites[pose.sprite].width() > 0
+  })
+
   List.filled_by(design.backdrop.height(), y => y).count(y => {
     poses.any(pose => pose.y <= y < pose.y + script.sprites[pose.sprite].height())
   })

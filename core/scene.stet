@@ -1,6 +1,6 @@
 // Looping scenes. A scene keeps no position of its own: its pose is worked out from the clock, so a
 // frame that's skipped, or a pause of any length, can't put it out of step.
-import ./bitmap { Extent, Span, bit_at }
+import ./bitmap { Area, Extent, Span, bit_at }
 import ./clock { MinuteOfDay, Tick, minute_of_day, next_multiple, ticks_per_day, ticks_per_minute }
 import ./cue { Cue, minutes_from }
 import ./sprite { Sprite, draw_row, looks_black }
@@ -145,11 +145,10 @@ internal fn Scene.enters_or_exits(self, minute: MinuteOfDay) -> Bool {
 }
 
 // Whether any of the scene's sprite is within a screen of this size, at this tick.
-internal fn Scene.is_in_view(self, tick: Tick, width: Extent, height: Extent) -> Bool {
+internal fn Scene.is_in_view(self, tick: Tick, screen: Area) -> Bool {
   index = @beat_at(tick).pose else return false
-  pose = @poses[index]
-  sprite = @sprites[pose.sprite]
-  -sprite.width() < pose.x < width and -sprite.height() < pose.y < height
+  rows = rows_of_pose(self, index, screen.width).clipped(screen.height)
+  rows.start < rows.end
 }
 
 // The minute in which the latest performance began, counted like the tick from day 0's midnight.
@@ -221,16 +220,27 @@ pub spec fn pose_looks_black(scene: Scene, index: Size, x: Int, y: Int, over_bla
   looks_black(scene.sprites[pose.sprite], x - pose.x, y - pose.y, over_black)
 }
 
-// The rows of the screen that a pose covers.
-pub fn rows_of_pose(scene: Scene, index: Size) -> Span {
+// The rows that a pose covers on a screen of this width. There are none if it's beyond either side.
+pub fn rows_of_pose(scene: Scene, index: Size, width: Extent) -> Span {
   require index < scene.pose_count()
 
   claim never panics
-  claim every x: Int, y: Int {
-    every over: Bool {
+  claim every x in 0..width {
+    every y: Int, over: Bool {
       result.has(y) or pose_looks_black(scene, index, x, y, over) == over
     }
   }
+
+  pose = scene.poses[index]
+  if -scene.sprites[pose.sprite].width() < pose.x < width {
+    rows_level_with(scene, index)
+  } else {
+    Span { start: 0, end: 0 }
+  }
+}
+
+fn rows_level_with(scene: Scene, index: Size) -> Span {
+  require index < scene.pose_count()
 
   pose = scene.poses[index]
   Span { start: pose.y, end: pose.y + scene.sprites[pose.sprite].height() }
@@ -238,7 +248,7 @@ pub fn rows_of_pose(scene: Scene, index: Size) -> Span {
 
 // Draws a pose over row y of the screen, which has to be one of its rows.
 pub fn draw_pose(scene: Scene, index: Size, y: Int, edit row: [u64]) {
-  require index < scene.pose_count(), rows_of_pose(scene, index).has(y)
+  require index < scene.pose_count(), rows_level_with(scene, index).has(y)
 
   claim every x in 0..row.size * 64 {
     bit_at(row, x) == pose_looks_black(scene, index, x, y, bit_at(old row, x))

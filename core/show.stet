@@ -1,5 +1,5 @@
 // Shows, which are the performances of featured scenes, and the day's program of them.
-import ./bitmap { Extent, Span, count_in_either }
+import ./bitmap { Area, Span, count_in_either }
 import ./clock { MinuteOfDay, minutes_per_day, ticks_per_day, ticks_per_minute }
 import ./energy { Costs, Energy, Price, frame_cost }
 import ./scene { Scene, rows_of_pose }
@@ -48,17 +48,18 @@ pub spec fn Step.skips_no_pose(self, scene: Scene) -> Bool {
   }
 }
 
-// How many of the screen's rows are level with the old sprite or the new one.
-pub fn Step.rows(self, scene: Scene, height: Extent) -> Size {
+// How many of the screen's rows the old sprite or the new one covers.
+pub fn Step.rows(self, scene: Scene, screen: Area) -> Size {
   claim never panics
-  claim result <= height
+  claim result <= screen.height
 
-  count_in_either(rows_after(scene, @ticks, @previous), rows_after(scene, @ticks, @at), height)
+  (before, after) = (@rows_after(scene, @previous, screen), @rows_after(scene, @at, screen))
+  count_in_either(before, after, screen.height)
 }
 
-fn rows_after(scene: Scene, ticks: Length, played: Int) -> Span {
-  if not 0 <= played < ticks { return Span { start: 0, end: 0 } }
-  rows_of_pose(scene, scene.pose_after(played).0)
+fn Step.rows_after(self, scene: Scene, played: Int, screen: Area) -> Span {
+  if not 0 <= played < @ticks { return Span { start: 0, end: 0 } }
+  rows_of_pose(scene, scene.pose_after(played).0, screen.width)
 }
 
 // The price of a frame that may draw and send this many rows.
@@ -69,18 +70,18 @@ internal fn price_of_rows(costs: Costs, rows: Size) -> Energy {
 }
 
 // The prices of this step's frame and of all the later ones.
-pub spec fn price_from(step: Step, scene: Scene, height: Extent, costs: Costs) -> Int {
+pub spec fn price_from(step: Step, scene: Scene, screen: Area, costs: Costs) -> Int {
   decreases step.ticks - step.at
 
   claim result >= 0
 
-  price_of_rows(costs, step.rows(scene, height))
-    + if step.next(scene) is some(next) { price_from(next, scene, height, costs) } else { 0 }
+  price_of_rows(costs, step.rows(scene, screen))
+    + if step.next(scene) is some(next) { price_from(next, scene, screen, costs) } else { 0 }
 }
 
-fn load_of(scene: Scene, ticks: Length, height: Extent) -> Load {
+fn load_of(scene: Scene, ticks: Length, screen: Area) -> Load {
   claim every costs: Costs {
-    result.price(costs) == price_from(Step { ticks }, scene, height, costs)
+    result.price(costs) == price_from(Step { ticks }, scene, screen, costs)
   }
 
   var load = Load {}, step = Step { ticks }
@@ -88,11 +89,11 @@ fn load_of(scene: Scene, ticks: Length, height: Extent) -> Load {
     decreases step.ticks - step.at
     invariant load.frames <= step.at and load.rows <= step.at * 65_535
     invariant every costs: Costs {
-      load.price(costs) + price_from(step, scene, height, costs)
-        == price_from(Step { ticks }, scene, height, costs)
+      load.price(costs) + price_from(step, scene, screen, costs)
+        == price_from(Step { ticks }, scene, screen, costs)
     }
 
-    rows = step.rows(scene, height)
+    rows = step.rows(scene, screen)
     load = Load { frames: load.frames + Int(rows > 0), rows: load.rows + rows }
     step = step.next(scene) else return load
   }
@@ -110,21 +111,21 @@ pub spec fn show_length(scene: Scene, minute: Int) -> Int {
 }
 
 // Whether it has all the loops that its cue gives it, and the price of all its frames.
-pub spec fn Show.is_whole(self, scenes: [Scene], height: Extent) -> Bool {
+pub spec fn Show.is_whole(self, scenes: [Scene], screen: Area) -> Bool {
   scene = scenes.get(@scene) else return false
   @ticks == show_length(scene, @minute) and @exit() < ticks_per_day and every costs: Costs {
-    @load.price(costs) == price_from(Step { ticks: @ticks }, scene, height, costs)
+    @load.price(costs) == price_from(Step { ticks: @ticks }, scene, screen, costs)
   }
 }
 
 // Each show is whole, and exits before the next starts. None is left out.
-pub spec fn is_program(shows: [Show], scenes: [Scene], height: Extent) -> Bool {
-  are_in_turn(shows, scenes, height)
+pub spec fn is_program(shows: [Show], scenes: [Scene], screen: Area) -> Bool {
+  are_in_turn(shows, scenes, screen)
     and every minute in 0..1440 { has_minute(shows, scenes, minute, scenes.size) }
 }
 
-spec fn are_in_turn(shows: [Show], scenes: [Scene], height: Extent) -> Bool {
-  (every show in shows { show.is_whole(scenes, height) }) and every j in 0..shows.size {
+spec fn are_in_turn(shows: [Show], scenes: [Scene], screen: Area) -> Bool {
+  (every show in shows { show.is_whole(scenes, screen) }) and every j in 0..shows.size {
     every i in 0..j { shows[i].exit() < shows[j].minute * 960 }
   }
 }
@@ -139,15 +140,15 @@ spec fn has_minute(shows: [Show], scenes: [Scene], minute: Int, count: Int) -> B
 }
 
 // Every show in a day, in order of time.
-pub fn program(scenes: [Scene], height: Extent) -> List<Show> fails Clash {
+pub fn program(scenes: [Scene], screen: Area) -> List<Show> fails Clash {
   claim if succeeds {
-    is_program(result, scenes, height) and result.size <= minutes_per_day
+    is_program(result, scenes, screen) and result.size <= minutes_per_day
   }
 
   var shows = List<Show>()
   for minute in 0..minutes_per_day {
     for index, scene in scenes {
-      invariant are_in_turn(shows, scenes, height)
+      invariant are_in_turn(shows, scenes, screen)
         and shows.size <= (shows.last()?.minute else 0) + 1
       invariant every earlier in 0..minute { has_minute(shows, scenes, earlier, scenes.size) }
       invariant has_minute(shows, scenes, minute, index)
@@ -164,7 +165,7 @@ pub fn program(scenes: [Scene], height: Extent) -> List<Show> fails Clash {
       }
 
       ticks = Int(length)
-      shows.push(Show { minute, scene: index, ticks, load: load_of(scene, ticks, height) })
+      shows.push(Show { minute, scene: index, ticks, load: load_of(scene, ticks, screen) })
     }
   }
 

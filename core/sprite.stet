@@ -1,5 +1,5 @@
 // Artwork: one-bit pictures with a mask, which are drawn a row at a time at any position.
-import ./bitmap { Bitmap, Extent, bit_at, words_for }
+import ./bitmap { Area, Bitmap, Extent, bit_at, words_for }
 
 // What's behind a sprite shows through its clear pixels.
 pub type Ink = black | white | clear
@@ -93,6 +93,7 @@ pub fn Sprite.from_bits(
 
 pub fn Sprite.width(self) -> Extent { @black.width }
 pub fn Sprite.height(self) -> Extent { @black.height }
+internal fn Sprite.area(self) -> Area { Area { width: @width(), height: @height() } }
 
 // Everything outside the sprite is clear.
 pub fn Sprite.ink_at(self, x: Int, y: Int) -> Ink {

@@ -23,12 +23,8 @@ spec fn Works.is_staged(self) -> Bool {
   lit = @painter.shown?.spotlight
   playing = @playing else return lit is none and @today.ledger.show_reserve == 0
   playing.is_in_program(@face)
-    and @today.ledger.show_reserve == price_from(
-      playing.step,
-      @face.scenes[playing.scene],
-      @face.backdrop.height(),
-      @power.costs,
-    )
+    and @today.ledger.show_reserve
+      == price_from(playing.step, @face.scenes[playing.scene], @face.backdrop.area(), @power.costs)
     and if lit is some(spotlight) {
       spotlight.scene == playing.scene and spotlight.played == playing.step.previous
     } else {
@@ -135,7 +131,7 @@ fn Playing.spotlight(self) -> Spotlight? {
 fn Playing.price(self, face: Face, costs: Costs) -> Energy {
   proved require @scene < face.scenes.size
 
-  price_of_rows(costs, @step.rows(face.scenes[@scene], face.backdrop.height()))
+  price_of_rows(costs, @step.rows(face.scenes[@scene], face.backdrop.area()))
 }
 
 fn Playing.after_step(self, face: Face) -> Playing? {

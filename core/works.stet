@@ -396,12 +396,12 @@ fn Works.needs_punctual_frame(self, tick: Tick, has_second: Bool) -> Bool {
 fn Works.must_clear_stage(self, tick: Tick) -> Bool {
   proved require @painter.shown is not none
 
-  (width, height) = (@face.backdrop.width(), @face.backdrop.height())
+  screen = @face.backdrop.area()
   @power.unwatched is none
     and not @is_watched(tick)
     and tick % ticks_per_minute == 0
     and @face.scenes.any(scene => {
-      scene.is_in_view(@shown().scenes_at, width, height) and scene.beat_at(tick).pose is none
+      scene.is_in_view(@shown().scenes_at, screen) and scene.beat_at(tick).pose is none
     })
 }
 
