@@ -47,9 +47,13 @@ internal fn Strike.notes(self, chimes: [Chime]) -> [Note] {
   chimes[@chime].notes
 }
 
-// Each strike is a whole chime that's due, and ends before the next starts. None is left out.
+// Each strike is a whole chime that's due, and ends before the next starts, even if that's
+// tomorrow. None is left out.
 pub spec fn is_timetable(strikes: [Strike], chimes: [Chime]) -> Bool {
   are_in_turn(strikes, chimes)
+    and (every strike in strikes {
+      strike.minute * 960 + strike.ticks <= ticks_per_day + strikes[0].minute * 960
+    })
     and every minute in 0..1440 { has_minute(strikes, chimes, minute, chimes.size) }
 }
 

@@ -82,6 +82,7 @@ pub fn strike_at(face: Face, minute: MinuteOfDay) -> Strike? {
     face.chimes[index].is_due(minute) == (result?.chime == index)
   }
 
+  claim if result is some(strike) { is_over_in_time(face, minute * 960, strike.ticks) }
   claim sounding_from(face, minute) == (result?.sounding else 0) + sounding_from(face, minute + 1)
 
   prove every j in 0..face.strikes.size {

@@ -114,6 +114,7 @@ fn Works.perform(edit self, tick: Tick, emit: fn(Output)) {
   claim @is_paid_to(tick) and @has_performed(tick)
   claim @shown().has_same_setting((old self).shown())
   claim @carries_on(old @playing, tick)
+  claim Works.answer_request never called and @buzzer_free_at == old @buzzer_free_at
 
   playing = @playing else return
   if tick != playing.due() { return }

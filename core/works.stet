@@ -155,6 +155,8 @@ fn Works.wake(edit self, tick: Tick, emit: fn(Output)) -> Size {
   claim @is_watched(tick) or @painter.shown?.reading.second is none
   claim Works.chime.calls.size == Int(tick % 960 == 0)
   claim Works.start_show.calls.size == Int(tick % 960 == 0)
+  claim Works.answer_request never called
+  claim play called or @buzzer_free_at == old @buzzer_free_at
 
   if @unreported.take() is some(account) { emit(:day_ended(account)) }
   if tick / ticks_per_day != @today.ledger.account.day {
@@ -237,7 +239,8 @@ fn Works.keep_time(edit self, tick: Tick, emit: fn(Output)) {
 fn Works.chime(edit self, tick: Tick, emit: fn(Output)) -> Bool {
   spec minute = minute_of_day(tick)
 
-  proved require @has_kept_time(tick),
+  proved require tick % 960 == 0,
+    @has_kept_time(tick),
     @today.ledger.chimes_owed == chimes_cost(@face, @power, minute)
 
   claim @is_paid_to(tick) and @leaves_show_as_in(old self)
@@ -257,7 +260,7 @@ fn Works.chime(edit self, tick: Tick, emit: fn(Output)) -> Bool {
     }
   }
 
-  // It never plays over another chime, and has the buzzer until it ends.
+  // It never plays over another chime, and has the buzzer until it ends, which is before the next.
   claim before sound(_, _, _) { tick >= old @buzzer_free_at }
   claim every chime in @face.chimes {
     if chime.is_due(minute) and not result {
@@ -265,6 +268,7 @@ fn Works.chime(edit self, tick: Tick, emit: fn(Output)) -> Bool {
     }
   }
 
+  claim if play called { is_over_in_time(@face, tick, @buzzer_free_at - tick) }
   claim play called or @buzzer_free_at == old @buzzer_free_at
 
   // It's the ledger that decides which.
@@ -294,6 +298,8 @@ fn Works.answer_request(edit self, tick: Tick, emit: fn(Output)) {
 
   claim @is_paid_to(tick) and @has_performed(tick) and @leaves_show_as_in(old self)
   claim Works.draw never called
+  claim @buzzer_free_at <= max(old @buzzer_free_at, tick + u32.max_value())
+  claim play called or @buzzer_free_at == old @buzzer_free_at
 
   // It's cut, or else all of the hour chime sounds, once for each hour, and has the buzzer till
   // then.
