@@ -2,6 +2,7 @@
 
 ## Open questions about the spec
 - **Should a request play on the very tick of a cued chime that couldn't be paid for?** The ticket cuts one that would *still* hold the buzzer when a cued chime is due. A request comes last in its tick, and by then that chime has been cut, so here it plays if it can be paid for.
+- **Should a new watch be told what a frame costs?** It starts from a low guess, so one that's replaced each minute overspends on a tight day, whatever its even share. Here it guesses high only where rule 12 needs that (see the last rules below). With the wrist down it still guesses low: README's bird on 1,100 mJ, set each minute until 18:00, gets 42 frames in the next four hours, against 311.
 
 ## Rules that must always hold
 1. The time that I see is right, and no figure hides the hands.
