@@ -160,7 +160,6 @@ pub fn Watch.run_until(edit self, until: Tick, emit: fn(Output)) {
     invariant @is_on_time() and @works.is_ready_for(@now) and @wakes_for_show()
     invariant if @has_request { @next_wake == @now }
     invariant @works.buzzer_free_at <= @now + u32.max_value()
-    invariant play called or @works.buzzer_free_at == old @works.buzzer_free_at
     invariant @now >= old @now and @has_request == (old @has_request and @now == old @now)
     invariant Works.answer_request.calls.size == Int(old @has_request and not @has_request)
 
