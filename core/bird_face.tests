@@ -58,10 +58,3 @@ pub fn film(done: Rehearsal) -> List<(Frame, Bitmap)> {
 
   stills
 }
-
-// The ticks of the frames of animation that sent rows.
-pub fn animated_at(done: Rehearsal) -> List<Int> {
-  done.transfers.filter_map(transfer => {
-    if transfer.frame.purpose is :animation(_) { some(Int(transfer.frame.at)) } else { none }
-  })
-}

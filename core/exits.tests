@@ -1,13 +1,14 @@
 // Checks that a scene which has ended leaves the screen, though the figures are paused.
-import ./bird_face { ample, animated_at, bird, design_with, film, millijoule }
+import ./bird_face { ample, bird, design_with, film, millijoule }
 import ./chime { Chime, Note }
 import ./clock { ticks_per_day, time }
 import ./cue { Cue }
 import ./energy { Account }
 import ./outing { chimes_from, full_frame, random_outing }
+import ./outputs { animated_at, animation_in, events_until, frames_of }
 import ./plain_face { Design, Script, face_of, full_redraw, shows_ended_scene }
 import ./rehearsal { Plan, Raise, rehearse }
-import ./watch { Frame, Power }
+import ./watch { Power }
 
 const paused = Power { ..ample, allowance: 3000 * millijoule, unwatched: none }
 
@@ -32,7 +33,7 @@ test "a cuckoo that was out as the wrist fell is gone as the next minute begins"
   expect done.previews.map(preview => preview.picture.is_black(20, 2)) == [true, false]
   expect done.previews[1].picture == full_redraw(bird_and_cuckoo(), time(22, 1), false, time(22, 1))
 
-  frames = done.transfers.map(transfer => transfer.frame).filter(frame => frame.purpose != :hands)
+  frames = frames_of(done).filter(frame => frame.purpose != :hands)
   [last] = frames.filter(frame => frame.at >= time(22, 0, 4)) else panic("there's just one")
   expect last.at == time(22, 1) and last.purpose == :animation(:every_minute)
   expect done.accounts[0].animation == frames.sum(frame => frame.energy)
@@ -89,11 +90,7 @@ fn expect_only_exits(seed: Int) -> Int {
     is_up = outing.is_up(tick)
     if is_up { watch.raise_wrist(1) }
     is_due = tick % 960 == 0 and shows_ended_scene(design, scenes_at, tick)
-    var frames = List<Frame>()
-    watch.run_until(tick + 1, output => {
-      if output is :frame(frame) and frame.purpose is :animation(_) { frames.push(frame) }
-    })
-
+    frames = animation_in(events_until(edit watch, tick + 1))
     if not frames.is_empty() { scenes_at = tick }
     if is_up { continue }
     if not frames.is_empty() {

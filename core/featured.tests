@@ -1,15 +1,16 @@
 // Checks shows on README's face, with a featured cuckoo as its second scene.
-import ./bird_face { ample, animated_at, bird, design_with, film, millijoule }
+import ./bird_face { ample, bird, design_with, film, millijoule }
 import ./chime { Chime, Note }
 import ./clock { Tick, ticks_per_day, time }
 import ./cue { Cue }
 import ./energy { Account, Costs }
 import ./hands { Hand }
+import ./outputs { animated_at, frames_of }
 import ./plain_face { Design, Script, face_of, full_redraw }
 import ./rehearsal { Plan, Raise, Rehearsal, ShowCut, rehearse }
 import ./scene { Pose }
 import ./sprite { Sprite }
-import ./watch { Frame, Power }
+import ./watch { Power }
 
 const each_hour = Cue { first: 8 * 60, last: 21 * 60, loops: :hour_count }
 
@@ -81,8 +82,6 @@ test "a sure allowance is exact even if it's too much for an Int" {
 fn rehearse_on(allowance: Int, plan: Plan, design: Design = with_cuckoo()) -> Rehearsal {
   rehearse(face_of(design), Power { ..ample, allowance }, plan)
 }
-
-fn frames_of(done: Rehearsal) -> List<Frame> { done.transfers.map(transfer => transfer.frame) }
 
 // The ticks past the hour and the costs of its show's frames.
 fn show_in(done: Rehearsal, hour: Int) -> List<(Int, Int)> {

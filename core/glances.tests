@@ -1,6 +1,7 @@
 // Checks that a glance ends on the first tick with the wrist down, and no sooner.
-import ./bird_face { ample, animated_at, bird, design_with, film, millijoule }
+import ./bird_face { ample, bird, design_with, film, millijoule }
 import ./clock { Tick, time }
+import ./outputs { animated_at, frames_of, is_animation }
 import ./pace { Rate }
 import ./plain_face { face_of, full_redraw }
 import ./rehearsal { Plan, Raise, rehearse }
@@ -29,7 +30,7 @@ fn expect_second_hand(unwatched: Rate?, raises: [(Int, Int)], first: Int, last: 
 
   var scenes_at = start
   for (frame, picture) in film(done) {
-    if frame.purpose is :animation(_) { scenes_at = frame.at }
+    if is_animation(frame) { scenes_at = frame.at }
     expect picture == full_redraw(design, frame.at, first <= frame.at - start <= last, scenes_at)
   }
 }
@@ -139,6 +140,6 @@ test "the frames are the same however the glances and the run are split up" (wea
   watch = Watch(face, wearer.power(), plan.from)
   frames = frames_when_sleeping(watch, plan)
   expect frames_when_polling(watch, plan) == frames
-  expect rehearse(face, wearer.power(), plan).transfers.map(transfer => transfer.frame)
+  expect frames_of(rehearse(face, wearer.power(), plan))
     == frames.filter(frame => frame.rows_sent > 0)
 }

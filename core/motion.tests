@@ -1,9 +1,10 @@
 // Checks that the figures move whatever the lengths of their loops, and at their proper moments.
 import random { Rng }
-import ./bird_face { ample, animated_at, bird, design_with, film, millijoule }
+import ./bird_face { ample, bird, design_with, film, millijoule }
 import ./chime { Chime, Note }
 import ./clock { Tick, time }
 import ./cue { Cue }
+import ./outputs { animated_at, frames_of, is_animation }
 import ./pace { Rate }
 import ./plain_face { Design, Script, face_of, full_redraw, is_called, pose_at, random_design }
 import ./rehearsal { Plan, Raise, Rehearsal, rehearse }
@@ -44,7 +45,7 @@ test "round loops move at every rate, and each frame shows the pose of its own t
     plan = Plan { until: 600 * rate.period }
     done = rehearse(face_of(design), Power { ..ample, unwatched: rate }, plan)
     for (frame, picture) in film(done) {
-      if frame.purpose is :animation(_) {
+      if is_animation(frame) {
         expect picture == full_redraw(design, frame.at, false, frame.at)
       }
     }
@@ -170,8 +171,7 @@ test "every scene moves all day while the energy keeps changing the rate" {
     Power { ..ample, allowance: allowance * millijoule },
     Plan {},
   )
-  expect Rate.all.count(rate => day.transfers.any(each => each.frame.purpose == :animation(rate)))
-    > 2
+  expect Rate.all.count(rate => frames_of(day).any(frame => frame.purpose == :animation(rate))) > 2
 }
 
 test "the second hand's frames count toward the rate, and the scenes move in those it leaves" (

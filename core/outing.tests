@@ -5,12 +5,13 @@ import ./chime { Chime, Note }
 import ./clock { Tick }
 import ./cue { Cue, Loops }
 import ./energy { Account, Costs }
+import ./outputs { Event, record_until }
 import ./pace { Rate }
 import ./plain_face { Design, Script, face_of, is_start, loops_of, random_design, random_script }
 import ./plain_shows { has_clash, prices_from }
 import ./rehearsal { Raise }
 import ./scene { Showtime }
-import ./watch { Frame, Output, Power, Watch }
+import ./watch { Power, Watch }
 
 const day = 1_382_400
 
@@ -235,30 +236,6 @@ pub fn Outing.is_up(self, tick: Int) -> Bool {
   @raises.any(raise => raise.at <= tick < raise.at + raise.ticks)
 }
 
-// An Output that can be kept.
-pub type Event =
-  | row(y: Int, words: List<u64>)
-  | frame(Frame)
-  | note(at: Int, note: Note)
-  | chime_cut(at: Int)
-  | show_cut(at: Int, scene: Int)
-  | day_ended(Account)
-
-pub fn record_until(edit watch: Watch, until: Int, edit events: List<Event>) {
-  watch.run_until(until, output => events.push(event_of(output)))
-}
-
-fn event_of(output: Output) -> Event {
-  match output {
-    :row(y, words) => :row(y, copy words)
-    :frame(frame) => :frame(frame)
-    :note(at, note) => :note(at, note)
-    :chime_cut(at) => :chime_cut(at)
-    :show_cut(at, scene) => :show_cut(at, scene)
-    :day_ended(account) => :day_ended(account)
-  }
-}
-
 // All of an outing's output. Its last account is given as if that day had ended.
 pub fn Outing.events(self) -> List<Event> {
   var watch = @watch(), events = List<Event>()
@@ -274,9 +251,4 @@ pub fn Outing.events(self) -> List<Event> {
 
   record_until(edit watch, @until, edit events)
   events + [:day_ended(watch.account())]
-}
-
-// This shows just the first difference, since the lists are long.
-pub fn expect_same_events(found: [Event], expected: [Event]) {
-  for i in 0..max(found.size, expected.size) { expect found.get(i) == expected.get(i) }
 }

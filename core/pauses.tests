@@ -1,11 +1,12 @@
 // Checks that the figures and the second hand stop only for want of energy, whatever earlier frames
 // have cost.
 import random { Rng }
-import ./bird_face { ample, animated_at, bird, design_with, millijoule }
+import ./bird_face { ample, bird, design_with, millijoule }
 import ./clock { ticks_per_day, time }
 import ./cue { Cue }
 import ./energy { Account, Costs, frame_cost, least_allowance }
 import ./hands { Hand }
+import ./outputs { animated_at, animation_in, events_until, frames_in, frames_of }
 import ./pace { Rate }
 import ./plain_face { Design, Script, face_of, pose_at }
 import ./rehearsal { Plan, Raise, rehearse }
@@ -93,11 +94,9 @@ test "a figure never stands still for an hour in which its frames can be paid fo
     minutes_still = if is_affordable { minutes_still + 1 } else { 0 }
 
     if rng.chance(0.02) { watch.raise_wrist(u32(rng.below(400))) }
-    watch.run_until((minute + 1) * 960, output => {
-      if output is :frame(frame) and frame.purpose is :animation(_) {
-        if replace(edit pose, pose_at(figure, frame.at)) != pose { minutes_still = 0 }
-      }
-    })
+    for frame in animation_in(events_until(edit watch, (minute + 1) * 960)) {
+      if replace(edit pose, pose_at(figure, frame.at)) != pose { minutes_still = 0 }
+    }
 
     expect minutes_still < 60
   }
@@ -117,13 +116,17 @@ test "a figure that's too dear for a frame a minute still moves, within the same
   expect spare * 40 / 100 < day.accounts[0].animation < spare * 55 / 100
 }
 
+// The ticks of the frames that took the second hand off.
+fn hidden_at(frames: [Frame]) -> List<Int> {
+  frames.filter(frame => frame.purpose is :hide_second_hand).map(frame => Int(frame.at))
+}
+
 test "the second hand comes back after a large scene has left an empty stage" {
   var design = tall_design([giant(150, :during(0, 119))])
   design.hands.second = Hand { length: 7 }
   raises = List.filled_by(20, i => Raise { at: time(3 + i, 30, 30), ticks: 80 })
   day = rehearse(face_of(design), power_with(200 * millijoule), Plan { raises })
-  hidden = day.transfers.filter(transfer => transfer.frame.purpose is :hide_second_hand)
-  expect hidden.map(transfer => Int(transfer.frame.at)) == raises.map(raise => raise.at + 80)
+  expect hidden_at(frames_of(day)) == raises.map(raise => raise.at + 80)
 }
 
 // What the giants leave behind is an empty stage, a figure that's still, or one that moves.
@@ -153,12 +156,10 @@ test "a glance that can pay for the second hand shows it, an hour after any gian
 
     is_up = rng.chance(0.02)
     if is_up { watch.raise_wrist(80) }
-    var hidden_at = List<Int>()
-    watch.run_until((minute + 1) * 960, output => {
-      if output is :frame(frame) and frame.purpose is :hide_second_hand { hidden_at.push(frame.at) }
-    })
-
-    if is_up and is_affordable and minutes_alone > 60 { expect hidden_at == [minute * 960 + 80] }
+    frames = frames_in(events_until(edit watch, (minute + 1) * 960))
+    if is_up and is_affordable and minutes_alone > 60 {
+      expect hidden_at(frames) == [minute * 960 + 80]
+    }
   }
 }
 
@@ -174,11 +175,10 @@ test "a second hand on a wrist that's stuck up leaves the evening's figure its e
   costs = Costs { ..ample.costs, draw_row: 780, send_row: 0 }
   spare = each(10, 20, 40, 100) * millijoule
   power = Power { allowance: least_allowance(costs, height) + spare, costs }
-  var watch = Watch(face_of(design), power), frames = List<Frame>()
+  var watch = Watch(face_of(design), power)
   watch.raise_wrist(ticks_per_day)
-  watch.run_until(ticks_per_day, output => {
-    if output is :frame(frame) and frame.purpose != :hands { frames.push(frame) }
-  })
+  frames =
+    frames_in(events_until(edit watch, ticks_per_day)).filter(frame => frame.purpose != :hands)
 
   // The boost leaves the evening an eighth of what was spare, and it gets at least half of that.
   expect frames.filter(frame => frame.at >= time(18, 0)).sum(frame => frame.energy) > spare / 16

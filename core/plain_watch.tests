@@ -5,9 +5,8 @@ import ./chime { Note }
 import ./energy { Account }
 import ./face { Face }
 import ./hands { Reading }
-import ./outing {
-  Event, Outing, chimes_from, cost_of_notes, full_frame, notes_due, notes_requested,
-}
+import ./outing { Outing, chimes_from, cost_of_notes, full_frame, notes_due, notes_requested }
+import ./outputs { Event }
 import ./pace { Rate }
 import ./painter { Painter, Showing, Spotlight }
 import ./plain_face { face_of, is_called, pose_index, shows_ended_scene }

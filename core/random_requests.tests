@@ -1,8 +1,7 @@
 // Checks that requests do no harm on random faces, without the plain watch.
 import ./energy { Account }
-import ./outing {
-  Event, Outing, expect_same_events, full_frame, notes_due, notes_requested, outing_with_requests,
-}
+import ./outing { Outing, full_frame, notes_due, notes_requested, outing_with_requests }
+import ./outputs { Event, expect_same_events }
 
 const day = 1_382_400
 

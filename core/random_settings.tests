@@ -1,9 +1,9 @@
 // Checks what the wearer hears while setting the time at random, without the plain watch.
 import random { Rng }
 import ./chime { Note }
-import ./outing { Event, Outing, notes_due, notes_requested, outing_with_requests }
+import ./outing { Outing, notes_due, notes_requested, outing_with_requests }
+import ./outputs { Event, events_until }
 import ./plain_face { face_of }
-import ./requests { events_until }
 import ./watch { Power, Watch }
 
 const day = 1_382_400

@@ -1,6 +1,7 @@
 // Checks the rules for shows on random faces, without the plain watch.
 import random
-import ./outing { Event, Outing, expect_same_events, outing_with_shows, random_featured }
+import ./outing { Outing, outing_with_shows, random_featured }
+import ./outputs { Event, expect_same_events, frames_in }
 import ./plain_face { Design, face_of, random_design }
 import ./plain_shows { has_clash, shows_from }
 import ./rehearsal { Raise }
@@ -18,10 +19,9 @@ test "a face is refused just when its shows clash" (seed: u32) {
 
 // The tick and the rows drawn of each frame of a show.
 fn show_frames(events: [Event]) -> List<(Int, Int)> {
-  events.filter_map(event => {
-    :frame(frame) = event else return none
-    if frame.purpose is :show { some((Int(frame.at), Int(frame.rows_drawn))) } else { none }
-  })
+  frames_in(events)
+    .filter(frame => frame.purpose is :show)
+    .map(frame => (Int(frame.at), Int(frame.rows_drawn)))
 }
 
 test "each show has all of its frames or is reported as cut, and many go each way" {

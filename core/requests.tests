@@ -4,26 +4,12 @@ import ./chime { Chime, Note }
 import ./clock { Tick, ticks_per_day, time }
 import ./cue { Cue }
 import ./featured { is_whole, readme_design, slept, with_cuckoo }
-import ./outing { Event, record_until }
+import ./outputs { cuts_in, events_until, frames_in, frames_of, notes_in }
 import ./plain_face { Design, face_of }
 import ./rehearsal { Plan, Rehearsal, Sound, rehearse }
 import ./watch { Power, Watch }
 
 pub const usual = Power { ..ample, allowance: 3000 * millijoule }
-
-pub fn events_until(edit watch: Watch, until: Int) -> List<Event> {
-  var events = List<Event>()
-  record_until(edit watch, until, edit events)
-  events
-}
-
-pub fn notes_in(events: [Event]) -> List<Int> {
-  events.filter_map(event => if event is :note(at, _) { some(at) } else { none })
-}
-
-pub fn cuts_in(events: [Event]) -> List<Int> {
-  events.filter_map(event => if event is :chime_cut(at) { some(at) } else { none })
-}
 
 test "a request strikes the hour on the next tick, however often it's made" {
   from = time(15, 20)
@@ -58,7 +44,7 @@ test "a request gets all that timekeeping doesn't need, and not a nanojoule more
   events = events_until(edit watch, ticks_per_day)
   expect notes_in(events).size == 3 * calls and watch.account().chimes == calls * 2_400_000
   expect cuts_in(events) == List.filled(Int(calls == 0), Int(from))
-  expect events.count(event => event is :frame(frame) and frame.purpose is :hands) == 90
+  expect frames_in(events).count(frame => frame.purpose is :hands) == 90
   expect watch.account().left() >= 0
 }
 
@@ -210,7 +196,7 @@ test "a request doesn't take what a show needs to finish" {
   plan = Plan { from: time(21, 0), requests: [time(21, 0) + 144], account: slept }
   done = rehearsed(plan, with_slow_cuckoo(), Power { ..usual, allowance, unwatched: none })
   expect done.sounds.size == 3 * calls and done.chimes_cut.size == Int(calls == 9)
-  expect done.transfers.count(transfer => transfer.frame.purpose is :show) == 19
+  expect frames_of(done).count(frame => frame.purpose is :show) == 19
   expect done.accounts[0].left() >= 0
 }
 

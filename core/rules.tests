@@ -4,15 +4,13 @@ import ./chime { Chime, Note }
 import ./cue { Cue }
 import ./energy { Account, Costs }
 import ./hands { Hand }
-import ./outing {
-  Event, Outing, expect_same_events, outing_with_requests, outing_with_shows, random_outing,
-  record_until,
-}
+import ./outing { Outing, outing_with_requests, outing_with_shows, random_outing }
+import ./outputs { Event, expect_same_events, is_animation, record_until }
 import ./pace { Rate }
 import ./plain_face { Design, face_of, full_redraw, is_start, loops_of, random_design }
 import ./plain_watch { PlainWatch }
-import ./watch { Frame, Output, Power, Watch }
 import ./rehearsal { Raise }
+import ./watch { Frame, Output, Power, Watch }
 
 const midnight = 1_382_400
 const width = 66
@@ -57,7 +55,7 @@ fn Observer.receive_frame(edit self, frame: Frame) {
   @spent += @costs.frame + frame.rows_drawn * @costs.draw_row + @rows * @costs.send_row
   @rows = 0
   @has_changed = true
-  if frame.purpose is :animation(_) { @scenes_at = frame.at }
+  if is_animation(frame) { @scenes_at = frame.at }
 }
 
 // The hands have to be right at this tick. The second hand may be missing, but not wrong.

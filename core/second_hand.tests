@@ -1,7 +1,8 @@
 // Checks that the second hand doesn't blink, and that keeping it on starves nothing else.
-import ./bird_face { ample, animated_at, bird, design_with, millijoule }
+import ./bird_face { ample, bird, design_with, millijoule }
 import ./clock { Tick }
 import ./hands { Hand }
+import ./outputs { animated_at }
 import ./plain_face { face_of, full_redraw }
 import ./rehearsal { Plan, Raise, rehearse }
 import ./watch { Power }

@@ -1,15 +1,18 @@
 // Checks what a new watch takes over from the old one when the wearer changes the time or the face.
 import random
-import ./bird_face { ample, animated_at, bird, design_with, millijoule }
+import ./bird_face { ample, bird, design_with, millijoule }
 import ./clock { Tick, ticks_per_day, time }
 import ./energy { Account, Costs }
 import ./face { Face }
 import ./featured { with_cuckoo }
-import ./outing { Event, random_outing }
 import ./hands { Hand }
+import ./outing { random_outing }
+import ./outputs {
+  Event, animated_at, animation_in, cuts_in, events_until, frames_of, notes_in, reports_in,
+}
 import ./plain_face { Design, face_of, full_redraw }
 import ./rehearsal { Plan, rehearse }
-import ./requests { cuts_in, events_until, notes_in, usual }
+import ./requests { usual }
 import ./watch { AllowanceTooSmall, Frame, Power, Watch }
 
 fn readme_design() -> Design { design_with([bird([5, 4])]) }
@@ -88,8 +91,7 @@ test "the allowance has to cover what's carried and the rest of the day, and tha
   }
 
   // The next day has spent only what its own first tick did.
-  first_frames =
-    done.transfers.map(transfer => transfer.frame).filter(frame => frame.at == ticks_per_day)
+  first_frames = frames_of(done).filter(frame => frame.at == ticks_per_day)
   expect done.accounts.map(each => Int(each.day)) == [0, 1] and done.accounts[0].left() >= 0
   expect done.accounts[1].spent() == 600 + first_frames.sum(frame => frame.energy)
 }
@@ -191,12 +193,6 @@ test "the longest chime that can be handed on holds the buzzer up to the clock's
   expect done.chimes_cut == [until - 1] and done.accounts[0].buzzer_ticks == u32.max_value() - 100
 }
 
-fn animation_in(events: [Event]) -> List<Frame> {
-  events.filter_map(event => {
-    if event is :frame(frame) and frame.purpose is :animation(_) { frame } else { none }
-  })
-}
-
 // The frames of animation from 18:00 to midnight, if the wrist is up until then, and the watch is
 // set to the same tick at each of these.
 fn evening_after(face: Face, power: Power, settings: [Int], raised_after: Int = 0) -> List<Frame> {
@@ -259,10 +255,6 @@ test "a glance is still boosted after the watch is set in the evening" {
   watch.raise_wrist(80)
   frames = animation_in(events_until(edit watch, time(18, 21) + 80))
   expect frames.size >= 17 and frames.all(frame => frame.purpose == :animation(:fps_16))
-}
-
-fn reports_in(events: [Event]) -> List<Account> {
-  events.filter_map(event => if event is :day_ended(account) { account } else { none })
 }
 
 test "a watch that's replaced at midnight, or set across it, still reports the day" {

@@ -1,9 +1,7 @@
 // Checks that every row, frame, note, cut and account is the same however a run is split up.
 import random
-import ./outing {
-  Event, Outing, expect_same_events, outing_with_requests, outing_with_shows, random_outing,
-  record_until,
-}
+import ./outing { Outing, outing_with_requests, outing_with_shows, random_outing }
+import ./outputs { Event, expect_same_events, frames_in, record_until }
 import ./pace { Rate }
 import ./plain_face { face_of }
 import ./rehearsal { Plan, Rehearsal, ShowCut, Sound, Transfer, rehearse }
@@ -125,7 +123,7 @@ test "the outings have every kind of output, and frames at every rate" {
   expect events.count(event => event is :chime_cut(_)) > 10
   expect events.count(event => event is :note(_, _)) > 1000
   expect events.count(event => event is :day_ended(_)) > 110
-  purposes = events.filter_map(event => if event is :frame(frame) { frame.purpose } else { none })
+  purposes = frames_in(events).map(frame => frame.purpose)
   expect purposes.has(:hide_second_hand)
   expect Rate.all.all(rate => purposes.has(:animation(rate)))
 }

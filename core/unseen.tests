@@ -2,9 +2,10 @@
 import random
 import ./clock { ticks_per_day }
 import ./featured { readme_design, with_cuckoo }
-import ./outing { Event, expect_same_events, outing_with_shows }
+import ./outing { outing_with_shows }
+import ./outputs { Event, animation_in, events_until, expect_same_events, frames_in }
 import ./plain_face { Design, face_of }
-import ./requests { events_until, usual }
+import ./requests { usual }
 import ./scene { Pose }
 import ./watch { Watch }
 
@@ -24,8 +25,7 @@ test "a bird beyond either side costs nothing, but one column on the screen coun
   (x, spent) = each((28, 0), (-5, 0), (27, 617_181_120), (-4, 617_181_120))
   (events, watch) = day_of(moved(readme_design(), 0, x))
   expect watch.account().animation == spent
-  expect events.any(event => event is :frame(frame) and frame.purpose is :animation(_))
-    == (spent > 0)
+  expect animation_in(events).is_empty() == (spent == 0)
 }
 
 test "a bird that flies off to the right is just like one that drops below the screen" {
@@ -45,7 +45,7 @@ test "a show beyond the side has no price and no frames" {
 
   (events, watch) = day_of(design)
   expect watch.account().shows == spent
-  expect events.any(event => event is :frame(frame) and frame.purpose is :show) == (spent > 0)
+  expect frames_in(events).any(frame => frame.purpose is :show) == (spent > 0)
   expect not events.any(event => event is :chime_cut(_) | :show_cut(_, _))
 }
 

@@ -4,6 +4,7 @@ import ./clock { time }
 import ./cue { Cue }
 import ./hands { Hand, Hands }
 import ./outing { full_frame, random_outing }
+import ./outputs { is_animation }
 import ./plain_face { Design, Script, face_of, full_redraw }
 import ./scene { Pose }
 import ./sprite { Sprite }
@@ -52,7 +53,7 @@ fn Bench.run_until(edit self, until: Tick) {
 }
 
 fn Bench.animation_between(self, from: Tick, until: Tick) -> Int {
-  @frames.count(frame => frame.purpose is :animation(_) and from <= frame.at < until)
+  @frames.count(frame => is_animation(frame) and from <= frame.at < until)
 }
 
 test "an allowance that can't keep time is refused" {
