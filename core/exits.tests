@@ -1,5 +1,4 @@
 // Checks that a scene which has ended leaves the screen, though the figures are paused.
-import ./bird_face { ample, bird, design_with, film, millijoule }
 import ./chime { Chime, Note }
 import ./clock { ticks_per_day, time }
 import ./cue { Cue }
@@ -7,10 +6,11 @@ import ./energy { Account }
 import ./outing { chimes_from, full_frame, random_outing }
 import ./outputs { animated_at, animation_in, events_until, frames_of }
 import ./plain_face { Design, Script, face_of, full_redraw, shows_ended_scene }
+import ./readme_face { bird, design_with, film, usual }
 import ./rehearsal { Plan, Raise, rehearse }
 import ./watch { Power }
 
-const paused = Power { ..ample, allowance: 3000 * millijoule, unwatched: none }
+const paused = Power { ..usual, unwatched: none }
 
 const night = Plan {
   from: time(21, 0),

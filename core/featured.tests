@@ -1,43 +1,17 @@
 // Checks shows on README's face, with a featured cuckoo as its second scene.
-import ./bird_face { ample, bird, design_with, film, millijoule }
-import ./chime { Chime, Note }
 import ./clock { Tick, ticks_per_day, time }
 import ./cue { Cue }
 import ./energy { Account, Costs }
 import ./hands { Hand }
 import ./outputs { animated_at, frames_of }
 import ./plain_face { Design, Script, face_of, full_redraw }
-import ./rehearsal { Plan, Raise, Rehearsal, ShowCut, rehearse }
-import ./scene { Pose }
+import ./readme_face {
+  ample, design_with, featured, film, is_whole, millijoule, power_of, readme_design, rehearsed,
+  show_in, slept, usual, with_cuckoo,
+}
+import ./rehearsal { Plan, Raise, Rehearsal, ShowCut }
 import ./sprite { Sprite }
 import ./watch { Power }
-
-const each_hour = Cue { first: 8 * 60, last: 21 * 60, loops: :hour_count }
-
-// Each pose is a y and a length, and they take turns with the bird's two sprites.
-fn featured(cue: Cue, poses: [(Int, Int)]) -> Script {
-  Script {
-    ..bird([]),
-    poses: List.filled_by(poses.size, i => Pose {
-      sprite: i % 2,
-      x: 20,
-      y: i32(poses[i].0),
-      ticks: poses[i].1,
-    }),
-    showtime: :featured(cue),
-  }
-}
-
-pub fn readme_design() -> Design {
-  notes = [(659, 3), (523, 5), (0, 8)].map(((hertz, ticks)) => Note { hertz: u16(hertz), ticks })
-  Design { ..design_with([bird([5, 4])]), chimes: [Chime { notes, cue: each_hour }] }
-}
-
-pub fn with_cuckoo() -> Design {
-  var design = readme_design()
-  design.scripts.push(featured(each_hour, [(10, 6), (12, 10)]))
-  design
-}
 
 test "the sure allowance is the least one, with a day's chimes and a day's shows" {
   expect face_of(design_with([])).sure_allowance(ample.costs) == 858_931_200
@@ -79,23 +53,6 @@ test "a sure allowance is exact even if it's too much for an Int" {
   expect face_of(extravagant()).sure_allowance(dearest) == frames * 4001 * 0xffff_ffff
 }
 
-fn rehearse_on(allowance: Int, plan: Plan, design: Design = with_cuckoo()) -> Rehearsal {
-  rehearse(face_of(design), Power { ..ample, allowance }, plan)
-}
-
-// The ticks past the hour and the costs of its show's frames.
-fn show_in(done: Rehearsal, hour: Int) -> List<(Int, Int)> {
-  frames_of(done)
-    .filter(frame => frame.purpose is :show and frame.at / time(1, 0) == hour)
-    .map(frame => (frame.at - time(hour, 0), Int(frame.energy)))
-}
-
-pub fn is_whole(done: Rehearsal, hour: Int) -> Bool {
-  loops = (hour - 1) % 12 + 1
-  show_in(done, hour).map(frame => frame.0)
-    == List.filled_by(2 * loops + 1, i => i / 2 * 16 + i % 2 * 6)
-}
-
 fn ever_shows_cuckoo(done: Rehearsal) -> Bool {
   film(done).any(((_, picture)) => picture.is_black(20, 10) or picture.is_black(20, 13))
 }
@@ -111,9 +68,9 @@ const three_calls: List<(Int, Int)> = [
 ]
 
 test "a show plays while the other figures are paused, and moves none of them" {
-  power = Power { ..ample, allowance: 3000 * millijoule, unwatched: none }
+  power = Power { ..usual, unwatched: none }
   previews = List.filled_by(100, tick => Tick(time(15, 0) - 1 + tick))
-  done = rehearse(face_of(with_cuckoo()), power, Plan { previews })
+  done = rehearsed(Plan { previews }, with_cuckoo(), power)
   expect show_in(done, 15) == three_calls
   expect done.accounts[0].shows == 2_374_120 and done.accounts[0].animation == 0
   for preview in done.previews {
@@ -129,31 +86,29 @@ test "a show plays while the other figures are paused, and moves none of them" {
 test "a glance changes nothing in a show, and shows change no frame of animation" {
   set_time_limit(120s)
   plan = Plan { raises: [Raise { at: time(15, 0), ticks: 80 }] }
-  done = rehearse_on(10_000 * millijoule, plan)
+  done = rehearsed(plan, with_cuckoo(), power_of(10_000 * millijoule))
   expect show_in(done, 15) == three_calls
   expect frames_of(done).filter(frame => frame.purpose is not :show)
-    == frames_of(rehearse_on(10_000 * millijoule, plan, readme_design()))
+    == frames_of(rehearsed(plan, readme_design(), power_of(10_000 * millijoule)))
 }
 
 test "on the sure allowance, a wrist that's up all day cuts nothing" {
   var design = with_cuckoo()
   design.hands.second = Hand { length: 6 }
-  done =
-    rehearse_on(1_089_315_120, Plan { raises: [Raise { at: 0, ticks: ticks_per_day }] }, design)
+  plan = Plan { raises: [Raise { at: 0, ticks: ticks_per_day }] }
+  done = rehearsed(plan, design, power_of(1_089_315_120))
   expect done.chimes_cut.is_empty() and done.shows_cut.is_empty()
   for hour in 8..=21 { expect is_whole(done, hour) }
   expect done.sounds.size == 95 * 3 and done.accounts[0].chimes == 228_000_000
   expect done.accounts[0].animation > 0 and done.accounts[0].left() >= 0
 }
 
-pub const slept = Account { day: 0, allowance: 0, sleep: 900 * millijoule }
-
 test "a show is cut if it's a nanojoule short, or if its call is, and then it's never seen" {
   (allowance, has_call, has_show) =
     each((1_029_189_380, true, true), (1_029_189_379, true, false), (1_028_966_399, false, false))
   from = time(21, 0)
   raises = [Raise { at: from, ticks: each(0, 200) }].list()
-  done = rehearse_on(allowance, Plan { from, raises, account: slept })
+  done = rehearsed(Plan { from, raises, account: slept }, with_cuckoo(), power_of(allowance))
   expect done.sounds.size == 27 * Int(has_call) and done.chimes_cut.is_empty() == has_call
   if has_show {
     expect is_whole(done, 21) and done.shows_cut.is_empty()
@@ -164,35 +119,42 @@ test "a show is cut if it's a nanojoule short, or if its call is, and then it's 
 }
 
 test "a show gives way to a later call, and the figures wait for a later show" {
-  done = rehearse_on(1_083_955_200, Plan { from: time(20, 0), account: slept })
+  done =
+    rehearsed(Plan { from: time(20, 0), account: slept }, with_cuckoo(), power_of(1_083_955_200))
   expect done.chimes_cut.is_empty() and done.sounds.size == 17 * 3
   expect done.shows_cut == [ShowCut { at: time(20, 0), scene: 1 }] and show_in(done, 20).is_empty()
   expect animated_at(done)[0] >= time(20, 10) and is_whole(done, 21)
 }
 
 test "a new watch carries on the shows' spending, but plays only those that it's in time for" {
-  (allowance, from) = (3000 * millijoule, time(15, 0))
-  first = rehearse_on(allowance, Plan { from, until: from + 20 })
+  from = time(15, 0)
+  first = rehearsed(Plan { from, until: from + 20 }, with_cuckoo())
   expect film(first)[0].1 == full_redraw(readme_design(), from, false, from)
   expect frames_of(first)[1].purpose is :show and show_in(first, 15) == three_calls[..3]
   account = first.accounts[0]
   expect account.shows == 34_140
 
-  late = rehearse_on(allowance, Plan { from: from + 20, until: time(16, 0), account })
+  late = rehearsed(Plan { from: from + 20, until: time(16, 0), account }, with_cuckoo())
   expect late.shows_cut.is_empty() and not ever_shows_cuckoo(late)
 
-  again = rehearse_on(allowance, Plan { from, until: time(15, 1), account })
+  again = rehearsed(Plan { from, until: time(15, 1), account }, with_cuckoo())
   expect again.chimes_cut == [from] and again.shows_cut == [ShowCut { at: from, scene: 1 }]
   expect not ever_shows_cuckoo(again) and again.accounts[0].shows == 34_140
 
   // An account with only the spending leaves the buzzer free.
-  spending = Account { day: 0, allowance, chimes: account.chimes, shows: account.shows }
-  afresh = rehearse_on(allowance, Plan { from, until: time(15, 1), account: spending })
+  spending = Account {
+    day: 0,
+    allowance: usual.allowance,
+    chimes: account.chimes,
+    shows: account.shows,
+  }
+
+  afresh = rehearsed(Plan { from, until: time(15, 1), account: spending }, with_cuckoo())
   expect show_in(afresh, 15) == three_calls and afresh.accounts[0].shows == 113_620
 }
 
 test "a show whose price is beyond any allowance is cut" {
   power = Power { allowance: 1 << 56, costs: dearest }
-  done = rehearse(face_of(extravagant()), power, Plan { until: 10 })
+  done = rehearsed(Plan { until: 10 }, extravagant(), power)
   expect done.shows_cut == [ShowCut { at: 0, scene: 0 }]
 }

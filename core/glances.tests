@@ -1,9 +1,9 @@
 // Checks that a glance ends on the first tick with the wrist down, and no sooner.
-import ./bird_face { ample, bird, design_with, film, millijoule }
 import ./clock { Tick, time }
 import ./outputs { animated_at, frames_of, is_animation }
 import ./pace { Rate }
 import ./plain_face { face_of, full_redraw }
+import ./readme_face { ample, bird, bird_alone, design_with, film, millijoule, usual }
 import ./rehearsal { Plan, Raise, rehearse }
 import ./watch { Frame, Power, Watch }
 
@@ -20,7 +20,7 @@ fn expect_second_hand(unwatched: Rate?, raises: [(Int, Int)], first: Int, last: 
     previews: List.filled_by(1000, tick => Tick(start + tick)),
   }
 
-  done = rehearse(face_of(design), Power { ..ample, allowance: 3000 * millijoule, unwatched }, plan)
+  done = rehearse(face_of(design), Power { ..usual, unwatched }, plan)
   moves = animated_at(done)
   for preview in done.previews {
     at = preview.at
@@ -50,7 +50,7 @@ test "a new minute doesn't draw the second hand if the wrist falls on that tick"
 test "a faster wrist-down rate applies as the wrist falls" {
   power = Power { ..ample, watched: :every_minute, unwatched: :fps_16 }
   plan = Plan { from: start, until: start + 46, raises: [Raise { at: start + 16, ticks: 16 }] }
-  done = rehearse(face_of(design_with([bird([5, 4])])), power, plan)
+  done = rehearse(face_of(bird_alone()), power, plan)
   expect animated_at(done).map(at => at - start) == [5, 9, 14, 36, 41, 45]
 }
 

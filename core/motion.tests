@@ -1,12 +1,12 @@
 // Checks that the figures move whatever the lengths of their loops, and at their proper moments.
 import random { Rng }
-import ./bird_face { ample, bird, design_with, film, millijoule }
 import ./chime { Chime, Note }
 import ./clock { Tick, time }
 import ./cue { Cue }
 import ./outputs { animated_at, frames_of, is_animation }
 import ./pace { Rate }
 import ./plain_face { Design, Script, face_of, full_redraw, is_called, pose_at, random_design }
+import ./readme_face { ample, bird, design_with, film, millijoule, power_of }
 import ./rehearsal { Plan, Raise, Rehearsal, rehearse }
 import ./scene { Pose }
 import ./schedule { frame_tick }
@@ -32,7 +32,7 @@ fn expect_one_frame_a_period(frames: [Int], rate: Rate) {
 }
 
 test "a loop of one second moves in every hour, on a small allowance" {
-  power = Power { ..ample, allowance: each(1000, 900) * millijoule }
+  power = power_of(each(1000, 900) * millijoule)
   day = rehearse(face_of(design_with([bird([8, 8])])), power, Plan {})
   expect hours_with_motion(bird([8, 8]), day) == 24
   expect day.accounts[0].left() >= 0
@@ -165,12 +165,7 @@ test "every scene moves while the wrist keeps changing the rate" (
 
 test "every scene moves all day while the energy keeps changing the rate" {
   allowance = each(920, 1000, 1200, 2000)
-  day = rehearse_moving_dots(
-    allowance,
-    960,
-    Power { ..ample, allowance: allowance * millijoule },
-    Plan {},
-  )
+  day = rehearse_moving_dots(allowance, 960, power_of(allowance * millijoule), Plan {})
   expect Rate.all.count(rate => frames_of(day).any(frame => frame.purpose == :animation(rate))) > 2
 }
 

@@ -1,7 +1,6 @@
 // Checks that the figures and the second hand stop only for want of energy, whatever earlier frames
 // have cost.
 import random { Rng }
-import ./bird_face { ample, bird, design_with, millijoule }
 import ./clock { ticks_per_day, time }
 import ./cue { Cue }
 import ./energy { Account, Costs, frame_cost, least_allowance }
@@ -9,6 +8,7 @@ import ./hands { Hand }
 import ./outputs { animated_at, animation_in, events_until, frames_in, frames_of }
 import ./pace { Rate }
 import ./plain_face { Design, Script, face_of, pose_at }
+import ./readme_face { ample, bird, design_with, millijoule, power_of }
 import ./rehearsal { Plan, Raise, rehearse }
 import ./scene { Pose, Showtime }
 import ./sprite { Sprite }
@@ -21,9 +21,7 @@ fn tall_design(take scripts: List<Script>) -> Design {
   Design { ..design_with(scripts), backdrop: Sprite.drawn(64, height, (_, _) => :white) }
 }
 
-fn power_with(spare: Int) -> Power {
-  Power { ..ample, allowance: least_allowance(ample.costs, height) + spare }
-}
+fn power_with(spare: Int) -> Power { power_of(least_allowance(ample.costs, height) + spare) }
 
 // A post that sways, so that all of its rows are sent in most frames.
 fn giant(rows: Int, showtime: Showtime) -> Script {

@@ -1,15 +1,15 @@
 // Checks requests for the hour on README's face.
-import ./bird_face { ample, millijoule }
 import ./chime { Chime, Note }
 import ./clock { Tick, ticks_per_day, time }
 import ./cue { Cue }
-import ./featured { is_whole, readme_design, slept, with_cuckoo }
 import ./outputs { cuts_in, events_until, frames_in, frames_of, notes_in }
 import ./plain_face { Design, face_of }
-import ./rehearsal { Plan, Rehearsal, Sound, rehearse }
+import ./readme_face {
+  call, calls_from, is_whole, millijoule, readme_design, rehearsed, slept, usual, with_cuckoo,
+  with_ping,
+}
+import ./rehearsal { Plan, Rehearsal, Sound }
 import ./watch { Power, Watch }
-
-pub const usual = Power { ..ample, allowance: 3000 * millijoule }
 
 test "a request strikes the hour on the next tick, however often it's made" {
   from = time(15, 20)
@@ -61,18 +61,6 @@ test "a request plays even if a later chime is then cut" {
   expect cuts_in(events) == [time(21, 0)] and watch.account().chimes == 19_200_000
 }
 
-fn rehearsed(plan: Plan, design: Design = readme_design(), power: Power = usual) -> Rehearsal {
-  rehearse(face_of(design), power, plan)
-}
-
-fn calls_from(start: Int, count: Int) -> List<Sound> {
-  notes = readme_design().chimes[0].notes
-  List.filled_by(3 * count, i => Sound {
-    at: start + i / 3 * 16 + [0, 3, 8][i % 3],
-    note: notes[i % 3],
-  })
-}
-
 test "a plan's requests may be in any order, repeated, or outside the rehearsal" {
   done =
     rehearsed(Plan { requests: [time(23, 10), time(0, 30), time(23, 10), time(9, 30, day: 1)] })
@@ -114,7 +102,7 @@ test "a request plays only the hour chime, and does nothing on a face without on
   cue = Cue { first: 8 * 60 + 30, last: 20 * 60 + 30 }
   ping = Chime { notes: [Note { hertz: 880, ticks: 2 }], cue }
   at = time(15, 40)
-  both = Design { ..readme_design(), chimes: [ping, readme_design().chimes[0]] }
+  both = Design { ..readme_design(), chimes: [ping, call] }
   expect rehearsed(Plan { requests: [at] }, both).sounds
     == (rehearsed(Plan {}, both).sounds + calls_from(at, 3)).sorted_by(sound => sound.at)
 
@@ -153,11 +141,6 @@ test "a request that ends just as the hour's call is due plays" {
   expect done.sounds == (rehearsed(Plan {}).sounds + calls_from(at, 2)).sorted_by(sound => sound.at)
   expect done.chimes_cut.is_empty() and done.shows_cut.is_empty() and is_whole(done, 15)
   expect done.accounts[0].chimes == 232_800_000
-}
-
-fn with_ping(minute: Int, ticks: Int) -> Design {
-  ping = Chime { notes: [Note { hertz: 880, ticks }], cue: Cue { first: minute, last: minute } }
-  Design { ..readme_design(), chimes: readme_design().chimes + [ping] }
 }
 
 test "a request gives way to the next day's first chime" {

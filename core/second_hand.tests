@@ -1,16 +1,16 @@
 // Checks that the second hand doesn't blink, and that keeping it on starves nothing else.
-import ./bird_face { ample, bird, design_with, millijoule }
 import ./clock { Tick }
 import ./hands { Hand }
 import ./outputs { animated_at }
 import ./plain_face { face_of, full_redraw }
+import ./readme_face { ample, bird_alone, millijoule }
 import ./rehearsal { Plan, Raise, rehearse }
 import ./watch { Power }
 
 // The ticks at which the second hand shows, in a day whose only glance starts at tick 480. It looks
 // at each tick of the first minute and the start of each later one, and the time has to be right.
 fn ticks_with_second_hand(allowance: Int, glance: u32) -> List<Int> {
-  var design = design_with([bird([5, 4])])
+  var design = bird_alone()
   design.hands.second = Hand { length: 6 }
   plan = Plan {
     raises: [Raise { at: 480, ticks: glance }],

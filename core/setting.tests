@@ -1,26 +1,22 @@
 // Checks what a new watch takes over from the old one when the wearer changes the time or the face.
 import random
-import ./bird_face { ample, bird, design_with, millijoule }
 import ./clock { Tick, ticks_per_day, time }
 import ./energy { Account, Costs }
 import ./face { Face }
-import ./featured { with_cuckoo }
 import ./hands { Hand }
 import ./outing { random_outing }
 import ./outputs {
   Event, animated_at, animation_in, cuts_in, events_until, frames_of, notes_in, reports_in,
 }
-import ./plain_face { Design, face_of, full_redraw }
+import ./plain_face { face_of, full_redraw }
+import ./readme_face {
+  ample, bird, bird_alone, millijoule, power_of, readme_design, set_time, usual, with_cuckoo,
+}
 import ./rehearsal { Plan, rehearse }
-import ./requests { usual }
 import ./watch { AllowanceTooSmall, Frame, Power, Watch }
 
-fn readme_design() -> Design { design_with([bird([5, 4])]) }
-fn readme_face() -> Face { face_of(readme_design()) }
-
-fn set_time(edit watch: Watch, face: Face, power: Power, tick: Tick) {
-  watch = Watch(face, power, tick, watch.account())
-}
+fn bird_face() -> Face { face_of(bird_alone()) }
+fn theater() -> Face { face_of(with_cuckoo()) }
 
 // Runs the watch, and returns what a meter on its battery would say that took.
 fn metered_run(edit watch: Watch, until: Tick, costs: Costs) -> Int {
@@ -37,20 +33,20 @@ fn metered(events: [Event], ticks: Int, costs: Costs) -> Int {
 }
 
 test "a day in which the time is set at 18:00 stays within its allowance" {
-  power = Power { ..ample, allowance: 1000 * millijoule }
-  var watch = Watch(readme_face(), power)
+  power = power_of(1000 * millijoule)
+  var watch = Watch(bird_face(), power)
   before = metered_run(edit watch, time(18, 0), power.costs)
-  set_time(edit watch, readme_face(), power, time(18, 0))
+  set_time(edit watch, bird_face(), power, time(18, 0))
   expect before + metered_run(edit watch, ticks_per_day, power.costs) <= power.allowance
 }
 
 test "skipped time is free and repeated time is paid for again, in a watch and in a rehearsal" {
   (hour, sleep) = each((18, 829_440_000), (17, 864_000_000), (19, 794_880_000))
-  power = Power { ..ample, allowance: 1000 * millijoule }
-  var watch = Watch(readme_face(), power)
+  power = power_of(1000 * millijoule)
+  var watch = Watch(bird_face(), power)
   before = metered_run(edit watch, time(18, 0), power.costs)
-  evening = rehearse(readme_face(), power, Plan { from: time(hour, 0), account: watch.account() })
-  set_time(edit watch, readme_face(), power, time(hour, 0))
+  evening = rehearse(bird_face(), power, Plan { from: time(hour, 0), account: watch.account() })
+  set_time(edit watch, bird_face(), power, time(hour, 0))
   spent = before + metered_run(edit watch, ticks_per_day, power.costs)
   expect watch.account().sleep == sleep and watch.account().spent() == spent
   expect spent <= power.allowance and evening.accounts == [watch.account()]
@@ -73,21 +69,19 @@ test "the allowance has to cover what's carried and the rest of the day, and tha
   (from, needed) = (time(18, 0), 1_014_732_800)
   previews = List.filled_by(360, minute => Tick(from + minute * 960))
   plan = Plan { from, until: ticks_per_day + 1, previews, account }
-  short = Power { ..ample, allowance: each(0, needed - 1) }
-  expect Watch(readme_face(), short, from, account) fails AllowanceTooSmall {
-    needed: 1_014_732_800,
-  }
+  short = power_of(each(0, needed - 1))
+  expect Watch(bird_face(), short, from, account) fails AllowanceTooSmall { needed: 1_014_732_800 }
 
-  expect rehearse(readme_face(), short, plan) fails AllowanceTooSmall { needed: 1_014_732_800 }
+  expect rehearse(bird_face(), short, plan) fails AllowanceTooSmall { needed: 1_014_732_800 }
 
-  power = Power { ..ample, allowance: needed }
-  expect Watch(readme_face(), power, from, account).account()
+  power = power_of(needed)
+  expect Watch(bird_face(), power, from, account).account()
     == Account { ..costly, allowance: needed }
-  done = rehearse(readme_face(), power, plan)
+  done = rehearse(bird_face(), power, plan)
   moves = animated_at(done)
   for preview in done.previews {
     scenes_at = moves.last_where(move => move <= preview.at) else from
-    expect preview.picture == full_redraw(readme_design(), preview.at, false, scenes_at)
+    expect preview.picture == full_redraw(bird_alone(), preview.at, false, scenes_at)
   }
 
   // The next day has spent only what its own first tick did.
@@ -97,8 +91,8 @@ test "the allowance has to cover what's carried and the rest of the day, and tha
 }
 
 test "a watch that could finish today is still refused if it couldn't keep time tomorrow" {
-  power = Power { ..ample, allowance: 858_931_199 }
-  expect Watch(readme_face(), power, time(23, 59), costly) fails AllowanceTooSmall {
+  power = power_of(858_931_199)
+  expect Watch(bird_face(), power, time(23, 59), costly) fails AllowanceTooSmall {
     needed: 858_931_200,
   }
 }
@@ -114,19 +108,19 @@ test "the largest account is refused, even for the last tick of a day" {
     animation: most,
   }
 
-  power = Power { ..ample, allowance: most }
+  power = power_of(most)
 
   // Four times the most, and 600 + 20,480.
-  expect Watch(readme_face(), power, ticks_per_day - 1, account) fails AllowanceTooSmall {
+  expect Watch(bird_face(), power, ticks_per_day - 1, account) fails AllowanceTooSmall {
     needed: 0x400_0000_0000_5258,
   }
 }
 
 test "a rehearsal neither carries an earlier day's spending nor lists that day" {
-  power = Power { ..ample, allowance: 1000 * millijoule }
+  power = power_of(1000 * millijoule)
   plan = Plan { from: time(18, 0, day: 1), until: time(0, 1, day: 2) }
-  expect rehearse(readme_face(), power, Plan { ..plan, account: costly })
-    == rehearse(readme_face(), power, plan)
+  expect rehearse(bird_face(), power, Plan { ..plan, account: costly })
+    == rehearse(bird_face(), power, plan)
 }
 
 // The clock goes forward or back, even to an earlier day, but never passes a midnight. Each change
@@ -154,8 +148,6 @@ test "however often the time and the face change, a day's spending is all in one
 
   expect watch.account().spent() == spent
 }
-
-fn theater() -> Face { face_of(with_cuckoo()) }
 
 test "a call that's due again is cut, with its show, until the old watch's call is over" {
   (back, is_cut) = each((8, true), (39, true), (40, false))
@@ -213,16 +205,16 @@ fn evening_after(face: Face, power: Power, settings: [Int], raised_after: Int = 
 test "a stuck wrist doesn't starve the evening if the watch is set each hour or each minute" {
   hourly = List.filled_by(18, hour => Int(time(hour, 20)))
   each_minute = List.filled_by(18 * 60, minute => minute * 960)
-  frames = evening_after(face_of(featured.readme_design()), usual, each(hourly, each_minute))
+  frames = evening_after(face_of(readme_design()), usual, each(hourly, each_minute))
   expect frames.count(frame => frame.at < time(22, 0)) >= 3000
   expect frames.sum(frame => frame.energy) >= 90 * millijoule
 }
 
 // Left alone, this face gets 491 frames from 18:00 to 22:00.
 test "a stuck wrist doesn't get a hold of the second hand from each new watch" {
-  var design = featured.readme_design()
+  var design = readme_design()
   design.hands.second = Hand { length: 7, tail: 3 }
-  power = Power { ..ample, allowance: 1400 * millijoule }
+  power = power_of(1400 * millijoule)
   frames = evening_after(face_of(design), power, List.filled_by(18 * 60, minute => minute * 960))
   expect frames.count(frame => frame.at < time(22, 0)) >= 450
 }
@@ -237,7 +229,7 @@ test "however often the watch is set, a stuck wrist leaves the evening most of w
   if rng.chance(0.5) { design.hands.second = Hand { length: 7, tail: 3 } }
   face = face_of(design)
   spare = rng.between(60, 120 << rng.below(5)) * millijoule
-  power = Power { ..ample, allowance: Int(face.sure_allowance(ample.costs)) + spare }
+  power = power_of(Int(face.sure_allowance(ample.costs)) + spare)
 
   (minutes, offset) = ([1, 1, 2, 10, 60][rng.below(5)], rng.below(2) * rng.below(900))
   settings = List.filled_by(18 * 60 / minutes, i => i * minutes * 960 + offset)
@@ -247,7 +239,7 @@ test "however often the watch is set, a stuck wrist leaves the evening most of w
 }
 
 test "a glance is still boosted after the watch is set in the evening" {
-  face = face_of(featured.readme_design())
+  face = face_of(readme_design())
   var watch = Watch(face, usual)
   watch.run_until(time(18, 20), _ => {})
   set_time(edit watch, face, usual, watch.now)

@@ -1,11 +1,10 @@
 // Checks that a pose beyond the left or right edge counts as one beyond the bottom does.
 import random
 import ./clock { ticks_per_day }
-import ./featured { readme_design, with_cuckoo }
 import ./outing { outing_with_shows }
 import ./outputs { Event, animation_in, events_until, expect_same_events, frames_in }
 import ./plain_face { Design, face_of }
-import ./requests { usual }
+import ./readme_face { readme_design, usual, with_cuckoo }
 import ./scene { Pose }
 import ./watch { Watch }
 

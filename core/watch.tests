@@ -135,13 +135,13 @@ test "a wrist that's stuck up doesn't use up the evening's show" {
 }
 
 // Each call sounds for 4 ticks, and there are 156 in a day.
-fn with_cuckoo(design: Design) -> Design {
+fn with_hour_chime(design: Design) -> Design {
   notes = [Note { hertz: 660, ticks: 4 }, Note { hertz: 0, ticks: 12 }].list()
   Design { ..design, chimes: [Chime { notes, cue: Cue { loops: :hour_count } }] }
 }
 
 test "a chime strikes the hour, unless the watch starts after it has begun" {
-  var bench = Bench(with_cuckoo(runner()), Power { allowance: plenty, costs }, time(13, 0) + 1)
+  var bench = Bench(with_hour_chime(runner()), Power { allowance: plenty, costs }, time(13, 0) + 1)
   bench.run_until(time(14, 30))
   heard = bench.notes.map(((at, note)) => (at - time(14, 0), Int(note.hertz)))
   expect heard == [(0, 660), (4, 0), (16, 660), (20, 0)]
@@ -150,7 +150,7 @@ test "a chime strikes the hour, unless the watch starts after it has begun" {
 
 test "animation never takes what a chime needs" {
   loud = Costs { ..costs, sound_per_tick: 1000 }
-  var bench = Bench(with_cuckoo(runner()), Power { allowance: least + 624_000, costs: loud }, 0)
+  var bench = Bench(with_hour_chime(runner()), Power { allowance: least + 624_000, costs: loud }, 0)
   bench.watch.raise_wrist(ticks_per_day)
   bench.run_until(ticks_per_day)
   expect bench.cuts.is_empty() and bench.notes.size == 2 * 156
@@ -159,7 +159,7 @@ test "animation never takes what a chime needs" {
 
 test "without the energy for every chime, some are cut whole and the figures pause" {
   loud = Costs { ..costs, sound_per_tick: 1000 }
-  var bench = Bench(with_cuckoo(runner()), Power { allowance: least + 12_000, costs: loud }, 0)
+  var bench = Bench(with_hour_chime(runner()), Power { allowance: least + 12_000, costs: loud }, 0)
   bench.run_until(time(3, 30))
 
   // Midnight's twelve calls are too many. One o'clock and two o'clock can be paid for.
@@ -179,7 +179,7 @@ test "a day runs with the largest costs and allowance, and with none at all" {
   }
 
   var bench =
-    Bench(with_cuckoo(runner()), Power { allowance, costs: extreme, unwatched: :every_4s }, 0)
+    Bench(with_hour_chime(runner()), Power { allowance, costs: extreme, unwatched: :every_4s }, 0)
   bench.run_until(ticks_per_day - 20)
   bench.watch.raise_wrist(u32.max_value())
   bench.run_until(ticks_per_day + 20)
