@@ -6,8 +6,8 @@ import ./hands { Hand }
 import ./outputs { animated_at, frames_of }
 import ./plain_face { Design, Script, face_of, full_redraw }
 import ./readme_face {
-  ample, design_with, featured, film, is_whole, millijoule, power_of, readme_design, rehearsed,
-  show_in, slept, usual, with_cuckoo,
+  all_shows_cut, ample, design_with, featured, film, is_whole, millijoule, power_of, readme_design,
+  rehearsed, show_in, slept, usual, with_cuckoo, with_dear_ping,
 }
 import ./rehearsal { Plan, Raise, Rehearsal, ShowCut }
 import ./sprite { Sprite }
@@ -124,6 +124,14 @@ test "a show gives way to a later call, and the figures wait for a later show" {
   expect done.chimes_cut.is_empty() and done.sounds.size == 17 * 3
   expect done.shows_cut == [ShowCut { at: time(20, 0), scene: 1 }] and show_in(done, 20).is_empty()
   expect animated_at(done)[0] >= time(20, 10) and is_whole(done, 21)
+}
+
+test "a chime that no day can pay for cuts the shows and pauses the figures until it's due" {
+  done = rehearsed(Plan {}, with_dear_ping())
+  expect done.sounds == rehearsed(Plan {}).sounds and done.accounts[0].chimes == 228_000_000
+  expect done.chimes_cut == [time(22, 0)]
+  expect done.shows_cut == all_shows_cut and done.accounts[0].shows == 0
+  expect time(22, 0) <= animated_at(done)[0] < time(22, 1)
 }
 
 test "a new watch carries on the shows' spending, but plays only those that it's in time for" {

@@ -9,7 +9,7 @@ import ./face { Face }
 import ./hands { Hand, Hands }
 import ./outputs { frames_of }
 import ./plain_face { Design, Script, face_of }
-import ./rehearsal { Plan, Rehearsal, Sound, rehearse }
+import ./rehearsal { Plan, Rehearsal, ShowCut, Sound, rehearse }
 import ./scene { Pose }
 import ./sprite { Sprite }
 import ./watch { Frame, Power, Watch }
@@ -104,6 +104,11 @@ pub fn with_ping(minute: Int, ticks: Int) -> Design {
   Design { ..readme_design(), chimes: [call, ping] }
 }
 
+// It has the featured cuckoo, and a ping at 22:00 that the usual allowance can't pay for.
+pub fn with_dear_ping() -> Design {
+  Design { ..with_cuckoo(), chimes: with_ping(22 * 60, 20_000).chimes }
+}
+
 pub fn rehearsed(plan: Plan, design: Design = readme_design(), power: Power = usual) -> Rehearsal {
   rehearse(face_of(design), power, plan)
 }
@@ -145,3 +150,6 @@ pub fn is_whole(done: Rehearsal, hour: Int) -> Bool {
   show_in(done, hour).map(frame => frame.0)
     == List.filled_by(2 * loops + 1, i => i / 2 * 16 + i % 2 * 6)
 }
+
+pub const all_shows_cut: List<ShowCut> =
+  List.filled_by(14, i => ShowCut { at: time(8 + i, 0), scene: 1 })

@@ -5,8 +5,8 @@ import ./cue { Cue }
 import ./outputs { cuts_in, events_until, frames_in, frames_of, notes_in }
 import ./plain_face { Design, face_of }
 import ./readme_face {
-  call, calls_from, is_whole, millijoule, readme_design, rehearsed, slept, usual, with_cuckoo,
-  with_ping,
+  all_shows_cut, call, calls_from, is_whole, millijoule, power_of, readme_design, rehearsed, slept,
+  usual, with_cuckoo, with_dear_ping, with_ping,
 }
 import ./rehearsal { Plan, Rehearsal, Sound }
 import ./watch { Power, Watch }
@@ -158,6 +158,21 @@ test "a request gives way even to a chime that then can't be paid for" {
   plan = Plan { from: due - 100, until: due + 1, requests: [due - 1] }
   done = rehearsed(plan, with_ping(22 * 60, 20_000))
   expect done.chimes_cut == [due - 1, due] and done.accounts[0].chimes == 0
+}
+
+test "a request plays on the tick of a cued chime that was cut for energy" {
+  due = time(22, 0)
+  done = rehearsed(Plan { from: time(21, 59), requests: [due] }, with_dear_ping())
+  expect done.chimes_cut == [due] and done.sounds == calls_from(due, 10)
+  expect done.accounts[0].chimes == 24_000_000
+}
+
+test "on the sure allowance, one request can cut the last call and every show" {
+  at = time(0, 30)
+  done = rehearsed(Plan { requests: [at] }, with_cuckoo(), power_of(1_089_315_120))
+  expect done.sounds.filter(sound => sound.at < time(8, 0)) == calls_from(at, 12)
+  expect done.chimes_cut == [time(21, 0)] and done.shows_cut == all_shows_cut
+  expect done.accounts[0].chimes == 235_200_000 and done.accounts[0].shows == 0
 }
 
 test "a chime that began before the watch did doesn't have the buzzer" {

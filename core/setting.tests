@@ -163,6 +163,16 @@ test "a call that's due again is cut, with its show, until the old watch's call 
     == if is_cut { (7_200_000, 22_240) } else { (14_400_000, 101_720) }
 }
 
+test "a call and a show that the clock is set forward over are neither played nor reported" {
+  var watch = Watch(theater(), usual, time(14, 59))
+  before = events_until(edit watch, time(15, 0) - 8)
+  set_time(edit watch, theater(), usual, time(15, 0) + 8)
+  events = before + events_until(edit watch, time(15, 1))
+  expect not events.any(event => event is :note(_, _) | :chime_cut(_) | :show_cut(_, _))
+  account = watch.account()
+  expect account.sleep == 1_142_400 and account.chimes == 0 and account.shows == 0
+}
+
 test "a request is cut until the old watch's is over, however often and to whatever day it's set" {
   (wait, is_cut) = each((0, true), (159, true), (160, false))
   var watch = Watch(theater(), usual, time(11, 20))
@@ -238,6 +248,18 @@ test "however often the watch is set, a stuck wrist leaves the evening most of w
   expect 10 * frames.sum(frame => frame.energy) >= 9 * undisturbed.sum(frame => frame.energy)
 }
 
+test "near the sure allowance, setting the watch halfway through each minute costs a call" {
+  (face, power) = (face_of(readme_design()), power_of(1100 * millijoule))
+  var watch = Watch(face, power), cuts = List<Int>()
+  for minute in 0..18 * 60 {
+    cuts += cuts_in(events_until(edit watch, minute * 960 + 480))
+    set_time(edit watch, face, power, watch.now)
+  }
+
+  cuts += cuts_in(events_until(edit watch, ticks_per_day))
+  expect cuts == [time(21, 0)]
+}
+
 test "a glance is still boosted after the watch is set in the evening" {
   face = face_of(readme_design())
   var watch = Watch(face, usual)
@@ -268,6 +290,18 @@ test "a day that the clock is set back into is reported again" {
   set_time(edit watch, theater(), usual, ticks_per_day - 8)
   expect reports_in(events_until(edit watch, time(1, 0, day: 1)))
     == [Account { day: 0, allowance: usual.allowance, sleep: 9600, hands: 34_960 }]
+}
+
+test "setting the next day and then correcting it gives a fresh allowance" {
+  var watch = Watch(theater(), usual)
+  var events = events_until(edit watch, time(18, 20))
+  first = watch.account()
+  set_time(edit watch, theater(), usual, time(18, 20, day: 1))
+  events += events_until(edit watch, watch.now + 1)
+  set_time(edit watch, theater(), usual, time(18, 20))
+  expect first.day == 0 and reports_in(events) == [first]
+  expect watch.account()
+    == Account { day: 0, allowance: usual.allowance, sleep: 600, hands: 20_480 }
 }
 
 test "a watch that's replaced before it has run a tick reports nothing" {
