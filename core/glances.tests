@@ -1,11 +1,12 @@
 // Checks that a glance ends on the first tick with the wrist down, and no sooner.
 import ./clock { Tick, time }
-import ./outputs { animated_at, frames_of, is_animation }
+import ./outing { Outing }
+import ./outputs { animated_at, expect_same_events, frames_in, frames_of, is_animation }
 import ./pace { Rate }
 import ./plain_face { face_of, full_redraw }
 import ./readme_face { ample, bird, bird_alone, design_with, film, millijoule, usual }
 import ./rehearsal { Plan, Raise, rehearse }
-import ./watch { Frame, Power, Watch }
+import ./watch { Power }
 
 const start = time(15, 0)
 
@@ -77,69 +78,42 @@ fn Wearer.plan(self) -> Plan {
   }
 }
 
-fn Wearer.power(self) -> Power {
+fn Wearer.outing(self) -> Outing {
+  plan = @plan()
   allowance = if @is_short_of_energy { 900 * millijoule } else { ample.allowance }
-  Power { ..ample, allowance, watched: @watched, unwatched: @unwatched }
-}
-
-fn is_up(plan: Plan, tick: Int) -> Bool {
-  plan.raises.any(raise => raise.at <= tick < raise.at + raise.ticks)
+  Outing {
+    design: design_with([bird([5, 4])], has_second: true),
+    power: Power { ..ample, allowance, watched: @watched, unwatched: @unwatched },
+    from: plan.from,
+    until: plan.until,
+    raises: plan.raises.sorted_by(raise => raise.at),
+    account: none,
+  }
 }
 
 test "the second hand and the rate follow the wrist at every tick" (wearer: Wearer) {
-  design = design_with([bird([5, 4])], has_second: true)
+  outing = wearer.outing()
+  design = outing.design
   var plan = wearer.plan()
   plan.previews = List.filled_by(run_ticks, tick => Tick(plan.from + tick))
-  done = rehearse(face_of(design), wearer.power(), plan)
+  done = rehearse(face_of(design), outing.power, plan)
   moves = animated_at(done)
   for preview in done.previews {
     at = preview.at
-    limit = if is_up(plan, at) { some(wearer.watched) } else { wearer.unwatched }
+    limit = if outing.is_up(at) { some(wearer.watched) } else { wearer.unwatched }
     keeps_up = limit == :fps_16 and not wearer.is_short_of_energy
     scenes_at = if keeps_up { Int(at) } else { moves.last_where(move => move <= at) else plan.from }
-    has_second = is_up(plan, at) and wearer.watched.period <= 16
+    has_second = outing.is_up(at) and wearer.watched.period <= 16
     expect preview.picture == full_redraw(design, at, has_second, scenes_at)
       or (wearer.is_short_of_energy
         and preview.picture == full_redraw(design, at, false, scenes_at))
   }
 }
 
-// Runs a tick at a time, and reports each tick with the wrist up as a raise of its own.
-fn frames_when_polling(take watch: Watch, plan: Plan) -> List<Frame> {
-  var frames = List<Frame>()
-  for tick in plan.from..plan.until {
-    if is_up(plan, tick) { watch.raise_wrist(1) }
-    watch.run_until(tick + 1, output => if output is :frame(frame) { frames.push(frame) })
-  }
-
-  frames
-}
-
-// Runs only when the watch asks to be woken or the wrist comes up, and reports each glance whole.
-fn frames_when_sleeping(take watch: Watch, plan: Plan) -> List<Frame> {
-  var frames = List<Frame>()
-  for tick in plan.from..plan.until {
-    if is_up(plan, tick) and not is_up(plan, tick - 1) {
-      var ticks: u32 = 0
-      while is_up(plan, tick + ticks) { ticks += 1 }
-      watch.run_until(tick, _ => panic("nothing was due"))
-      watch.raise_wrist(ticks)
-    }
-
-    if tick == watch.next_wake {
-      watch.run_until(tick + 1, output => if output is :frame(frame) { frames.push(frame) })
-    }
-  }
-
-  frames
-}
-
 test "the frames are the same however the glances and the run are split up" (wearer: Wearer) {
-  face = face_of(design_with([bird([5, 4])], has_second: true))
-  plan = wearer.plan()
-  watch = Watch(face, wearer.power(), plan.from)
-  frames = frames_when_sleeping(watch, plan)
-  expect frames_when_polling(watch, plan) == frames
-  expect frames_of(rehearse(face, wearer.power(), plan))
-    == frames.filter(frame => frame.rows_sent > 0)
+  outing = wearer.outing()
+  events = outing.when_sleeping()
+  expect_same_events(outing.when_polling(), events)
+  expect frames_of(rehearse(face_of(outing.design), outing.power, wearer.plan()))
+    == frames_in(events).filter(frame => frame.rows_sent > 0)
 }

@@ -252,3 +252,39 @@ pub fn Outing.events(self) -> List<Event> {
   record_until(edit watch, @until, edit events)
   events + [:day_ended(watch.account())]
 }
+
+// Runs a tick at a time, and reports each tick with the wrist up as a raise of its own.
+pub fn Outing.when_polling(self) -> List<Event> {
+  var watch = @watch(), events = List<Event>()
+  for tick in @from..@until {
+    if @is_up(tick) { watch.raise_wrist(1) }
+    if @requests.has(tick) { watch.request_hour() }
+    record_until(edit watch, tick + 1, edit events)
+  }
+
+  events + [:day_ended(watch.account())]
+}
+
+// Runs only when the watch asks to be woken or the wearer does something, and reports each glance
+// whole.
+pub fn Outing.when_sleeping(self) -> List<Event> {
+  var watch = @watch(), events = List<Event>()
+  for tick in @from..@until {
+    if @is_up(tick) and not @is_up(tick - 1) {
+      var ticks: u32 = 0
+      while @is_up(tick + ticks) { ticks += 1 }
+      watch.run_until(tick, _ => panic("nothing was due"))
+      watch.raise_wrist(ticks)
+    }
+
+    if @requests.has(tick) {
+      watch.run_until(tick, _ => panic("nothing was due"))
+      watch.request_hour()
+    }
+
+    if tick == watch.next_wake { record_until(edit watch, tick + 1, edit events) }
+  }
+
+  watch.run_until(@until, _ => panic("nothing was due"))
+  events + [:day_ended(watch.account())]
+}

@@ -6,42 +6,6 @@ import ./pace { Rate }
 import ./plain_face { face_of }
 import ./rehearsal { Plan, Rehearsal, ShowCut, Sound, Transfer, rehearse }
 
-// Runs a tick at a time, and reports each tick with the wrist up as a raise of its own.
-fn when_polling(outing: Outing) -> List<Event> {
-  var watch = outing.watch(), events = List<Event>()
-  for tick in outing.from..outing.until {
-    if outing.is_up(tick) { watch.raise_wrist(1) }
-    if outing.requests.has(tick) { watch.request_hour() }
-    record_until(edit watch, tick + 1, edit events)
-  }
-
-  events + [:day_ended(watch.account())]
-}
-
-// Runs only when the watch asks to be woken or the wearer does something, and reports each glance
-// whole.
-fn when_sleeping(outing: Outing) -> List<Event> {
-  var watch = outing.watch(), events = List<Event>()
-  for tick in outing.from..outing.until {
-    if outing.is_up(tick) and not outing.is_up(tick - 1) {
-      var ticks: u32 = 0
-      while outing.is_up(tick + ticks) { ticks += 1 }
-      watch.run_until(tick, _ => panic("nothing was due"))
-      watch.raise_wrist(ticks)
-    }
-
-    if outing.requests.has(tick) {
-      watch.run_until(tick, _ => panic("nothing was due"))
-      watch.request_hour()
-    }
-
-    if tick == watch.next_wake { record_until(edit watch, tick + 1, edit events) }
-  }
-
-  watch.run_until(outing.until, _ => panic("nothing was due"))
-  events + [:day_ended(watch.account())]
-}
-
 // Stops at random, sometimes twice at one tick, and there repeats part of what's left of a raise.
 fn in_pieces(outing: Outing, seed: Int) -> List<Event> {
   var watch = outing.watch(), events = List<Event>(), rng = random.new(seed)
@@ -87,8 +51,8 @@ fn rehearsal_of(events: [Event], first_day: Int) -> Rehearsal {
 
 fn expect_same_however_split(outing: Outing, seed: Int) {
   events = outing.events()
-  expect_same_events(when_polling(outing), events)
-  expect_same_events(when_sleeping(outing), events)
+  expect_same_events(outing.when_polling(), events)
+  expect_same_events(outing.when_sleeping(), events)
   expect_same_events(in_pieces(outing, seed), events)
 
   plan = Plan {
