@@ -3,7 +3,7 @@ import ./chime { Chime, Note }
 import ./clock { ticks_per_day, time }
 import ./cue { Cue }
 import ./energy { Account }
-import ./outing { chimes_from, full_frame, random_outing }
+import ./outing { chimes_from, full_frame, random_outing, timekeeping_after }
 import ./outputs { animated_at, animation_in, events_until, frames_of }
 import ./plain_face { Design, Script, face_of, full_redraw, shows_ended_scene }
 import ./readme_face { bird, design_with, film, usual }
@@ -98,12 +98,10 @@ fn expect_only_exits(seed: Int) -> Int {
       exits += 1
     } else if is_due {
       // It may wait only if half of what's spare wouldn't pay for a full redraw in each minute.
-      ticks = ticks_per_day - 1 - tick % ticks_per_day
       spare = watch.account().left()
-        - ticks * costs.sleep_per_tick
-        - ticks / 960 * full_frame(design, costs)
+        - timekeeping_after(design, costs, tick)
         - chimes_from(design, costs, tick + 1)
-      expect spare < 2 * (ticks / 960 + 1) * full_frame(design, costs)
+      expect spare < 2 * (1440 - tick / 960 % 1440) * full_frame(design, costs)
     }
   }
 

@@ -186,9 +186,16 @@ pub fn full_frame(design: Design, costs: Costs) -> Int {
   costs.frame + design.backdrop.height() * (Int(costs.draw_row) + costs.send_row)
 }
 
-// The sleep from this tick until midnight, and a full redraw in its minute and each later one.
-fn timekeeping_from(design: Design, costs: Costs, tick: Int) -> Int {
-  (day - tick % day) * costs.sleep_per_tick + (1440 - tick % day / 960) * full_frame(design, costs)
+// What keeping time still needs once this tick has run: sleep until midnight, and a full redraw in
+// each later minute.
+pub fn timekeeping_after(design: Design, costs: Costs, tick: Int) -> Int {
+  ticks = day - 1 - tick % day
+  ticks * costs.sleep_per_tick + ticks / 960 * full_frame(design, costs)
+}
+
+// The same, for a watch that also has to sleep through this tick and draw the hands in it.
+pub fn timekeeping_from(design: Design, costs: Costs, tick: Int) -> Int {
+  costs.sleep_per_tick + full_frame(design, costs) + timekeeping_after(design, costs, tick)
 }
 
 // The notes of whichever chime starts at this tick, each with its own tick.

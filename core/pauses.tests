@@ -3,8 +3,9 @@
 import random { Rng }
 import ./clock { ticks_per_day, time }
 import ./cue { Cue }
-import ./energy { Account, Costs, frame_cost, least_allowance }
+import ./energy { Costs, frame_cost, least_allowance }
 import ./hands { Hand }
+import ./outing { timekeeping_from }
 import ./outputs { animated_at, animation_in, events_until, frames_in, frames_of }
 import ./pace { Rate }
 import ./plain_face { Design, Script, face_of, pose_at }
@@ -57,13 +58,6 @@ fn dot_on_a_stalk(rows: Int) -> Script {
   Script { sprites, poses, showtime: :all_day }
 }
 
-// What timekeeping won't need, as this minute of the day begins.
-fn spare_before(minute: Int, account: Account) -> Int {
-  costs = ample.costs
-  account.left()
-    - (1440 - minute) * (960 * costs.sleep_per_tick + frame_cost(costs, height, height))
-}
-
 // The dear frames are those of giants and of a long second hand. The energy for them comes and goes
 // with glances and with midnight.
 test "a figure never stands still for an hour in which its frames can be paid for" (seed: u32) {
@@ -84,10 +78,11 @@ test "a figure never stands still for an hour in which its frames can be paid fo
   var watch = Watch(face_of(design), power, first * 960)
   var pose = pose_at(figure, watch.now), minutes_still = 0
   for minute in first..first + 480 {
+    spare = watch.account().left() - timekeeping_from(design, power.costs, minute * 960)
+
     // Half of what's spare would pay for the figure in each minute, and it has the stage to itself.
     is_affordable = minute % 1440 > 0
-      and spare_before(minute % 1440, watch.account()) / 2
-        >= (1440 - minute % 1440) * frame_cost(power.costs, rows, 1)
+      and spare / 2 >= (1440 - minute % 1440) * frame_cost(power.costs, rows, 1)
       and giants.all(script => pose_at(script, minute * 960) is none)
     minutes_still = if is_affordable { minutes_still + 1 } else { 0 }
 
@@ -142,13 +137,13 @@ test "a glance that can pay for the second hand shows it, an hour after any gian
   }
 
   var watch = Watch(face_of(design), power, first * 960), minutes_alone = 0
-  spare_at_first = spare_before(first, watch.account())
+  spare_at_first = watch.account().left() - timekeeping_from(design, power.costs, first * 960)
   for minute in first..first + 480 {
     is_alone = giants.all(script => pose_at(script, minute * 960) is none)
     minutes_alone = if is_alone { minutes_alone + 1 } else { 0 }
 
     // Boosted, it would pay for twice the rows of the hands and the bird in each second.
-    spare = spare_before(minute, watch.account())
+    spare = watch.account().left() - timekeeping_from(design, power.costs, minute * 960)
     is_affordable = spare >= spare_at_first / 2
       and 16 * spare >= (1440 - minute) * 60 * frame_cost(power.costs, 36, 36)
 

@@ -1,6 +1,6 @@
 // Checks that requests do no harm on random faces, without the plain watch.
 import ./energy { Account }
-import ./outing { Outing, full_frame, notes_due, notes_requested, outing_with_requests }
+import ./outing { Outing, notes_due, notes_requested, outing_with_requests, timekeeping_after }
 import ./outputs { Event, expect_same_events }
 
 const day = 1_382_400
@@ -81,7 +81,6 @@ test "a button that's stuck down leaves the hands enough to reach midnight" (see
     watch.run_until(tick + 1, _ => {})
   }
 
-  (costs, ticks) = (outing.power.costs, midnight - watch.now)
   expect watch.account().left()
-    >= ticks * costs.sleep_per_tick + ticks / 960 * full_frame(outing.design, costs)
+    >= timekeeping_after(outing.design, outing.power.costs, watch.now - 1)
 }

@@ -4,7 +4,10 @@ import ./chime { Chime, Note }
 import ./cue { Cue }
 import ./energy { Account, Costs }
 import ./hands { Hand }
-import ./outing { Outing, outing_with_requests, outing_with_shows, random_outing }
+import ./outing {
+  Outing, outing_with_requests, outing_with_shows, random_outing, timekeeping_after,
+  timekeeping_from,
+}
 import ./outputs { Event, expect_same_events, is_animation, record_until }
 import ./pace { Rate }
 import ./plain_face { Design, face_of, full_redraw, is_start, loops_of, random_design }
@@ -80,11 +83,10 @@ test "the picture is right, chimes are whole, and the meter agrees with the acco
   set_time_limit(120s)
   [sleep_per_tick, frame, draw_row, send_row, sound_per_tick] = prices
   costs = Costs { sleep_per_tick, frame, draw_row, send_row, sound_per_tick }
-  least = midnight * Int(sleep_per_tick) + 1440 * (Int(frame) + height * Int(draw_row + send_row))
-  allowance = least + (1 << surplus) - 1
   cue = Cue { first: 1439, last: 2, interval: 1, loops: :hour_count }
   chime = Chime { notes: [Note { hertz: 440, ticks: 3 }, Note { hertz: 0, ticks: 1 }], cue }
   design = Design { ..random_design(seed, width, height), chimes: [chime] }
+  allowance = timekeeping_from(design, costs, 0) + (1 << surplus) - 1
   start = midnight - 2000 + offset
   var watch = Watch(face_of(design), Power { allowance, costs, watched, unwatched }, start)
   var observer = Observer { costs, scenes_at: start }
@@ -103,12 +105,7 @@ test "the picture is right, chimes are whole, and the meter agrees with the acco
 
     slept = tick + 1 - max(start, tick - tick % midnight)
     expect watch.account().spent() == observer.spent + slept * sleep_per_tick
-
-    // What's left would keep time until midnight, even if each minute were a full redraw.
-    ticks_left = midnight - 1 - tick % midnight
-    expect watch.account().left()
-      >= ticks_left * sleep_per_tick
-        + ticks_left / 960 * ((least - midnight * Int(sleep_per_tick)) / 1440)
+    expect watch.account().left() >= timekeeping_after(design, costs, tick)
   }
 
   expect observer.days.size == Int(start < midnight)
