@@ -26,6 +26,17 @@ pub data Outing {
   requests: List<Tick> = [],
 }
 
+// Each kind adds to the one before it.
+pub type Kind = basic | with_shows | with_requests
+
+pub fn Kind.outing(self, seed: Int, ticks: Int) -> Outing {
+  match self {
+    :basic => random_outing(seed, ticks)
+    :with_shows => outing_with_shows(seed, ticks)
+    :with_requests => outing_with_requests(seed, ticks)
+  }
+}
+
 pub fn random_outing(seed: Int, ticks: Int) -> Outing {
   var rng = random.new(seed + 1_000_000)
   from = rng.between(1, 3) * day + match rng.below(4) {

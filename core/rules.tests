@@ -4,10 +4,7 @@ import ./chime { Chime, Note }
 import ./cue { Cue }
 import ./energy { Account, Costs }
 import ./hands { Hand }
-import ./outing {
-  Outing, outing_with_requests, outing_with_shows, random_outing, timekeeping_after,
-  timekeeping_from,
-}
+import ./outing { Kind, Outing, random_outing, timekeeping_after, timekeeping_from }
 import ./outputs { Event, expect_same_events, is_animation, record_until }
 import ./pace { Rate }
 import ./plain_face { Design, face_of, full_redraw, is_start, loops_of, random_design }
@@ -149,12 +146,22 @@ fn expect_plain(outing: Outing, stride: Int) {
 
 test "a watch does all that the plain one does, and nothing else, at any time of day" (seed: u32) {
   set_time_limit(120s)
-  expect_plain(random_outing(seed, 6000), stride: 7)
+  expect_plain(each(Kind.all).outing(seed, 6000), stride: 7)
 }
 
+// The kinds share the test above's budget for generated seeds, so most of the runs are here.
 test "a watch agrees with the plain one on many short outings" {
   set_time_limit(120s)
-  for seed in 0..1000 { expect_plain(random_outing(seed, 2000), stride: 101) }
+  (kind, count, ticks, stride) = each(
+    (Kind.basic, 1000, 2000, 101),
+    (Kind.basic, 1000, 6000, 7),
+    (Kind.with_shows, 500, 3000, 31),
+    (Kind.with_shows, 300, 6000, 7),
+    (Kind.with_requests, 1000, 3000, 101),
+    (Kind.with_requests, 300, 6000, 7),
+  )
+
+  for seed in 0..count { expect_plain(kind.outing(seed, ticks), stride) }
 }
 
 test "a watch agrees with the plain one when paused scenes keep ending" {
@@ -186,35 +193,6 @@ test "a watch agrees with the plain one when the wrist is stuck up before an emp
 
 test "a watch agrees with the plain one for a day and a night" {
   set_time_limit(120s)
-  expect_plain(random_outing(each(0..8), 30 * 60 * 960), stride: 1009)
-}
-
-test "a watch with shows does all that the plain one does, and nothing else" (seed: u32) {
-  set_time_limit(120s)
-  expect_plain(outing_with_shows(seed, 6000), stride: 7)
-}
-
-test "a watch with shows agrees with the plain one on many short outings" {
-  set_time_limit(120s)
-  for seed in 0..500 { expect_plain(outing_with_shows(seed, 3000), stride: 31) }
-}
-
-test "a watch with shows agrees with the plain one for a day and a night" {
-  set_time_limit(120s)
-  expect_plain(outing_with_shows(each(0..4), 30 * 60 * 960), stride: 1009)
-}
-
-test "a watch with requests does all that the plain one does, and nothing else" (seed: u32) {
-  set_time_limit(120s)
-  expect_plain(outing_with_requests(seed, 6000), stride: 7)
-}
-
-test "a watch with requests agrees with the plain one on many short outings" {
-  set_time_limit(120s)
-  for seed in 0..1000 { expect_plain(outing_with_requests(seed, 3000), stride: 101) }
-}
-
-test "a watch with requests agrees with the plain one for a day and a night" {
-  set_time_limit(120s)
-  expect_plain(outing_with_requests(each(0..4), 30 * 60 * 960), stride: 1009)
+  (kind, count) = each((Kind.basic, 8), (Kind.with_shows, 4), (Kind.with_requests, 4))
+  expect_plain(kind.outing(each(0..count), 30 * 60 * 960), stride: 1009)
 }

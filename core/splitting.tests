@@ -1,6 +1,6 @@
 // Checks that every row, frame, note, cut and account is the same however a run is split up.
 import random
-import ./outing { Outing, outing_with_requests, outing_with_shows, random_outing }
+import ./outing { Kind, Outing, random_outing }
 import ./outputs { Event, expect_same_events, frames_in, record_until }
 import ./pace { Rate }
 import ./plain_face { face_of }
@@ -69,17 +69,15 @@ fn expect_same_however_split(outing: Outing, seed: Int) {
 
 test "all of the output is the same however the glances and the run are split up" (seed: u32) {
   set_time_limit(120s)
-  expect_same_however_split(random_outing(seed, 6000), seed)
-  expect_same_however_split(outing_with_shows(seed, 6000), seed)
-  expect_same_however_split(outing_with_requests(seed, 6000), seed)
+  for kind in Kind.all { expect_same_however_split(kind.outing(seed, 6000), seed) }
 }
 
 test "all of the output is the same however two hours are split up" {
   set_time_limit(120s)
   seed = each(0..8)
-  expect_same_however_split(random_outing(seed, 120 * 960), seed)
-  expect_same_however_split(outing_with_shows(seed, 120 * 960), seed)
-  expect_same_however_split(outing_with_requests(seed, 120 * 960), seed)
+  for kind in Kind.all {
+    expect_same_however_split(kind.outing(seed, 120 * 960), seed)
+  }
 }
 
 test "the outings have every kind of output, and frames at every rate" {
