@@ -90,6 +90,11 @@ fn expect_only_exits(seed: Int) -> Int {
     is_up = outing.is_up(tick)
     if is_up { watch.raise_wrist(1) }
     is_due = tick % 960 == 0 and shows_ended_scene(design, scenes_at, tick)
+    if tick < watch.next_wake and not is_due {
+      watch.run_until(tick + 1, _ => panic("nothing was due"))
+      continue
+    }
+
     frames = animation_in(events_until(edit watch, tick + 1))
     if not frames.is_empty() { scenes_at = tick }
     if is_up { continue }
