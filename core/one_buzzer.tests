@@ -1,4 +1,5 @@
-// Checks what the wearer hears while setting the time at random, without the plain watch.
+// Checks that chimes take turns on the one buzzer while the time is set at random, without the
+// plain watch.
 import random { Rng }
 import ./chime { Note }
 import ./outing { Outing, notes_due, notes_requested, outing_with_requests }
