@@ -1,6 +1,6 @@
 // A running watch. It sleeps until something is due, keeps time, and then decorates as far as its
 // energy allows.
-part works, stage
+part buzzer, drawing, stage, works
 
 import ./chime { Note, length_of }
 import ./clock {
