@@ -26,9 +26,6 @@ type Works {
   claim @today.is_for(@face, @power)
   claim if @second_hand_since is not none { @power.watched.period <= 16 }
 
-// A second hand that went any sooner would seem to blink.
-const second_hand_hold = 10 * ticks_per_second
-
 type RecentCosts = Int where 0 <= it < (1 << 59) + 8
 type LastFrame { at: Tick, cost: Energy }
 
@@ -215,81 +212,6 @@ fn Works.keep_time(edit self, tick: Tick, emit: fn(Output)) {
   @today.ledger.pay_for_minute(cost)
 }
 
-// Each period has one frame, at its scheduled tick unless a punctual one has taken its place. A
-// glance starts with an extra one, or raises in step with a loop could keep it in one pose.
-fn Works.animate_if_due(edit self, tick: Tick, rate: Rate, has_second: Bool, emit: fn(Output)) {
-  proved require @is_paid_to(tick), @today.ledger.spare(has_second) >= 0
-
-  claim @is_paid_to(tick) and @leaves_show_as_in(old self)
-
-  scheduled = frame_tick(rate, tick)
-  if @needs_punctual_frame(tick, has_second) {
-    if @animate(tick, rate, has_second, emit) { @displaced = (rate, scheduled) }
-  } else if tick == @raised.from or (tick == scheduled and @displaced != (rate, tick)) {
-    _ = @animate(tick, rate, has_second, emit)
-  }
-}
-
-// The second hand moves on the second, and a scene enters or exits on the minute, with its chime.
-fn Works.needs_punctual_frame(self, tick: Tick, has_second: Bool) -> Bool {
-  if has_second and tick % ticks_per_second == 0 { return true }
-  tick % ticks_per_minute == 0
-    and @face.scenes.any(scene => scene.enters_or_exits(minute_of_day(tick)))
-}
-
-// Paused figures get a frame only to take off a scene that has ended, which would look broken.
-fn Works.must_clear_stage(self, tick: Tick) -> Bool {
-  proved require @painter.shown is not none
-
-  screen = @face.backdrop.area()
-  @power.unwatched is none
-    and not @is_watched(tick)
-    and tick % ticks_per_minute == 0
-    and @face.scenes.any(scene => {
-      scene.is_in_view(@shown().scenes_at, screen) and scene.beat_at(tick).pose is none
-    })
-}
-
-// Brings the decorations up to date, unless that could cost more than is spare. Returns whether it
-// drew anything.
-fn Works.animate(edit self, tick: Tick, rate: Rate, has_second: Bool, emit: fn(Output)) -> Bool {
-  proved require @is_paid_to(tick), @today.ledger.spare(has_second) >= 0
-
-  claim @is_paid_to(tick) and @leaves_show_as_in(old self)
-
-  // Unless the frame is refused, the figures are at this tick, however long they were paused.
-  claim @painter.shown == old @painter.shown or @painter.shown?.scenes_at == tick
-  claim if result { @painter.shown?.scenes_at == tick }
-
-  next = Showing { ..@shown(), reading: reading_at(tick, has_second), scenes_at: tick }
-  max_rows = @affordable_rows(has_second)
-  frame = @draw(tick, :animation(rate), next, max_rows, emit) else {
-    // Counting it as a full redraw lowers the rate, so that the watch doesn't keep waking to try.
-    @note_frame_cost(tick, @today.ledger.full_frame)
-    return false
-  }
-
-  proof fewer_rows_cost_less(@power.costs, frame.rows_drawn, frame.rows_sent, max_rows)
-  @today.ledger.pay_for_animation(frame.energy, has_second)
-  if frame.energy > 0 { @note_frame_cost(tick, frame.energy) } else { @note_free_frame(tick, rate) }
-  frame.rows_drawn > 0
-}
-
-fn Works.affordable_rows(self, has_second: Bool) -> Size {
-  proved require @today.ledger.spare(has_second) >= 0
-
-  claim result <= @face.backdrop.height()
-  claim frame_cost(@power.costs, result, result) <= @today.ledger.spare(has_second)
-
-  rows_within(@power.costs, Int(@today.ledger.spare(has_second)), @face.backdrop.height())
-}
-
-proof fn fewer_rows_cost_less(costs: Costs, drawn: Size, sent: Size, rows: Size) {
-  require sent <= drawn <= rows <= 65_535
-
-  claim frame_cost(costs, drawn, sent) <= frame_cost(costs, rows, rows)
-}
-
 fn Works.note_frame_cost(edit self, at: Tick, cost: Energy) {
   @recent_costs += cost - @recent_costs / 8
   @last_frame = LastFrame { at, cost }
@@ -317,95 +239,4 @@ fn Works.begin_wary_glance(edit self, tick: Tick) {
   if has_boost(@today.ledger.spare(false), @today.even_share(tick)) { return }
   @recent_costs = 8 * @today.ledger.full_frame
   @last_frame = LastFrame { at: tick, cost: @today.ledger.full_frame }
-}
-
-// Whether this glance has already had the second hand, and has no boost left.
-fn Works.is_glance_spent(self, tick: Tick) -> Bool {
-  proved require @today.has_reached(tick)
-
-  @is_watched(tick)
-    and @second_hand_since is some(since)
-    and since >= @raised.from
-    and not has_boost(@today.ledger.spare(false), @today.even_share(tick))
-}
-
-fn Works.hide_second_hand(edit self, tick: Tick, emit: fn(Output)) {
-  proved require @is_paid_to(tick), @today.ledger.has_deposit
-
-  claim @is_paid_to(tick) and not @today.ledger.has_deposit and @leaves_show_as_in(old self)
-
-  next = Showing { ..@shown(), reading: reading_at(tick, false) }
-  cost = @draw_reserved(tick, :hide_second_hand, next, emit)
-  @today.ledger.spend_deposit(cost)
-}
-
-fn Works.rate_at(self, tick: Tick) -> Rate? {
-  proved require @today.has_reached(tick)
-
-  claim if result is not none { @today.ledger.spare(false) >= 0 }
-
-  // It's never faster than the designer allows, for the wrist as it is at this tick.
-  claim if result is some(rate) {
-    if tick < @raised.until {
-      rate.period >= @power.watched.period
-    } else {
-      @power.unwatched is some(fastest) and rate.period >= fastest.period
-    }
-  }
-
-  limit = if @is_watched(tick) { @power.watched } else { try @power.unwatched }
-  rate = @rate_within(tick, limit)
-  if rate is some(chosen) and chosen.period <= ticks_per_second { return rate }
-  if @holds_second_hand(tick) { :fps_1 } else { rate }
-}
-
-// The fastest rate, up to the limit, that the energy allows.
-fn Works.rate_within(self, tick: Tick, limit: Rate) -> Rate? {
-  proved require @today.has_reached(tick)
-
-  claim if result is some(rate) {
-    rate.period >= limit.period and @today.ledger.spare(false) >= 0
-  }
-
-  spare = try Energy.of(@today.ledger.spare(false))
-  funds = budget(spare, @today.even_share(tick), @is_watched(tick))
-
-  // Only frames correct the average, so it mustn't be able to stop them for good. If it allows no
-  // rate, the figures wait just until the minutes have paid for their last frame.
-  choose_rate(funds, @recent_costs / 8, ticks_left(tick), limit)
-    else choose_rate(funds, @last_frame.cost_per_minute(tick), ticks_left(tick), :every_minute)
-}
-
-// The second hand is only for a wearer who's looking, and only if it can move each second.
-fn Works.wants_second_hand(self, tick: Tick, rate: Rate?) -> Bool {
-  @face.hands.second is not none
-    and @is_watched(tick)
-    and rate is some(chosen)
-    and chosen.period <= ticks_per_second
-    and @can_afford_second_hand()
-}
-
-// Whether the second hand has only just come on, and so keeps the rate up to a frame a second.
-fn Works.holds_second_hand(self, tick: Tick) -> Bool {
-  @today.ledger.has_deposit
-    and @second_hand_since is some(since)
-    and tick < since + second_hand_hold
-    and @is_watched(tick)
-    and @can_afford_second_hand()
-}
-
-// What's spare covers a full redraw to move it, besides the one to take it off.
-fn Works.can_afford_second_hand(self) -> Bool {
-  @today.ledger.spare(true) >= @today.ledger.full_frame
-}
-
-fn Works.due_after(self, tick: Tick, rate: Rate?, wants_second: Bool) -> Size {
-  claim result > tick
-  claim (result - 1) / 960 == tick / 960
-  claim if wants_second { (result - 1) / 16 == tick / 16 }
-
-  hands = next_multiple(tick, if wants_second { ticks_per_second } else { ticks_per_minute })
-  chosen = rate else return hands
-  change = @painter.scenes_valid_until() else return hands
-  min(hands, first_frame_from(chosen, max(change, tick + 1)))
 }
