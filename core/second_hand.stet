@@ -34,7 +34,7 @@ fn Works.is_glance_spent(self, tick: Tick) -> Bool {
   @is_watched(tick)
     and @second_hand_since is some(since)
     and since >= @raised.from
-    and not has_boost(@today.ledger.spare(false), @today.even_share(tick))
+    and not @today.has_boost(tick)
 }
 
 fn Works.hide_second_hand(edit self, tick: Tick, emit: fn(Output)) {

@@ -1,6 +1,6 @@
 // A running watch. It sleeps until something is due, keeps time, and then decorates as far as its
 // energy allows.
-part animation, buzzer, drawing, second_hand, stage, works
+part animation, buzzer, day, drawing, second_hand, stage, works
 
 import ./chime { Note, length_of }
 import ./clock {
