@@ -34,8 +34,8 @@ fn Works.rate_within(self, tick: Tick, limit: Rate) -> Rate? {
 
   // Only frames correct the average, so it mustn't be able to stop them for good. If it allows no
   // rate, the figures wait just until the minutes have paid for their last frame.
-  choose_rate(funds, @recent_costs / 8, ticks_left(tick), limit)
-    else choose_rate(funds, @last_frame.cost_per_minute(tick), ticks_left(tick), :every_minute)
+  choose_rate(funds, @guess.average(), ticks_left(tick), limit)
+    else choose_rate(funds, @guess.last_cost_per_minute(tick), ticks_left(tick), :every_minute)
 }
 
 // Each period has one frame, at its scheduled tick unless a punctual one has taken its place. A
@@ -88,13 +88,18 @@ fn Works.animate(edit self, tick: Tick, rate: Rate, has_second: Bool, emit: fn(O
   max_rows = @affordable_rows(has_second)
   frame = @draw(tick, :animation(rate), next, max_rows, emit) else {
     // Counting it as a full redraw lowers the rate, so that the watch doesn't keep waking to try.
-    @note_frame_cost(tick, @today.ledger.full_frame)
+    @guess.note_frame(tick, @today.ledger.full_frame)
     return false
   }
 
   proof fewer_rows_cost_less(@power.costs, frame.rows_drawn, frame.rows_sent, max_rows)
   @today.ledger.pay_for_animation(frame.energy, has_second)
-  if frame.energy > 0 { @note_frame_cost(tick, frame.energy) } else { @note_free_frame(tick, rate) }
+  if frame.energy > 0 {
+    @guess.note_frame(tick, frame.energy)
+  } else if not @must_not_speed_up(tick, rate) {
+    @guess.note_free_frame(tick)
+  }
+
   frame.rows_drawn > 0
 }
 

@@ -27,11 +27,14 @@ fn Works.can_afford_second_hand(self) -> Bool {
   @today.ledger.spare(true) >= @today.ledger.full_frame
 }
 
-// Whether this glance has already had the second hand, and has no boost left.
-fn Works.is_glance_spent(self, tick: Tick) -> Bool {
+// Once a glance has had the second hand and has no boost left, free frames mustn't take it to a
+// rate that brings the hand back. A stuck wrist would get one hold after another until nothing was
+// left.
+fn Works.must_not_speed_up(self, tick: Tick, rate: Rate) -> Bool {
   proved require @today.has_reached(tick)
 
-  @is_watched(tick)
+  rate.period <= Rate.every_2s.period
+    and @is_watched(tick)
     and @second_hand_since is some(since)
     and since >= @raised.from
     and not @today.has_boost(tick)

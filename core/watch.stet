@@ -1,6 +1,6 @@
 // A running watch. It sleeps until something is due, keeps time, and then decorates as far as its
 // energy allows.
-part animation, buzzer, day, drawing, second_hand, stage, works
+part animation, buzzer, day, drawing, guess, second_hand, stage, works
 
 import ./chime { Note, length_of }
 import ./clock {
@@ -125,11 +125,11 @@ pub fn Watch.new(take face: Face, power: Power, start: Tick = 0, account: Accoun
   if power.allowance < needed { fail AllowanceTooSmall { needed } }
 
   today = Day(face, power, start, account)
+  guess = CostGuess(today, start)
   painter = Painter(face)
   buzzer_free_at = start + (account?.buzzer_ticks else 0)
-  is_wary = not has_boost(max(today.ledger.spare(false), 0), today.share_at_start)
   unreported = if account is some(given) and given.is_over_by(start) { account } else { none }
-  works = Works { face, power, painter, today, unreported, is_wary, buzzer_free_at }
+  works = Works { face, power, painter, today, guess, unreported, buzzer_free_at }
   Watch { works, now: start, next_wake: start, next_due: start }
 }
 

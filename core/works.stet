@@ -7,15 +7,11 @@ type Works {
   power: Power,
   painter: Painter,
   today: Day,
+  guess: CostGuess,
   unreported: Account?,  // An earlier day's that the watch was given, until its first tick.
   raised: Glance = Glance { from: 0, until: 0 },
   // The scheduled frame that was last given up for a punctual one in the same period.
   displaced: (Rate, Int)? = none,
-  // Eight times a moving average of what a frame of animation costs. It starts low, since a low
-  // guess brings more frames, and so is corrected sooner.
-  recent_costs: RecentCosts = 0,
-  last_frame: LastFrame = LastFrame { at: 0, cost: 0 },
-  is_wary: Bool,  // It started with less than half of its even share, and has yet to have a glance.
   second_hand_since: Tick? = none,  // When the second hand last came on, or was about to.
   playing: Playing? = none,
   buzzer_free_at: Size,  // When the last chime that played ends, even if an old watch started it.
@@ -25,18 +21,6 @@ type Works {
   claim @power.allowance >= least_allowance(@power.costs, @face.backdrop.height())
   claim @today.is_for(@face, @power)
   claim if @second_hand_since is not none { @power.watched.period <= 16 }
-
-type RecentCosts = Int where 0 <= it < (1 << 59) + 8
-type LastFrame { at: Tick, cost: Energy }
-
-fn LastFrame.minutes_begun_by(self, tick: Tick) -> Int {
-  tick / ticks_per_minute - @at / ticks_per_minute
-}
-
-// Its cost, shared among the minutes that have begun since.
-fn LastFrame.cost_per_minute(self, tick: Tick) -> Energy {
-  @cost.ceil_div(max(1, @minutes_begun_by(tick)))
-}
 
 // The hands show this tick's time, which doesn't change before the tick `due`.
 spec fn Works.is_right_from(self, tick: Int, due: Int) -> Bool {
@@ -105,7 +89,7 @@ fn Works.wake(edit self, tick: Tick, emit: fn(Output)) -> Size {
 
   @perform(tick, emit)
 
-  if @is_wary and @is_watched(tick) { @begin_wary_glance(tick) }
+  if @is_watched(tick) { @guess.note_wrist_up(@today, tick) }
   rate = @rate_at(tick)
   wants_second = @wants_second_hand(tick, rate)
   if wants_second and not @today.ledger.has_deposit { @second_hand_since = tick }
@@ -146,33 +130,4 @@ fn Works.keep_time(edit self, tick: Tick, emit: fn(Output)) {
 
   cost = @draw_reserved(tick, :hands, next, emit)
   @today.ledger.pay_for_minute(cost)
-}
-
-fn Works.note_frame_cost(edit self, at: Tick, cost: Energy) {
-  @recent_costs += cost - @recent_costs / 8
-  @last_frame = LastFrame { at, cost }
-}
-
-// Between poses, a frame with nothing to draw says nothing about the next one's cost. After a whole
-// still minute it counts, or a scene that has gone would keep the rate down.
-fn Works.note_free_frame(edit self, at: Tick, rate: Rate) {
-  proved require @today.has_reached(at)
-
-  if @last_frame.minutes_begun_by(at) <= 1 { return }
-
-  // Any faster, and a wrist that's stuck up would get one hold after another until nothing was
-  // left.
-  if rate.period <= Rate.every_2s.period and @is_glance_spent(at) { return }
-  @recent_costs -= @recent_costs / 8
-}
-
-// A low guess at a frame's cost buys a burst of frames and a hold of the second hand. A stuck wrist
-// would get those from each new watch until nothing was left, so with no boost this guesses high.
-fn Works.begin_wary_glance(edit self, tick: Tick) {
-  proved require @today.has_reached(tick)
-
-  @is_wary = false
-  if @today.has_boost(tick) { return }
-  @recent_costs = 8 * @today.ledger.full_frame
-  @last_frame = LastFrame { at: tick, cost: @today.ledger.full_frame }
 }
