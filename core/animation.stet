@@ -1,6 +1,28 @@
 // How a watch chooses its rate, and which ticks then get a frame of animation.
 part of watch
 
+// Moves the figures and the second hand, if they're due and there's the energy. Returns when they
+// or the hands are next due.
+fn Works.decorate(edit self, tick: Tick, emit: fn(Output)) -> Size {
+  proved require @is_paid_to(tick)
+
+  claim @is_right_from(tick, result) and @is_paid_to(tick) and @leaves_show_as_in(old self)
+  claim @is_watched(tick) or @painter.shown?.reading.second is none
+
+  if @is_watched(tick) { @guess.note_wrist_up(@today, tick) }
+  rate = @rate_at(tick)
+  wants_second = @wants_second_hand(tick, rate)
+  if wants_second { @start_hold_if_hidden(tick) }
+  if rate is some(chosen) {
+    @animate_if_due(tick, chosen, wants_second, emit)
+  } else if @must_clear_stage(tick) and @rate_within(tick, :every_minute) is some(slowest) {
+    _ = @animate(tick, slowest, false, emit)
+  }
+
+  if @must_hide_second_hand(tick, wants_second) { @hide_second_hand(tick, emit) }
+  @due_after(tick, rate, wants_second)
+}
+
 fn Works.rate_at(self, tick: Tick) -> Rate? {
   proved require @today.has_reached(tick)
 

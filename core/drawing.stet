@@ -50,7 +50,8 @@ fn frame_of(work: Work, at: Tick, purpose: Purpose, costs: Costs) -> Frame {
   Frame { at, purpose, rows_drawn, rows_sent, energy: frame_cost(costs, rows_drawn, rows_sent) }
 }
 
-// Draws a frame for which a full redraw was set aside, and returns what it cost.
+// Draws a frame that can't be refused, and returns what it cost. Its energy was set aside: a full
+// redraw for a new minute or to take the second hand off, and its price for a show's frame.
 fn Works.draw_reserved(
   edit self,
   tick: Tick,

@@ -1,8 +1,11 @@
-// When the second hand comes on, how long it stays, and how it's taken off.
+// When the second hand comes on, how long it stays, and how it's taken off. While it shows, the
+// ledger holds a deposit of one full redraw for taking it off.
 part of watch
 
 // A second hand that went any sooner would seem to blink.
 const second_hand_hold = 10 * ticks_per_second
+
+fn Works.shows_second_hand(self) -> Bool { @painter.shown?.reading.second is not none }
 
 // The second hand is only for a wearer who's looking, and only if it can move each second.
 fn Works.wants_second_hand(self, tick: Tick, rate: Rate?) -> Bool {
@@ -13,9 +16,16 @@ fn Works.wants_second_hand(self, tick: Tick, rate: Rate?) -> Bool {
     and @can_afford_second_hand()
 }
 
+// The second hand is wanted, so if it isn't on the screen yet, its hold starts now.
+fn Works.start_hold_if_hidden(edit self, tick: Tick) {
+  proved require @power.watched.period <= 16
+
+  if not @shows_second_hand() { @second_hand_since = tick }
+}
+
 // Whether the second hand has only just come on, and so keeps the rate up to a frame a second.
 fn Works.holds_second_hand(self, tick: Tick) -> Bool {
-  @today.ledger.has_deposit
+  @shows_second_hand()
     and @second_hand_since is some(since)
     and tick < since + second_hand_hold
     and @is_watched(tick)
@@ -38,6 +48,21 @@ fn Works.must_not_speed_up(self, tick: Tick, rate: Rate) -> Bool {
     and @second_hand_since is some(since)
     and since >= @raised.from
     and not @today.has_boost(tick)
+}
+
+// Returns whether the second hand stays on in a new minute's frame, which takes a deposit in
+// today's ledger. At midnight the hand may be showing, but its deposit was yesterday's, so it comes
+// off.
+fn Works.renew_second_hand(edit self, tick: Tick) -> Bool {
+  // If the wrist has just fallen, that frame takes it off too, which frees its deposit.
+  if @today.ledger.has_deposit and not @is_watched(tick) { @today.ledger.spend_deposit(0) }
+  @today.ledger.has_deposit
+}
+
+// A second hand that's stopped would show the wrong time.
+fn Works.must_hide_second_hand(self, tick: Tick, wants_second: Bool) -> Bool {
+  @painter.shown?.reading.second is some(second)
+    and not (wants_second and second == second_of_minute(tick))
 }
 
 fn Works.hide_second_hand(edit self, tick: Tick, emit: fn(Output)) {

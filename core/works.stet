@@ -1,5 +1,5 @@
-// What a watch does each time that it wakes. It's kept apart from the Watch, whose claims only hold
-// between one tick and the next.
+// A watch's state, the order in which it does things when it wakes, and how it keeps time. This is
+// kept apart from the Watch, whose claims only hold between one tick and the next.
 part of watch
 
 type Works {
@@ -21,6 +21,10 @@ type Works {
   claim @power.allowance >= least_allowance(@power.costs, @face.backdrop.height())
   claim @today.is_for(@face, @power)
   claim if @second_hand_since is not none { @power.watched.period <= 16 }
+
+type Glance { from: Tick, until: Size }
+
+fn Works.is_watched(self, tick: Tick) -> Bool { tick < @raised.until }
 
 // The hands show this tick's time, which doesn't change before the tick `due`.
 spec fn Works.is_right_from(self, tick: Int, due: Int) -> Bool {
@@ -60,9 +64,8 @@ spec fn Works.has_kept_time(self, tick: Int) -> Bool {
     and @today.ledger.has_deposit == (shown.reading.second is not none)
 }
 
-type Glance { from: Tick, until: Size }
-
-// Does all that this tick needs, and returns when the hands or the figures are next due.
+// Runs a tick, apart from any request, which Watch.run_until answers afterward. Returns when the
+// hands or the figures are next due.
 fn Works.wake(edit self, tick: Tick, emit: fn(Output)) -> Size {
   proved require @is_ready_for(tick), @buzzer_free_at <= tick + u32.max_value()
 
@@ -88,27 +91,8 @@ fn Works.wake(edit self, tick: Tick, emit: fn(Output)) -> Size {
   }
 
   @perform(tick, emit)
-
-  if @is_watched(tick) { @guess.note_wrist_up(@today, tick) }
-  rate = @rate_at(tick)
-  wants_second = @wants_second_hand(tick, rate)
-  if wants_second and not @today.ledger.has_deposit { @second_hand_since = tick }
-  if rate is some(chosen) {
-    @animate_if_due(tick, chosen, wants_second, emit)
-  } else if @must_clear_stage(tick) and @rate_within(tick, :every_minute) is some(slowest) {
-    _ = @animate(tick, slowest, false, emit)
-  }
-
-  // A second hand that's stopped would show the wrong time.
-  if @shown().reading.second is some(second)
-      and not (wants_second and second == second_of_minute(tick)) {
-    @hide_second_hand(tick, emit)
-  }
-
-  @due_after(tick, rate, wants_second)
+  @decorate(tick, emit)
 }
-
-fn Works.is_watched(self, tick: Tick) -> Bool { tick < @raised.until }
 
 // Moves the hands, and leaves the figures where they are.
 fn Works.keep_time(edit self, tick: Tick, emit: fn(Output)) {
@@ -118,12 +102,9 @@ fn Works.keep_time(edit self, tick: Tick, emit: fn(Output)) {
   claim if old @painter.shown is some(before) { @painter.shown?.scenes_at == before.scenes_at }
   claim @leaves_show_as_in(old self)
 
-  // If the wrist has just fallen, this frame takes the second hand off, which frees its deposit.
-  if @today.ledger.has_deposit and not @is_watched(tick) { @today.ledger.spend_deposit(0) }
-
-  reading = reading_at(tick, @today.ledger.has_deposit)
+  has_second = @renew_second_hand(tick)
   next = Showing {
-    reading,
+    reading: reading_at(tick, has_second),
     scenes_at: @painter.shown?.scenes_at else tick,
     spotlight: @painter.shown?.spotlight,
   }
