@@ -11,12 +11,18 @@ pub data Area { width: Extent, height: Extent }
 // The rows or columns from start up to, but not including, end. It's empty unless start < end.
 pub data Span { start: Int, end: Int }
 
+pub const empty_span = Span { start: 0, end: 0 }
+
+pub fn Span.is_empty(self) -> Bool { @start >= @end }
 pub fn Span.has(self, position: Int) -> Bool { @start <= position < @end }
 
 // The part of the span that's on a screen of this width or height.
 pub fn Span.clipped(self, extent: Extent) -> Span {
   Span { start: max(@start, 0), end: min(@end, extent) }
 }
+
+// Clipping it would change nothing.
+pub spec fn Span.is_within(self, extent: Int) -> Bool { 0 <= @start and @end <= extent }
 
 // How many of the first `extent` rows or columns are in either span.
 pub fn count_in_either(first: Span, second: Span, extent: Size) -> Size {
@@ -162,13 +168,13 @@ pub fn Bitmap.to_pbm(self) -> List<u8> {
 
 // Sets the bits of a span, or clears them.
 pub fn fill_span(edit words: [u64], span: Span, is_set: Bool) {
-  require span.start >= span.end or (0 <= span.start and span.end <= words.size * 64)
+  require span.is_empty() or (0 <= span.start and span.end <= words.size * 64)
 
   claim every x in 0..words.size * 64 {
     bit_at(words, x) == if span.has(x) { is_set } else { bit_at(old words, x) }
   }
 
-  if span.start >= span.end { return }
+  if span.is_empty() { return }
   first = span.start / 64
   last = (span.end - 1) / 64
   for i in first..=last {

@@ -1,5 +1,5 @@
 // All that a designer makes for one watch.
-import ./chime { Chime, Strike, is_timetable, length_of, sounding_of, timetable }
+import ./chime { Chime, Strike, is_timetable, length_of, timetable }
 import ./clock { MinuteOfDay, Tick, minute_of_day, ticks_per_day, ticks_per_minute }
 import ./cue { hour_shown }
 import ./energy { Costs, Price, least_allowance }

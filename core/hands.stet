@@ -1,7 +1,7 @@
 // The hands. Each is a black bar with a white outline, which keeps it readable over any artwork.
 // They're drawn a row at a time, by solving for the columns at which the row crosses the bar.
 import math { tau }
-import ./bitmap { Extent, Span, bit_at, fill_span, words_for }
+import ./bitmap { Extent, Span, bit_at, empty_span, fill_span, words_for }
 import ./clock { MinuteOfDay }
 
 // Sizes in pixels. The tail is the part on the far side of the pivot.
@@ -150,7 +150,7 @@ fn solve(slope: Int, low: Int, high: Int) -> Span {
     return Span { start: (-high).ceil_div(-slope), end: (-low).floor_div(-slope) + 1 }
   }
 
-  if low <= 0 <= high { Span { start: -65_536, end: 65_536 } } else { Span { start: 0, end: 0 } }
+  if low <= 0 <= high { Span { start: -65_536, end: 65_536 } } else { empty_span }
 }
 
 // A bar, and the rows of the screen that it may touch.
@@ -217,7 +217,7 @@ pub fn Dial.differences(self, other: Dial) -> [Span; 6] {
     every rows in result { rows.start == rows.end }
   }
 
-  var spans = [Span { start: 0, end: 0 }; 6]
+  var spans = [empty_span; 6]
   for i in 0..3 {
     invariant every done in 0..i {
       @hands[done] == other.hands[done]

@@ -2,7 +2,9 @@
 //
 // Only the rows that a moving hand or figure leaves or enters are drawn. Each is drawn in the spare
 // row, compared with the frame buffer a word at a time, and sent if it's different.
-import ./bitmap { Bitmap, Extent, Span, bit_at, count_in_either, ends_at, fill_span, words_for }
+import ./bitmap {
+  Area, Bitmap, Extent, Span, bit_at, count_in_either, empty_span, ends_at, fill_span, words_for,
+}
 import ./clock { Tick }
 import ./face { Face }
 import ./hands { Dial, Reading }
@@ -19,9 +21,9 @@ pub data Spotlight { scene: Size, played: Size }
 // The rows that the scene in the spotlight covers.
 pub spec fn rows_lit(face: Face, spotlight: Spotlight?) -> Span {
   if spotlight is some(lit) and face.scenes.get(lit.scene) is some(scene) {
-    rows_of_pose(scene, scene.pose_after(lit.played).0, face.backdrop.width())
+    rows_of_pose(scene, scene.pose_after(lit.played).0, face.backdrop.area())
   } else {
-    Span { start: 0, end: 0 }
+    empty_span
   }
 }
 
@@ -82,35 +84,35 @@ spec fn scenery(face: Face, showing: Showing, count: Int, x: Int, y: Int) -> Boo
 pub data Work { rows_drawn: Size, rows_sent: Size }
 
 // Every row that's drawn is tested against every scene, so a pose's rows are looked up just once.
-type Placed { beat: Beat, rows: Span = Span { start: 0, end: 0 } }
+type Placed { beat: Beat, rows: Span = empty_span }
 
 spec fn is_placed(
   placed: Placed,
   scene: Scene,
   index: Size,
   showing: Showing,
-  width: Extent,
+  screen: Area,
 ) -> Bool {
   placed.beat == showing.beat_of(scene, index)
     and if placed.beat.pose is some(pose) {
-      placed.rows == rows_of_pose(scene, pose, width)
+      placed.rows == rows_of_pose(scene, pose, screen)
     } else {
-      placed.rows == Span { start: 0, end: 0 }
+      placed.rows == empty_span
     }
 }
 
 spec fn are_placed(placed: [Placed], face: Face, showing: Showing) -> Bool {
   placed.size == face.scenes.size and every i in 0..placed.size {
-    is_placed(placed[i], face.scenes[i], i, showing, face.backdrop.width())
+    is_placed(placed[i], face.scenes[i], i, showing, face.backdrop.area())
   }
 }
 
-fn place(scene: Scene, index: Size, showing: Showing, width: Extent) -> Placed {
-  claim is_placed(result, scene, index, showing, width)
+fn place(scene: Scene, index: Size, showing: Showing, screen: Area) -> Placed {
+  claim is_placed(result, scene, index, showing, screen)
 
   beat = showing.beat_of(scene, index)
   pose = beat.pose else return Placed { beat }
-  Placed { beat, rows: rows_of_pose(scene, pose, width) }
+  Placed { beat, rows: rows_of_pose(scene, pose, screen) }
 }
 
 fn place_scenes(edit placed: [Placed], face: Face, showing: Showing) {
@@ -118,7 +120,7 @@ fn place_scenes(edit placed: [Placed], face: Face, showing: Showing) {
 
   claim are_placed(placed, face, showing)
 
-  for i, scene in face.scenes { placed[i] = place(scene, i, showing, face.backdrop.width()) }
+  for i, scene in face.scenes { placed[i] = place(scene, i, showing, face.backdrop.area()) }
 }
 
 // What a screen that remembers its pixels holds. It's only for proofs, and takes no memory. A row
@@ -260,7 +262,7 @@ fn Painter.mark_stale_rows(edit self, face: Face, dial: Dial, next: Showing) {
   height = @frame.height
   @stale_rows.fill(0)
   shown = @shown else {
-    mark(edit @stale_rows, Span { start: 0, end: height }, height)
+    fill_span(edit @stale_rows, Span { start: 0, end: height }, true)
     return
   }
 
@@ -303,7 +305,8 @@ fn mark_hands(edit marks: [u64], before: Dial, after: Dial, height: Extent) {
       bit_at(marks, y) or every done in 0..i { not spans[done].has(y) }
     }
 
-    mark(edit marks, rows, height)
+    // The hands may run off the screen.
+    fill_span(edit marks, rows.clipped(height), true)
   }
 }
 
@@ -314,6 +317,9 @@ spec fn leaves_row(before: Placed, after: Placed, y: Int) -> Bool {
 
 fn mark_scenes(edit marks: [u64], before: [Placed], after: [Placed], height: Extent) {
   proved require marks.size == words_for(height), ends_at(marks, height), before.size == after.size
+  proved require every i in 0..before.size {
+    before[i].rows.is_within(height) and after[i].rows.is_within(height)
+  }
 
   claim ends_at(marks, height)
   claim every y in 0..height {
@@ -330,8 +336,8 @@ fn mark_scenes(edit marks: [u64], before: [Placed], after: [Placed], height: Ext
 
   for i in 0..before.size {
     if before[i].beat.pose == after[i].beat.pose { continue }
-    mark(edit marks, before[i].rows, height)
-    mark(edit marks, after[i].rows, height)
+    fill_span(edit marks, before[i].rows, true)
+    fill_span(edit marks, after[i].rows, true)
   }
 }
 
@@ -348,7 +354,7 @@ proof fn scenery_is_kept(
   require are_placed(before, face, from),
     are_placed(after, face, to),
     0 <= count <= face.scenes.size
-  require 0 <= x < face.backdrop.width(), 0 <= y < 65_536
+  require 0 <= x < face.backdrop.width(), 0 <= y < face.backdrop.height()
   require every i in 0..before.size { leaves_row(before[i], after[i], y) }
 
   claim scenery(face, from, count, x, y) == scenery(face, to, count, x, y)
@@ -356,16 +362,6 @@ proof fn scenery_is_kept(
   if count > 0 {
     scenery_is_kept(face, before, after, from, to, count - 1, x, y)
   }
-}
-
-fn mark(edit marks: [u64], rows: Span, height: Extent) {
-  require marks.size == words_for(height)
-
-  claim every y in 0..marks.size * 64 {
-    bit_at(marks, y) == (bit_at(old marks, y) or (rows.has(y) and y < height))
-  }
-
-  fill_span(edit marks, rows.clipped(height), true)
 }
 
 spec fn ones(words: [u64]) -> Int { words.sum(word => word.count_ones()) }

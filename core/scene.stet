@@ -1,6 +1,6 @@
 // Looping scenes. A scene keeps no position of its own: its pose is worked out from the clock, so a
 // frame that's skipped, or a pause of any length, can't put it out of step.
-import ./bitmap { Area, Extent, Span, bit_at }
+import ./bitmap { Area, Span, bit_at, empty_span }
 import ./clock { MinuteOfDay, Tick, minute_of_day, next_multiple, ticks_per_day, ticks_per_minute }
 import ./cue { Cue, minutes_from }
 import ./sprite { Sprite, draw_row, looks_black }
@@ -147,8 +147,7 @@ internal fn Scene.enters_or_exits(self, minute: MinuteOfDay) -> Bool {
 // Whether any of the scene's sprite is within a screen of this size, at this tick.
 internal fn Scene.is_in_view(self, tick: Tick, screen: Area) -> Bool {
   index = @beat_at(tick).pose else return false
-  rows = rows_of_pose(self, index, screen.width).clipped(screen.height)
-  rows.start < rows.end
+  not rows_of_pose(self, index, screen).is_empty()
 }
 
 // The minute in which the latest performance began, counted like the tick from day 0's midnight.
@@ -220,27 +219,34 @@ pub spec fn pose_looks_black(scene: Scene, index: Size, x: Int, y: Int, over_bla
   looks_black(scene.sprites[pose.sprite], x - pose.x, y - pose.y, over_black)
 }
 
-// The rows that a pose covers on a screen of this width. There are none if it's beyond either side.
-pub fn rows_of_pose(scene: Scene, index: Size, width: Extent) -> Span {
+// The screen's rows that a pose covers. There are none if it's beyond any edge.
+pub fn rows_of_pose(scene: Scene, index: Size, screen: Area) -> Span {
   require index < scene.pose_count()
 
   claim never panics
-  claim every x in 0..width {
-    every y: Int, over: Bool {
-      result.has(y) or pose_looks_black(scene, index, x, y, over) == over
+  claim result.is_within(screen.height)
+  claim every x in 0..screen.width {
+    every y in 0..screen.height {
+      every over: Bool {
+        result.has(y) or pose_looks_black(scene, index, x, y, over) == over
+      }
     }
   }
 
   pose = scene.poses[index]
-  if -scene.sprites[pose.sprite].width() < pose.x < width {
-    rows_level_with(scene, index)
+  if -scene.sprites[pose.sprite].width() < pose.x < screen.width {
+    rows_level_with(scene, index).clipped(screen.height)
   } else {
-    Span { start: 0, end: 0 }
+    empty_span
   }
 }
 
 fn rows_level_with(scene: Scene, index: Size) -> Span {
   require index < scene.pose_count()
+
+  claim every x: Int, y: Int, over: Bool {
+    result.has(y) or pose_looks_black(scene, index, x, y, over) == over
+  }
 
   pose = scene.poses[index]
   Span { start: pose.y, end: pose.y + scene.sprites[pose.sprite].height() }

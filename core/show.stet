@@ -1,5 +1,5 @@
 // Shows, which are the performances of featured scenes, and the day's program of them.
-import ./bitmap { Area, Span, count_in_either }
+import ./bitmap { Area, Span, count_in_either, empty_span }
 import ./clock { MinuteOfDay, minutes_per_day, ticks_per_day, ticks_per_minute }
 import ./energy { Costs, Energy, Price, frame_cost }
 import ./scene { Scene, rows_of_pose }
@@ -58,8 +58,8 @@ pub fn Step.rows(self, scene: Scene, screen: Area) -> Size {
 }
 
 fn Step.rows_after(self, scene: Scene, played: Int, screen: Area) -> Span {
-  if not 0 <= played < @ticks { return Span { start: 0, end: 0 } }
-  rows_of_pose(scene, scene.pose_after(played).0, screen.width)
+  if not 0 <= played < @ticks { return empty_span }
+  rows_of_pose(scene, scene.pose_after(played).0, screen)
 }
 
 // The price of a frame that may draw and send this many rows.
