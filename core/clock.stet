@@ -1,5 +1,7 @@
 // The slow clock that the hands, the figures and the chimes all share.
 
+// Claims, spec functions and the tests' plain versions often write these out, as 16, 960, 1440 and
+// 1_382_400. That keeps them independent of the code, so that a slip here can't change both.
 pub const ticks_per_second = 16
 pub const ticks_per_minute = 60 * ticks_per_second
 pub const minutes_per_day = 24 * 60

@@ -65,6 +65,10 @@ pub fn Account.left(self) -> Int { @allowance - @spent() }
 internal fn Account.is_over_by(self, tick: Tick) -> Bool { @day < tick / ticks_per_day }
 
 // The spending that a watch carries on from the one that it replaces.
+//
+// The buzzer's count falls with each tick, and a ledger doesn't follow the clock, so a copy in its
+// account would go stale. That always says 0. The watch keeps the tick at which the buzzer is free,
+// and Works.account_at puts the real count in each account that goes out.
 fn carried(previous: Account?, from: Tick) -> Account? {
   account = try previous
   if account.is_over_by(from) { none } else { Account { ..account, buzzer_ticks: 0 } }
@@ -80,7 +84,7 @@ pub fn allowance_needed(costs: Costs, height: Extent, from: Tick, previous: Acco
 }
 
 pub type Ledger {
-  pub readonly account: Account,          // Sleep is already paid in it up to midnight.
+  pub readonly account: Account,          // Sleep is paid up to midnight, and buzzer_ticks is 0.
   pub readonly full_frame: Energy,        // The most that any frame costs.
   pub readonly minutes_owed: Size,        // How many more times the minute hand is drawn today.
   pub readonly chimes_owed: Energy,       // What the rest of today's chimes cost.
