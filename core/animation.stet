@@ -6,6 +6,7 @@ part of watch
 fn Works.decorate(edit self, tick: Tick, emit: fn(Output)) -> Size {
   proved require @is_paid_to(tick)
 
+  claim result > tick  // So that `stet add` can see that run_until ends.
   claim @is_right_from(tick, result) and @is_paid_to(tick) and @leaves_show_as_in(old self)
   claim @is_watched(tick) or @painter.shown?.reading.second is none
 
