@@ -16,6 +16,11 @@ example() {
     "$package/README.md"
 }
 
+# The first example runs as it's shown, and prints what README.md says.
+example 1 > src/main.stet
+stet run src/main.stet > first.txt
+awk '/^```/ { inside = /text/; next } inside' "$package/README.md" | diff - first.txt
+
 # The second and fifth examples carry on inside the first one's main, and the others drive its watch.
 {
   example 1 | sed '$d'
